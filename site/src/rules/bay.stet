@@ -1,0 +1,55 @@
+// A bay is one square of a parking lot. Every lot is the top left corner of a field of the largest
+// size, so the geometry here is the same for all of them.
+
+pub const max_side = 7
+
+pub type Side = Int where 1 <= it <= max_side
+pub type Coordinate = Int where 0 <= it < max_side
+pub data Bay { column: Coordinate, row: Coordinate }
+
+// The bays of a square lot, in reading order.
+pub fn square(side: Side) -> List<Bay> {
+  var bays = List<Bay>()
+  for row in 0..side {
+    for column in 0..side { bays.push(Bay { column, row }) }
+  }
+
+  bays
+}
+
+// Columns have letters and rows have numbers, so the top left bay is A1.
+pub fn Bay.name(self) -> Text { "{column_letter(@column)}{@row + 1}" }
+
+pub fn column_letter(column: Coordinate) -> Text { "{Char('A' + u8(column))}" }
+
+pub fn Bay.shifted(self, across: Int, down: Int) -> Bay? {
+  Bay { column: try Coordinate.of(@column + across), row: try Coordinate.of(@row + down) }
+}
+
+// The eight places around a bay, clockwise, so that each shares a side with the next.
+pub fn Bay.ring(self) -> [Bay?; 8] {
+  [
+    @shifted(-1, -1), @shifted(0, -1), @shifted(1, -1), @shifted(1, 0),
+    @shifted(1, 1), @shifted(0, 1), @shifted(-1, 1), @shifted(-1, 0),
+  ]
+}
+
+// The other bays in this one's row and column.
+pub fn Bay.line(self) -> List<Bay> {
+  var bays = List<Bay>()
+  for i in 0..max_side {
+    if i != @column { bays.push(Bay { column: i, row: @row }) }
+    if i != @row { bays.push(Bay { column: @column, row: i }) }
+  }
+
+  bays
+}
+
+// A step goes across or down, and never diagonally.
+pub fn Bay.steps_to(self, other: Bay) -> Int {
+  (@column - other.column).abs() + (@row - other.row).abs()
+}
+
+expect Bay { column: 2, row: 4 }.name() == "C5"
+expect Bay { column: 0, row: 3 }.steps_to(Bay { column: 2, row: 1 }) == 4
+expect square(2).map(bay => bay.name()) == ["A1", "B1", "A2", "B2"]
