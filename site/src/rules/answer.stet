@@ -1,5 +1,5 @@
 // The rules of the puzzle: what each meaning measures, and when an answer fits a lot.
-import ./bay { Bay, max_side, square }
+import ./bay { Bay }
 import ./lot { Lot, Meaning, Symbol }
 
 // The glossary has one meaning for each symbol, in the order of Symbol.all. So a symbol can't mean

@@ -7,6 +7,8 @@ pub type Side = Int where 1 <= it <= max_side
 pub type Coordinate = Int where 0 <= it < max_side
 pub data Bay { column: Coordinate, row: Coordinate }
 
+pub const field = square(max_side)
+
 // The bays of a square lot, in reading order.
 pub fn square(side: Side) -> List<Bay> {
   var bays = List<Bay>()

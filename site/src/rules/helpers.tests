@@ -1,9 +1,9 @@
 // Short ways to write bays and lots in tests.
-import ./bay { Bay, max_side, square }
+import ./bay { Bay, field }
 import ./lot { Lot, Meaning }
 
 pub fn at(name: Str) -> Bay {
-  square(max_side).first_where(bay => bay.name() == name) else panic("There's no such bay.")
+  field.first_where(bay => bay.name() == name) else panic("There's no such bay.")
 }
 
 pub fn bays(names: Str) -> List<Bay> { names.words().list().map(name => at(name)) }

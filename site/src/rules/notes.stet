@@ -1,0 +1,100 @@
+// Notes are a puzzle partway solved: marks on the ground, and meanings crossed off in the glossary.
+// The player keeps one set, and the reasoner keeps its own.
+import ./answer { Answer }
+import ./bay { Bay, field, max_side }
+import ./lot { Lot, Meaning, Symbol }
+
+pub type Mark = unknown | cone | bare
+pub type Fact = cone(Bay) | bare(Bay) | crossed(Symbol, Meaning)
+
+pub type Notes { marks: [Mark; 49] = [:unknown; 49], crossed: [Bool; 24] = [false; 24] }
+
+// What's known before any thinking: where no cone can stand, and which meanings aren't on offer.
+pub fn Notes.blank(lot: Lot) -> Notes {
+  var notes = Notes {}
+  for bay in field {
+    if not lot.can_hold_cone(bay) { notes.add(:bare(bay)) }
+  }
+
+  for symbol in lot.symbols() {
+    for meaning in Meaning.all {
+      if not lot.meanings.has(meaning) { notes.add(:crossed(symbol, meaning)) }
+    }
+  }
+
+  notes
+}
+
+fn mark_index(bay: Bay) -> Int { bay.row * max_side + bay.column }
+
+fn cross_index(symbol: Symbol, meaning: Meaning) -> Int { Int(symbol) * 4 + Int(meaning) }
+
+pub fn Notes.mark(self, bay: Bay) -> Mark { @marks[mark_index(bay)] }
+
+pub fn Notes.set_mark(edit self, bay: Bay, mark: Mark) { @marks[mark_index(bay)] = mark }
+
+pub fn Notes.allows(self, symbol: Symbol, meaning: Meaning) -> Bool {
+  not @crossed[cross_index(symbol, meaning)]
+}
+
+pub fn Notes.set_allowed(edit self, symbol: Symbol, meaning: Meaning, is_allowed: Bool) {
+  @crossed[cross_index(symbol, meaning)] = not is_allowed
+}
+
+pub fn Notes.meanings_left(self, symbol: Symbol) -> List<Meaning> {
+  Meaning.all.filter(meaning => @allows(symbol, meaning))
+}
+
+// A symbol is settled once it has exactly one meaning left.
+pub fn Notes.settled(self, symbol: Symbol) -> Meaning? {
+  [meaning] = @meanings_left(symbol) else return none
+  meaning
+}
+
+pub fn Notes.has(self, fact: Fact) -> Bool {
+  match fact {
+    :cone(bay) => @mark(bay) == :cone
+    :bare(bay) => @mark(bay) == :bare
+    :crossed(symbol, meaning) => not @allows(symbol, meaning)
+  }
+}
+
+pub fn Notes.add(edit self, fact: Fact) {
+  match fact {
+    :cone(bay) => @set_mark(bay, :cone)
+    :bare(bay) => @set_mark(bay, :bare)
+    :crossed(symbol, meaning) => @set_allowed(symbol, meaning, false)
+  }
+}
+
+// Whether the notes say the opposite of a fact.
+pub fn Notes.denies(self, fact: Fact) -> Bool {
+  match fact {
+    :cone(bay) => @mark(bay) == :bare
+    :bare(bay) => @mark(bay) == :cone
+    :crossed(symbol, meaning) => @settled(symbol) == meaning
+  }
+}
+
+// Everything that could be noted about a lot, true or not, with the glossary first.
+pub fn possible_facts(lot: Lot) -> List<Fact> {
+  var facts = List<Fact>()
+  for symbol in lot.symbols() {
+    for meaning in lot.meanings { facts.push(:crossed(symbol, meaning)) }
+  }
+
+  for bay in lot.bays() {
+    if lot.can_hold_cone(bay) { facts.extend([:cone(bay), :bare(bay)]) }
+  }
+
+  facts
+}
+
+// The answer that the notes give, once every symbol is settled. An unmarked bay counts as bare.
+pub fn Notes.answer(self, lot: Lot) -> Answer? {
+  var glossary = [Meaning.adjacent; 6]
+  for symbol in lot.symbols() { glossary[Int(symbol)] = try @settled(symbol) }
+  Answer { cones: @cones(lot), glossary }
+}
+
+pub fn Notes.cones(self, lot: Lot) -> List<Bay> { lot.bays().filter(bay => @mark(bay) == :cone) }
