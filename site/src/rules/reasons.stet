@@ -1,0 +1,91 @@
+// Finds why a fact has to be true. Nearly every reason has the same shape: suppose the opposite,
+// and some sign can no longer come out right. Nothing here ever sees an answer.
+import ./bay { Bay, field }
+import ./lot { Lot, Meaning, Sign, Symbol }
+import ./notes { Fact, Notes }
+import ./reading { is_broken, looks_at }
+
+pub type Reason =
+  // The opposite would break this sign.
+  | sign(Sign)
+  // This other symbol already has the meaning.
+  | taken(Symbol)
+  // With the opposite, the first sign would force some marks, and they would break the second.
+  | pair(first: Sign, forced: List<Fact>, second: Sign)
+
+// How many signs one reason may weigh together.
+pub type Effort = one_sign | two_signs
+
+pub fn find_reason(lot: Lot, notes: Notes, fact: Fact, effort: Effort) -> Reason? {
+  if find_owner(lot, notes, fact) is some(owner) { return :taken(owner) }
+
+  supposed = suppose_opposite(notes, fact)
+  signs = lot.signs.filter(sign => bears_on(notes, sign, fact))
+  if find_broken(supposed, signs) is some(sign) { return :sign(sign) }
+  if effort == :one_sign { return none }
+
+  for first in signs {
+    if find_pair(lot, supposed, first) is some(reason) { return reason }
+  }
+
+  none
+}
+
+fn find_owner(lot: Lot, notes: Notes, fact: Fact) -> Symbol? {
+  :crossed(symbol, meaning) = fact else return none
+  if not lot.symbols().has(symbol) { return none }
+  lot.symbols().first_where(other => other != symbol and notes.settled(other) == meaning)
+}
+
+fn suppose_opposite(notes: Notes, fact: Fact) -> Notes {
+  var supposed = notes
+  match fact {
+    :cone(bay) => supposed.add(:bare(bay))
+    :bare(bay) => supposed.add(:cone(bay))
+    :crossed(symbol, meaning) => {
+      for other in Meaning.all {
+        if other != meaning { supposed.add(:crossed(symbol, other)) }
+      }
+    }
+  }
+
+  supposed
+}
+
+fn find_broken(notes: Notes, signs: [Sign]) -> Sign? {
+  signs.first_where(sign => is_broken(notes, sign))
+}
+
+fn find_pair(lot: Lot, supposed: Notes, first: Sign) -> Reason? {
+  forced = forced_marks(supposed, first)
+  var followed = supposed
+  for fact in forced { followed.add(fact) }
+
+  affected = lot.signs.filter(sign => forced.any(fact => bears_on(supposed, sign, fact)))
+  second = try find_broken(followed, affected)
+  :pair(first, forced.filter(fact => bears_on(supposed, second, fact)), second)
+}
+
+// The marks that one sign insists on, whichever of its remaining meanings is the true one.
+fn forced_marks(notes: Notes, sign: Sign) -> List<Fact> {
+  var forced = List<Fact>()
+  for bay in field {
+    if notes.mark(bay) != :unknown or not may_look_at(notes, sign, bay) { continue }
+    for fact in [Fact.cone(bay), Fact.bare(bay)] {
+      if is_broken(suppose_opposite(notes, fact), sign) { forced.push(fact) }
+    }
+  }
+
+  forced
+}
+
+fn bears_on(notes: Notes, sign: Sign, fact: Fact) -> Bool {
+  match fact {
+    :cone(bay) | :bare(bay) => may_look_at(notes, sign, bay)
+    :crossed(symbol, _) => symbol == sign.symbol
+  }
+}
+
+fn may_look_at(notes: Notes, sign: Sign, bay: Bay) -> Bool {
+  Meaning.all.any(meaning => notes.allows(sign.symbol, meaning) and looks_at(sign, meaning, bay))
+}
