@@ -35,6 +35,10 @@ pub fn Lot.symbols(self) -> List<Symbol> {
   Symbol.all.filter(symbol => @signs.any(sign => sign.symbol == symbol))
 }
 
+pub fn Lot.without(self, worn: Sign) -> Lot {
+  Lot { ..self, signs: @signs.filter(sign => sign != worn) }
+}
+
 // Reads a plan such as "A2 . / . P0", which has a word for each bay and a slash between rows. A
 // sign is its symbol's letter and then its number.
 pub fn Lot.from_plan(plan: Str, meanings: [Meaning]) -> Lot? {

@@ -36,7 +36,7 @@ fn could_count(marks: [Mark], number: Int) -> Bool {
 fn could_cluster(take ring: List<Mark>, number: Int) -> Bool {
   i = ring.find(:unknown) else return count_clusters(ring.map(mark => mark == :cone)) == number
   ring[i] = :bare
-  if could_cluster(ring, number) { return true }
+  if could_cluster(copy ring, number) { return true }
   ring[i] = :cone
   could_cluster(ring, number)
 }
