@@ -1,6 +1,6 @@
 // The rules of the puzzle: what each meaning measures, and when an answer fits a lot.
 import ./bay { Bay }
-import ./lot { Lot, Meaning, Symbol }
+import ./lot { Lot, Meaning, Sign, Symbol }
 
 // The glossary has one meaning for each symbol, in the order of Symbol.all. So a symbol can't mean
 // one thing here and another there.
@@ -11,8 +11,12 @@ pub fn Answer.meaning_of(self, symbol: Symbol) -> Meaning { @glossary[Int(symbol
 pub fn Answer.fits(self, lot: Lot) -> Bool {
   @cones.all(cone => lot.can_hold_cone(cone))
     and lot.signs.all(sign => lot.meanings.has(@meaning_of(sign.symbol)))
-    and lot.signs.all(sign => @measure(@meaning_of(sign.symbol), sign.bay) == sign.number)
+    and lot.signs.all(sign => @satisfies(sign))
     and @shares_no_meaning(lot)
+}
+
+pub fn Answer.satisfies(self, sign: Sign) -> Bool {
+  @measure(@meaning_of(sign.symbol), sign.bay) == sign.number
 }
 
 fn Answer.shares_no_meaning(self, lot: Lot) -> Bool {
@@ -25,7 +29,7 @@ fn Answer.shares_no_meaning(self, lot: Lot) -> Bool {
 pub fn Answer.measure(self, meaning: Meaning, bay: Bay) -> Int? {
   match meaning {
     :adjacent => @cones_around(bay).count(is_cone => is_cone)
-    :line => bay.line().count(other => @cones.has(other))
+    :line => @cones_in_line(bay).count(is_cone => is_cone)
     :clusters => count_clusters(@cones_around(bay))
     :distance => @cones.map(cone => bay.steps_to(cone)).min()
   }
@@ -33,6 +37,10 @@ pub fn Answer.measure(self, meaning: Meaning, bay: Bay) -> Int? {
 
 pub fn Answer.cones_around(self, bay: Bay) -> List<Bool> {
   bay.ring().map(place => place is some(other) and @cones.has(other))
+}
+
+pub fn Answer.cones_in_line(self, bay: Bay) -> List<Bool> {
+  bay.line().map(other => @cones.has(other))
 }
 
 // Cones around a sign are in one cluster if they share a side.

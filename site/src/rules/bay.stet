@@ -11,6 +11,8 @@ pub const field = square(max_side)
 
 // The bays of a square lot, in reading order.
 pub fn square(side: Side) -> List<Bay> {
+  claim every bay: Bay { result.has(bay) == (bay.column < side and bay.row < side) }
+
   var bays = List<Bay>()
   for row in 0..side {
     for column in 0..side { bays.push(Bay { column, row }) }

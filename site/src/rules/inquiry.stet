@@ -1,12 +1,16 @@
 // An inquiry holds what has been proved about a lot so far. It starts blank, and the only way to
 // add a fact is to find a reason for it.
+import ./answer { Answer }
 import ./lot { Lot }
-import ./notes { Fact, Notes, possible_facts }
+import ./notes { Fact, Notes, agree, is_true, possible_facts }
 import ./reasons { Effort, Reason, find_reason }
 
 pub data Step { fact: Fact, reason: Reason }
 
 pub type Inquiry { pub readonly lot: Lot, pub readonly notes: Notes }
+  claim every answer: Answer {
+    if answer.fits(@lot) { agree(@notes, answer) }
+  }
 
 pub fn Inquiry.new(lot: Lot) -> Inquiry { Inquiry { lot, notes: Notes.blank(lot) } }
 

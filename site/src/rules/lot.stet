@@ -32,6 +32,10 @@ pub fn Lot.can_hold_cone(self, bay: Bay) -> Bool {
 }
 
 pub fn Lot.symbols(self) -> List<Symbol> {
+  claim every symbol: Symbol {
+    result.has(symbol) == any sign in @signs { sign.symbol == symbol }
+  }
+
   Symbol.all.filter(symbol => @signs.any(sign => sign.symbol == symbol))
 }
 

@@ -9,8 +9,27 @@ pub type Fact = cone(Bay) | bare(Bay) | crossed(Symbol, Meaning)
 
 pub type Notes { marks: [Mark; 49] = [:unknown; 49], crossed: [Bool; 24] = [false; 24] }
 
+pub spec fn is_true(fact: Fact, answer: Answer) -> Bool {
+  match fact {
+    :cone(bay) => answer.cones.has(bay)
+    :bare(bay) => not answer.cones.has(bay)
+    :crossed(symbol, meaning) => answer.meaning_of(symbol) != meaning
+  }
+}
+
+// Nothing in the notes is false of the answer.
+pub spec fn agree(notes: Notes, answer: Answer) -> Bool {
+  (every bay: Bay {
+    notes.mark(bay) != if answer.cones.has(bay) { Mark.bare } else { Mark.cone }
+  }) and every symbol: Symbol { notes.allows(symbol, answer.meaning_of(symbol)) }
+}
+
 // What's known before any thinking: where no cone can stand, and which meanings aren't on offer.
 pub fn Notes.blank(lot: Lot) -> Notes {
+  claim every answer: Answer {
+    if answer.fits(lot) { agree(result, answer) }
+  }
+
   var notes = Notes {}
   for bay in field {
     if not lot.can_hold_cone(bay) { notes.add(:bare(bay)) }
@@ -47,6 +66,10 @@ pub fn Notes.meanings_left(self, symbol: Symbol) -> List<Meaning> {
 
 // A symbol is settled once it has exactly one meaning left.
 pub fn Notes.settled(self, symbol: Symbol) -> Meaning? {
+  claim every meaning: Meaning {
+    (result == meaning) == every other: Meaning { @allows(symbol, other) == (other == meaning) }
+  }
+
   [meaning] = @meanings_left(symbol) else return none
   meaning
 }
@@ -60,11 +83,27 @@ pub fn Notes.has(self, fact: Fact) -> Bool {
 }
 
 pub fn Notes.add(edit self, fact: Fact) {
+  claim every other: Fact {
+    if @has(other) { other == fact or (old self).has(other) }
+  }
+
   match fact {
     :cone(bay) => @set_mark(bay, :cone)
     :bare(bay) => @set_mark(bay, :bare)
     :crossed(symbol, meaning) => @set_allowed(symbol, meaning, false)
   }
+}
+
+pub fn Notes.adding(self, facts: [Fact]) -> Notes {
+  claim every answer: Answer {
+    if agree(self, answer) and (every fact in facts { is_true(fact, answer) }) {
+      agree(result, answer)
+    }
+  }
+
+  var notes = self
+  for fact in facts { notes.add(fact) }
+  notes
 }
 
 // Whether the notes say the opposite of a fact.
@@ -92,6 +131,12 @@ pub fn possible_facts(lot: Lot) -> List<Fact> {
 
 // The answer that the notes give, once every symbol is settled. An unmarked bay counts as bare.
 pub fn Notes.answer(self, lot: Lot) -> Answer? {
+  claim (result is none) == any symbol in lot.symbols() { @settled(symbol) is none }
+  claim if result is some(answer) {
+    answer.cones == @cones(lot)
+      and every symbol in lot.symbols() { @settled(symbol) == answer.meaning_of(symbol) }
+  }
+
   var glossary = [Meaning.adjacent; 6]
   for symbol in lot.symbols() { glossary[Int(symbol)] = try @settled(symbol) }
   Answer { cones: @cones(lot), glossary }

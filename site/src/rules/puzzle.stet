@@ -1,12 +1,22 @@
 // A puzzle is a lot whose signs settle both the glossary and the ground.
 import ./answer { Answer }
-import ./bay { field }
+import ./bay { Bay, field }
 import ./inquiry { Inquiry }
 import ./lot { Lot }
 import ./notes { Notes, possible_facts }
 import ./reasons { Effort }
 
 pub type Puzzle { pub readonly lot: Lot, pub readonly answer: Answer }
+  claim @answer.fits(@lot)
+  claim every other: Answer {
+    if other.fits(@lot) { are_same(other, @answer, @lot) }
+  }
+
+// The same bays have cones, and each symbol on the lot has the same meaning.
+pub spec fn are_same(a: Answer, b: Answer, lot: Lot) -> Bool {
+  (every bay: Bay { a.cones.has(bay) == b.cones.has(bay) })
+    and every sign in lot.signs { a.meaning_of(sign.symbol) == b.meaning_of(sign.symbol) }
+}
 
 // Returns none unless reasoning alone gets all the way to an answer.
 pub fn Puzzle.solve(lot: Lot, effort: Effort) -> Puzzle? {
@@ -18,6 +28,8 @@ pub fn Puzzle.solve(lot: Lot, effort: Effort) -> Puzzle? {
   if answer.fits(lot) { Puzzle { lot, answer } } else { none }
 }
 
+// Every cone has to be placed and every symbol settled, but bare bays may be left unmarked.
 pub fn Puzzle.is_solved_by(self, notes: Notes) -> Bool {
-  notes.answer(@lot) is some(answer) and answer.fits(@lot)
+  @lot.bays().all(bay => (notes.mark(bay) == :cone) == @answer.cones.has(bay))
+    and @lot.symbols().all(symbol => notes.settled(symbol) == @answer.meaning_of(symbol))
 }

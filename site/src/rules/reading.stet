@@ -1,11 +1,15 @@
 // Whether one sign could still come out right, while some of the bays that it looks at are unknown.
-import ./answer { count_clusters }
+import ./answer { Answer, count_clusters }
 import ./bay { Bay, field }
 import ./lot { Meaning, Sign }
-import ./notes { Mark, Notes }
+import ./notes { Mark, Notes, agree }
 
 // A sign is broken if none of the meanings that its symbol has left could give its number.
 pub fn is_broken(notes: Notes, sign: Sign) -> Bool {
+  claim every answer: Answer {
+    if agree(notes, answer) and answer.satisfies(sign) { not result }
+  }
+
   not Meaning.all.any(meaning => {
     notes.allows(sign.symbol, meaning) and could_mean(notes, sign, meaning)
   })
@@ -13,6 +17,11 @@ pub fn is_broken(notes: Notes, sign: Sign) -> Bool {
 
 // Whether the unknown bays could be filled so that this meaning gives the sign's number.
 pub fn could_mean(notes: Notes, sign: Sign, meaning: Meaning) -> Bool {
+  // A meaning is never ruled out while some answer would bear it out.
+  claim every answer: Answer {
+    if agree(notes, answer) and answer.measure(meaning, sign.bay) == sign.number { result }
+  }
+
   match meaning {
     :adjacent => could_count(marks_around(notes, sign.bay), sign.number)
     :line => could_count(marks_in_line(notes, sign.bay), sign.number)
@@ -21,19 +30,42 @@ pub fn could_mean(notes: Notes, sign: Sign, meaning: Meaning) -> Bool {
   }
 }
 
+// The cones are one way to fill in the unknown marks.
+pub spec fn fills(cones: [Bool], marks: [Mark]) -> Bool {
+  cones.size == marks.size and every i, mark in marks {
+    mark != if cones[i] { Mark.bare } else { Mark.cone }
+  }
+}
+
 pub fn marks_around(notes: Notes, bay: Bay) -> List<Mark> {
+  claim every answer: Answer {
+    if agree(notes, answer) { fills(answer.cones_around(bay), result) }
+  }
+
   bay.ring().map(place => if place is some(other) { notes.mark(other) } else { Mark.bare })
 }
 
 pub fn marks_in_line(notes: Notes, bay: Bay) -> List<Mark> {
+  claim every answer: Answer {
+    if agree(notes, answer) { fills(answer.cones_in_line(bay), result) }
+  }
+
   bay.line().map(other => notes.mark(other))
 }
 
 fn could_count(marks: [Mark], number: Int) -> Bool {
+  claim every cones: List<Bool> {
+    if fills(cones, marks) and cones.count(is_cone => is_cone) == number { result }
+  }
+
   marks.count(mark => mark == :cone) <= number <= marks.count(mark => mark != :bare)
 }
 
 fn could_cluster(take ring: List<Mark>, number: Int) -> Bool {
+  claim every cones: List<Bool> {
+    if fills(cones, old ring) and count_clusters(cones) == number { result }
+  }
+
   i = ring.find(:unknown) else return count_clusters(ring.map(mark => mark == :cone)) == number
   ring[i] = :bare
   if could_cluster(copy ring, number) { return true }
@@ -42,6 +74,10 @@ fn could_cluster(take ring: List<Mark>, number: Int) -> Bool {
 }
 
 fn could_be_nearest(notes: Notes, sign: Sign) -> Bool {
+  claim every answer: Answer {
+    if agree(notes, answer) and answer.measure(:distance, sign.bay) == sign.number { result }
+  }
+
   field.all(bay => notes.mark(bay) != :cone or sign.bay.steps_to(bay) >= sign.number)
     and field.any(bay => notes.mark(bay) != :bare and sign.bay.steps_to(bay) == sign.number)
 }

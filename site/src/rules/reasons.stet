@@ -1,8 +1,9 @@
 // Finds why a fact has to be true. Nearly every reason has the same shape: suppose the opposite,
 // and some sign can no longer come out right. Nothing here ever sees an answer.
+import ./answer { Answer }
 import ./bay { Bay, field }
 import ./lot { Lot, Meaning, Sign, Symbol }
-import ./notes { Fact, Notes }
+import ./notes { Fact, Notes, agree, is_true }
 import ./reading { is_broken, looks_at }
 
 pub type Reason =
@@ -17,6 +18,11 @@ pub type Reason =
 pub type Effort = one_sign | two_signs
 
 pub fn find_reason(lot: Lot, notes: Notes, fact: Fact, effort: Effort) -> Reason? {
+  // A fact that has a reason is true in every answer that the signs and the notes allow.
+  claim every answer: Answer {
+    if result is not none and answer.fits(lot) and agree(notes, answer) { is_true(fact, answer) }
+  }
+
   if find_owner(lot, notes, fact) is some(owner) { return :taken(owner) }
 
   supposed = suppose_opposite(notes, fact)
@@ -32,12 +38,20 @@ pub fn find_reason(lot: Lot, notes: Notes, fact: Fact, effort: Effort) -> Reason
 }
 
 fn find_owner(lot: Lot, notes: Notes, fact: Fact) -> Symbol? {
+  claim every answer: Answer {
+    if result is not none and answer.fits(lot) and agree(notes, answer) { is_true(fact, answer) }
+  }
+
   :crossed(symbol, meaning) = fact else return none
   if not lot.symbols().has(symbol) { return none }
   lot.symbols().first_where(other => other != symbol and notes.settled(other) == meaning)
 }
 
 fn suppose_opposite(notes: Notes, fact: Fact) -> Notes {
+  claim every answer: Answer {
+    if agree(notes, answer) and not is_true(fact, answer) { agree(result, answer) }
+  }
+
   var supposed = notes
   match fact {
     :cone(bay) => supposed.add(:bare(bay))
@@ -53,21 +67,35 @@ fn suppose_opposite(notes: Notes, fact: Fact) -> Notes {
 }
 
 fn find_broken(notes: Notes, signs: [Sign]) -> Sign? {
+  claim if result is some(sign) { signs.has(sign) }
+  claim every answer: Answer {
+    if result is some(sign) and agree(notes, answer) { not answer.satisfies(sign) }
+  }
+
   signs.first_where(sign => is_broken(notes, sign))
 }
 
 fn find_pair(lot: Lot, supposed: Notes, first: Sign) -> Reason? {
-  forced = forced_marks(supposed, first)
-  var followed = supposed
-  for fact in forced { followed.add(fact) }
+  claim every answer: Answer {
+    if result is not none and lot.signs.has(first) and answer.fits(lot) {
+      not agree(supposed, answer)
+    }
+  }
 
+  forced = forced_marks(supposed, first)
   affected = lot.signs.filter(sign => forced.any(fact => bears_on(supposed, sign, fact)))
-  second = try find_broken(followed, affected)
+  second = try find_broken(supposed.adding(forced), affected)
   :pair(first, forced.filter(fact => bears_on(supposed, second, fact)), second)
 }
 
 // The marks that one sign insists on, whichever of its remaining meanings is the true one.
 fn forced_marks(notes: Notes, sign: Sign) -> List<Fact> {
+  claim every answer: Answer {
+    if agree(notes, answer) and answer.satisfies(sign) {
+      every fact in result { is_true(fact, answer) }
+    }
+  }
+
   var forced = List<Fact>()
   for bay in field {
     if notes.mark(bay) != :unknown or not may_look_at(notes, sign, bay) { continue }
