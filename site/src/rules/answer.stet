@@ -9,9 +9,13 @@ pub data Answer { cones: List<Bay>, glossary: [Meaning; 6] }
 pub fn Answer.meaning_of(self, symbol: Symbol) -> Meaning { @glossary[Int(symbol)] }
 
 pub fn Answer.fits(self, lot: Lot) -> Bool {
+  @is_allowed(lot) and lot.signs.all(sign => @satisfies(sign))
+}
+
+// The rules that hold whatever the signs' numbers are.
+pub fn Answer.is_allowed(self, lot: Lot) -> Bool {
   @cones.all(cone => lot.can_hold_cone(cone))
     and lot.signs.all(sign => lot.meanings.has(@meaning_of(sign.symbol)))
-    and lot.signs.all(sign => @satisfies(sign))
     and @shares_no_meaning(lot)
 }
 

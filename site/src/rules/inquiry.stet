@@ -3,19 +3,46 @@
 import ./answer { Answer }
 import ./lot { Lot }
 import ./notes { Fact, Notes, agree, is_true, possible_facts }
-import ./reasons { Effort, Reason, find_reason }
+import ./reasons { Effort, Reason, cites_only, find_reason, justifies, list_reasons, respects }
 
 pub data Step { fact: Fact, reason: Reason }
 
-pub type Inquiry { pub readonly lot: Lot, pub readonly notes: Notes }
+// Someone who knew just the earlier facts, and read just the signs that the step cites, would have
+// to accept it.
+pub spec fn follows(lot: Lot, earlier: [Step], step: Step) -> Bool {
+  cites_only(step.reason, lot) and every answer: Answer {
+    if bears_out(answer, lot, earlier) and respects(answer, step.reason) {
+      is_true(step.fact, answer)
+    }
+  }
+}
+
+pub spec fn bears_out(answer: Answer, lot: Lot, steps: [Step]) -> Bool {
+  answer.is_allowed(lot) and every step in steps { is_true(step.fact, answer) }
+}
+
+pub type Inquiry {
+  pub readonly lot: Lot,
+  pub readonly steps: List<Step>,
+  pub readonly notes: Notes,
+}
+  // The steps are an argument with no gaps, and the notes say nothing that it hasn't reached.
+  claim every i, step in @steps { follows(@lot, @steps[..i], step) }
+  claim every answer: Answer {
+    if bears_out(answer, @lot, @steps) { agree(@notes, answer) }
+  }
+  // So the notes are true of any answer that fits.
   claim every answer: Answer {
     if answer.fits(@lot) { agree(@notes, answer) }
   }
 
-pub fn Inquiry.new(lot: Lot) -> Inquiry { Inquiry { lot, notes: Notes.blank(lot) } }
+pub fn Inquiry.new(lot: Lot) -> Inquiry { Inquiry { lot, steps: [], notes: Notes.blank(lot) } }
 
 // Proves as many of these facts as it can, each from the signs and those already proved.
 pub fn Inquiry.pursue(edit self, facts: [Fact], effort: Effort) {
+  claim @lot == old @lot
+  claim every step in @steps { (old @steps).has(step) or facts.has(step.fact) }
+
   loop {
     // Weighing two signs is far slower, so it waits until single signs have nothing left to say.
     if @sweep(facts, :one_sign) { continue }
@@ -25,10 +52,12 @@ pub fn Inquiry.pursue(edit self, facts: [Fact], effort: Effort) {
 
 // Returns whether anything was learned.
 fn Inquiry.sweep(edit self, facts: [Fact], effort: Effort) -> Bool {
+  claim @lot == old @lot
+  claim every step in @steps { (old @steps).has(step) or facts.has(step.fact) }
+
   var has_learned = false
   for fact in facts {
-    if @step_to(fact, effort) is none { continue }
-    @notes.add(fact)
+    if not @learn(fact, effort) { continue }
     has_learned = true
     if effort == :two_signs { break }
   }
@@ -36,12 +65,28 @@ fn Inquiry.sweep(edit self, facts: [Fact], effort: Effort) -> Bool {
   has_learned
 }
 
-// Every new fact that could be proved next.
-pub fn Inquiry.next_steps(self, effort: Effort) -> List<Step> {
-  possible_facts(@lot).filter_map(fact => @step_to(fact, effort))
+fn Inquiry.learn(edit self, fact: Fact, effort: Effort) -> Bool {
+  claim @lot == old @lot
+  claim every step in @steps { (old @steps).has(step) or step.fact == fact }
+
+  if not @is_open(fact) { return false }
+  reason = find_reason(@lot, @notes, fact, effort) else return false
+  @steps.push(Step { fact, reason })
+  @notes.add(fact)
+  true
 }
 
-fn Inquiry.step_to(self, fact: Fact, effort: Effort) -> Step? {
-  if @notes.has(fact) or @notes.denies(fact) { return none }
-  Step { fact, reason: try find_reason(@lot, @notes, fact, effort) }
+// Every step that could be taken next.
+pub fn Inquiry.next_steps(self) -> List<Step> {
+  claim every step in result { justifies(step.reason, step.fact, @lot, @notes) }
+
+  var steps = List<Step>()
+  for fact in possible_facts(@lot) {
+    if not @is_open(fact) { continue }
+    for reason in take list_reasons(@lot, @notes, fact) { steps.push(Step { fact, reason }) }
+  }
+
+  steps
 }
+
+fn Inquiry.is_open(self, fact: Fact) -> Bool { not @notes.has(fact) and not @notes.denies(fact) }

@@ -7,6 +7,13 @@ import ./lot { Lot, Meaning, Symbol }
 pub type Mark = unknown | cone | bare
 pub type Fact = cone(Bay) | bare(Bay) | crossed(Symbol, Meaning)
 
+pub fn Fact.bay(self) -> Bay? {
+  match self {
+    :cone(bay) | :bare(bay) => bay
+    :crossed(_, _) => none
+  }
+}
+
 pub type Notes { marks: [Mark; 49] = [:unknown; 49], crossed: [Bool; 24] = [false; 24] }
 
 pub spec fn is_true(fact: Fact, answer: Answer) -> Bool {
@@ -27,7 +34,7 @@ pub spec fn agree(notes: Notes, answer: Answer) -> Bool {
 // What's known before any thinking: where no cone can stand, and which meanings aren't on offer.
 pub fn Notes.blank(lot: Lot) -> Notes {
   claim every answer: Answer {
-    if answer.fits(lot) { agree(result, answer) }
+    if answer.is_allowed(lot) { agree(result, answer) }
   }
 
   var notes = Notes {}

@@ -14,14 +14,37 @@ pub type Reason =
   // With the opposite, the first sign would force some marks, and they would break the second.
   | pair(first: Sign, forced: List<Fact>, second: Sign)
 
+// The answer gives the right number for each sign that the reason cites.
+pub spec fn respects(answer: Answer, reason: Reason) -> Bool {
+  match reason {
+    :sign(sign) => answer.satisfies(sign)
+    :taken(_) => true
+    :pair(first, _, second) => answer.satisfies(first) and answer.satisfies(second)
+  }
+}
+
+pub spec fn cites_only(reason: Reason, lot: Lot) -> Bool {
+  match reason {
+    :sign(sign) => lot.signs.has(sign)
+    :taken(_) => true
+    :pair(first, _, second) => lot.signs.has(first) and lot.signs.has(second)
+  }
+}
+
+// The notes and the signs that the reason cites are enough for the fact, without any other sign.
+pub spec fn justifies(reason: Reason, fact: Fact, lot: Lot, notes: Notes) -> Bool {
+  cites_only(reason, lot) and every answer: Answer {
+    if answer.is_allowed(lot) and agree(notes, answer) and respects(answer, reason) {
+      is_true(fact, answer)
+    }
+  }
+}
+
 // How many signs one reason may weigh together.
 pub type Effort = one_sign | two_signs
 
 pub fn find_reason(lot: Lot, notes: Notes, fact: Fact, effort: Effort) -> Reason? {
-  // A fact that has a reason is true in every answer that the signs and the notes allow.
-  claim every answer: Answer {
-    if result is not none and answer.fits(lot) and agree(notes, answer) { is_true(fact, answer) }
-  }
+  claim if result is some(reason) { justifies(reason, fact, lot, notes) }
 
   if find_owner(lot, notes, fact) is some(owner) { return :taken(owner) }
 
@@ -37,9 +60,22 @@ pub fn find_reason(lot: Lot, notes: Notes, fact: Fact, effort: Effort) -> Reason
   none
 }
 
+// Like find_reason, but it lists every sign that would do alone, so that a hint can pick the
+// clearest.
+pub fn list_reasons(lot: Lot, notes: Notes, fact: Fact) -> List<Reason> {
+  claim every reason in result { justifies(reason, fact, lot, notes) }
+
+  first = find_reason(lot, notes, fact, :two_signs) else return []
+  if first is not :sign(_) { return [first] }
+  supposed = suppose_opposite(notes, fact)
+  lot.signs.filter(sign => is_broken(supposed, sign)).map(sign => Reason.sign(sign))
+}
+
 fn find_owner(lot: Lot, notes: Notes, fact: Fact) -> Symbol? {
   claim every answer: Answer {
-    if result is not none and answer.fits(lot) and agree(notes, answer) { is_true(fact, answer) }
+    if result is not none and answer.is_allowed(lot) and agree(notes, answer) {
+      is_true(fact, answer)
+    }
   }
 
   :crossed(symbol, meaning) = fact else return none
@@ -76,10 +112,9 @@ fn find_broken(notes: Notes, signs: [Sign]) -> Sign? {
 }
 
 fn find_pair(lot: Lot, supposed: Notes, first: Sign) -> Reason? {
+  claim if result is some(reason) and lot.signs.has(first) { cites_only(reason, lot) }
   claim every answer: Answer {
-    if result is not none and lot.signs.has(first) and answer.fits(lot) {
-      not agree(supposed, answer)
-    }
+    if result is some(reason) and respects(answer, reason) { not agree(supposed, answer) }
   }
 
   forced = forced_marks(supposed, first)
