@@ -9,5 +9,5 @@ pub fn at(name: Str) -> Bay {
 pub fn bays(names: Str) -> List<Bay> { names.words().list().map(name => at(name)) }
 
 pub fn lot_of(plan: Str, meanings: [Meaning] = Meaning.all) -> Lot {
-  Lot.from_plan(plan, meanings) else panic("The plan can't be read.")
+  Lot.from_plan(plan.replace(" / ", "\n"), meanings) else panic("The plan can't be read.")
 }

@@ -43,10 +43,10 @@ pub fn Lot.without(self, worn: Sign) -> Lot {
   Lot { ..self, signs: @signs.filter(sign => sign != worn) }
 }
 
-// Reads a plan such as "A2 . / . P0", which has a word for each bay and a slash between rows. A
-// sign is its symbol's letter and then its number.
+// Reads a plan, which has a line for each row and a word for each bay. That's a dot, or else a
+// symbol's letter and a number, such as A2.
 pub fn Lot.from_plan(plan: Str, meanings: [Meaning]) -> Lot? {
-  rows = plan.split('/').list()
+  rows = plan.lines()
   side = try Side.of(rows.size)
   if rows.any(row => row.words().list().size != side) { return none }
 
@@ -67,5 +67,5 @@ fn read_sign(word: Str, bay: Bay) -> Sign? {
 pub fn Lot.plan(self) -> Text {
   words =
     @bays().map(bay => @sign_at(bay).map(sign => "{sign.symbol.letter}{sign.number}") else ".")
-  words.chunks(@side).map(row => row.join(" ")).join(" / ")
+  words.chunks(@side).map(row => row.join(" ")).join("\n")
 }
