@@ -1,0 +1,25 @@
+// Steps and questions that the page tests share.
+import test_tabs { BrowserTab, css }
+
+pub fn click_bays(tab: BrowserTab, names: Str) {
+  for name in names.words() { tab.click(css("#bay-{name}")) }
+}
+
+// Reads the lot back from what's drawn in it, with ^ for a cone and x for a chalk cross.
+pub fn drawn_lot(tab: BrowserTab) -> Text {
+  letters = tab.texts(css(".letters span"))
+  var rows = List<Text>()
+  for row in 1..=letters.size {
+    rows.push(letters.map(letter => drawn_bay(tab, "#bay-{letter}{row}")).join(" "))
+  }
+
+  rows.join(" / ")
+}
+
+fn drawn_bay(tab: BrowserTab, bay: Str) -> Text {
+  if tab.count(css("{bay} .cone")) > 0 { return "^" }
+  if tab.count(css("{bay} .chalk-cross")) > 0 { return "x" }
+  if tab.count(css("{bay} .glyph")) == 0 { return "." }
+  letter = tab.attribute(css("{bay} .glyph"), "data-symbol") else "?"
+  "{letter}{tab.texts(css("{bay} text"))[0]}"
+}

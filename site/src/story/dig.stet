@@ -1,0 +1,39 @@
+// A dig names one puzzle.
+import ../rules/lot { Lot }
+import ../rules/puzzle { Puzzle }
+import ./sites { sites }
+
+pub const site_count = 12
+
+pub type SiteNumber = Int where 1 <= it <= site_count
+pub type Dig = site(SiteNumber)
+
+pub fn Dig.puzzle(self) -> Puzzle {
+  match self {
+    :site(number) => {
+      site = sites[number - 1]
+      lot = Lot.from_plan(site.plan, site.meanings) else panic("A site's plan is misspelled.")
+      Puzzle.solve(lot, :two_signs) else panic("A site's signs don't settle it.")
+    }
+  }
+}
+
+pub fn Dig.name(self) -> Text {
+  match self {
+    :site(number) => sites[number - 1].name
+  }
+}
+
+pub fn Dig.caption(self) -> Text {
+  match self {
+    :site(number) => "Site {number} of {site_count}"
+  }
+}
+
+pub fn Dig.advice(self) -> Text {
+  match self {
+    :site(number) => sites[number - 1].advice
+  }
+}
+
+expect sites.size == site_count

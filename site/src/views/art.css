@@ -1,0 +1,32 @@
+.paint-arrow { color: #f4f0e4 }
+.paint-parking { color: #ffd84d }
+.paint-wheelchair { color: #86c8ff }
+.paint-bicycle { color: #8fe3a2 }
+.paint-charger { color: #ffa9c9 }
+.paint-diamond { color: #c9b2ff }
+
+.paint text {
+  fill: currentColor;
+  font: 700 47px var(--font-road);
+  text-anchor: middle;
+}
+.paint text.long { font-size: 34px }
+
+.glyph {
+  fill: none;
+  stroke: currentColor;
+  stroke-width: 10;
+  stroke-linecap: round;
+  stroke-linejoin: round;
+}
+.glyph .solid { fill: currentColor; stroke: none }
+.glyph .thick { stroke-width: 16; stroke-linecap: square; stroke-linejoin: miter }
+.glyph .thin { stroke-width: 7 }
+
+.chalk-cross {
+  fill: none;
+  stroke: var(--paint);
+  stroke-width: 4;
+  stroke-linecap: round;
+  opacity: 0.5;
+}

@@ -1,0 +1,45 @@
+// The small drawings. Each fits a square that's 100 units wide, and goes inside an <svg>.
+import ../rules/lot { Sign, Symbol }
+
+pub view Cone() {
+  <g class="cone">
+    <ellipse cx="54" cy="83" rx="36" ry="8" fill="#000" opacity="0.35"/>
+    <path d="M16 78l10-10h48l10 10v5H16z" fill="#a83c06"/>
+    <path d="M16 78l10-10h48l10 10z" fill="#e05a10"/>
+    <path d="M45 15q5-3 10 0l15 56q-20 9-40 0z" fill="#ff7d26"/>
+    <path d="M41.2 29q8.8 3.5 17.6 0l3 11q-11.8 5-23.6 0z" fill="#fff8ea"/>
+    <path d="M35.9 49q14.1 6 28.2 0l2.4 9q-16.5 7.5-33 0z" fill="#fff8ea"/>
+    <path d="M52 13.7l3 1.3l15 56q-6 2.7-12 3.8z" fill="#5a1c00" opacity="0.2"/>
+  </g>
+}
+
+pub view ChalkCross() {
+  <path class="chalk-cross" d="M39 38q12 11 22 24M62 39q-13 10-23 22"/>
+}
+
+pub view PaintedSign(sign: Sign) {
+  <g class="paint paint-{sign.symbol.name}">
+    <g transform="translate(5 23) scale(0.54)"><Glyph symbol={sign.symbol}/></g>
+    <text x="75" y="67" class.long={sign.number > 9}>"{sign.number}"</text>
+  </g>
+}
+
+pub view Glyph(symbol: Symbol) {
+  <g class="glyph paint-{symbol.name}" data-symbol={symbol.letter}>
+    match symbol {
+      :arrow => <path class="solid" d="M50 4l30 44H60v48H40V48H20z"/>
+      :parking => <path class="thick" d="M30 88V13h23a22 22 0 0 1 0 44H30"/>
+      :wheelchair => {
+        <circle class="solid" cx="40" cy="12" r="10"/>
+        <path d="M41 28l3 31h27l11 26l10-4M43 42h22M27 44a26 26 0 1 0 38 31"/>
+      }
+      :bicycle => {
+        <circle class="thin" cx="21" cy="64" r="17"/>
+        <circle class="thin" cx="79" cy="64" r="17"/>
+        <path class="thin" d="M21 64l17-27h32L50 64zM50 64L34 26m-7 0h15M79 64L65 21h11"/>
+      }
+      :charger => <path class="solid" d="M64 2L18 57h27L36 98l46-58H55z"/>
+      :diamond => <path d="M50 7l29 43l-29 43l-29-43z"/>
+    }
+  </g>
+}

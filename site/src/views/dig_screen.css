@@ -1,0 +1,25 @@
+.dig {
+  display: grid;
+  grid-template-columns: minmax(0, 34rem);
+  grid-template-areas: "header" "ground" "desk";
+  justify-content: center;
+  gap: 0.85rem 2.5rem;
+  padding: 1rem 0.75rem 2rem;
+  outline: none;
+}
+
+header { grid-area: header }
+.ground { grid-area: ground }
+
+h1 { margin: 0.1rem 0 0.3rem; font-size: clamp(1.6rem, 3vw, 2.1rem); font-weight: 400; line-height: 1.1 }
+.brief { font: 1.05rem/1.35 var(--font-serif) }
+
+@media (min-width: 56rem) {
+  .dig {
+    grid-template:
+      "ground header" auto
+      "ground desk" 1fr
+      / minmax(20rem, min(42rem, 100dvh - 10rem)) minmax(29rem, 35rem);
+    padding: 1.25rem 1.5rem 1rem;
+  }
+}
