@@ -22,6 +22,8 @@
 
 body { min-height: 100dvh; background: url(/grit.svg), var(--background) }
 
+h2, h3 { margin: 0; font-family: var(--font-serif) }
+
 .eyebrow {
   color: var(--primary-text);
   font: 700 0.72rem/1.4 var(--font-road);

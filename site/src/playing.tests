@@ -1,5 +1,6 @@
 // Steps and questions that the page tests share.
 import test_tabs { BrowserTab, css }
+import ./rules/bay { field }
 
 pub fn click_bays(tab: BrowserTab, names: Str) {
   for name in names.words() { tab.click(css("#bay-{name}")) }
@@ -22,4 +23,16 @@ fn drawn_bay(tab: BrowserTab, bay: Str) -> Text {
   if tab.count(css("{bay} .glyph")) == 0 { return "." }
   letter = tab.attribute(css("{bay} .glyph"), "data-symbol") else "?"
   "{letter}{tab.texts(css("{bay} text"))[0]}"
+}
+
+pub fn cross_off(tab: BrowserTab, symbol: Str, meaning: Str) {
+  tab.click("Cross off {meaning} for the {symbol}")
+}
+
+pub fn note(tab: BrowserTab) -> Text { tab.texts(css(".notebook p")).join(" ") }
+
+// The names of the bays that have a class, in reading order.
+pub fn bays_with(tab: BrowserTab, class_name: Str) -> Text {
+  names = field.map(bay => bay.name())
+  names.filter(name => tab.count(css("#bay-{name}.{class_name}")) > 0).join(" ")
 }

@@ -6,7 +6,7 @@ pub table Symbol | letter: Str | title: Str {
   parking        | "P"         | "Ladle"
   wheelchair     | "W"         | "Throne"
   bicycle        | "B"         | "Spectacles"
-  charger        | "C"         | "Thunderbolt"
+  charger        | "C"         | "Serpent"
   diamond        | "D"         | "Jewel"
 }
 

@@ -30,3 +30,5 @@
   stroke-linecap: round;
   opacity: 0.5;
 }
+
+.tile { flex: none; width: 2.2rem; border-radius: 4px; background: var(--asphalt) }

@@ -1,4 +1,4 @@
-// The small drawings. Each fits a square that's 100 units wide, and goes inside an <svg>.
+// The small drawings. Each fits a square that's 100 units wide.
 import ../rules/lot { Sign, Symbol }
 
 pub view Cone() {
@@ -42,4 +42,9 @@ pub view Glyph(symbol: Symbol) {
       :diamond => <path d="M50 7l29 43l-29 43l-29-43z"/>
     }
   </g>
+}
+
+// A symbol on its own scrap of asphalt, to stand in a line of text.
+pub view Tile(symbol: Symbol) {
+  <svg class="tile" viewBox="-20 -20 140 140" aria-hidden="true"><Glyph symbol={symbol}/></svg>
 }

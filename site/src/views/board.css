@@ -51,6 +51,8 @@
 .is-unknown { background-color: #c4a87566 }
 .is-cone { background-color: #c2470a66 }
 .has-sign { cursor: help }
+.spent svg { opacity: 0.45 }
+.broken { background-color: #8f1414; box-shadow: inset 0 0 0 3px #ff6b5e }
 
 @media (hover: hover) {
   .is-unknown:hover { background-color: #c4a87590 }

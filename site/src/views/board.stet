@@ -2,6 +2,8 @@
 import ../rules/bay { Bay, column_letter }
 import ../rules/lot { Sign }
 import ../rules/notes { Mark }
+import ../rules/reading { is_broken }
+import ../rules/standing { is_spent }
 import ../session
 import ./art { ChalkCross, Cone, PaintedSign }
 
@@ -15,10 +17,15 @@ pub view Board(play: session.game) {
     </div>
     <div class="lot" role="group" aria-label="The lot">
       for bay in play.lot.bays() key bay.name() {
+        sign = play.lot.sign_at(bay)
         <BayButton
           bay={bay}
-          sign={play.lot.sign_at(bay)}
+          sign={sign}
           mark={play.notes.mark(bay)}
+          class.broken={sign is some(painted) and is_broken(play.notes, painted)}
+          class.spent={
+            sign is some(painted) and is_spent(play.notes, painted) and not play.is_solved
+          }
           on.click={play.toggle_mark(bay, :cone)}
         />
       }

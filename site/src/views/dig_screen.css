@@ -10,6 +10,8 @@
 
 header { grid-area: header }
 .ground { grid-area: ground }
+.desk { grid-area: desk }
+.ground, .desk { display: flex; flex-direction: column; gap: 0.75rem }
 
 h1 { margin: 0.1rem 0 0.3rem; font-size: clamp(1.6rem, 3vw, 2.1rem); font-weight: 400; line-height: 1.1 }
 .brief { font: 1.05rem/1.35 var(--font-serif) }

@@ -2,6 +2,8 @@
 import ../session
 import ../story/dig { Dig }
 import ./board { Board }
+import ./glossary { Glossary }
+import ./notebook { Notebook }
 
 pub view DigScreen(dig: Dig) {
   live play = session.game(dig)
@@ -17,5 +19,9 @@ pub view DigScreen(dig: Dig) {
       </p>
     </header>
     <div class="ground"><Board play={@play}/></div>
+    <div class="desk">
+      <Glossary play={@play}/>
+      <Notebook play={@play} advice={dig.advice()}/>
+    </div>
   </main>
 }

@@ -1,0 +1,24 @@
+// Phrases that the glossary, the hints and the labels share.
+import ../rules/lot { Meaning, Sign }
+import ../rules/standing { Trouble }
+
+pub table definition(meaning: Meaning) -> Str {
+  :adjacent => "Cones in the eight bays around it"
+  :line     => "Cones anywhere in its row and column"
+  :clusters => "Groups, joined by sides, in the eight bays around it"
+  :distance => "Steps to the nearest cone, never diagonal"
+}
+
+pub fn describe_trouble(trouble: Trouble) -> Text {
+  match trouble {
+    :no_meaning(symbol) => "The {symbol.title} must mean something. Bring back a meaning."
+    :shared(a, b, meaning) => "The {a.title} and the {b.title} can’t both mean {quoted(meaning)}."
+    :broken(sign) => "With these marks, no meaning that you’ve left suits {sign_name(sign)}."
+  }
+}
+
+pub fn sign_name(sign: Sign) -> Text {
+  "the {sign.symbol.title} {sign.number} at {sign.bay.name()}"
+}
+
+pub fn quoted(meaning: Meaning) -> Text { "“{meaning.title}”" }

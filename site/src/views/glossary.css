@@ -1,0 +1,73 @@
+.glossary {
+  display: grid;
+  grid-template-columns: 8.2rem repeat(var(--meanings), minmax(0, 1fr));
+  column-gap: 0.3rem;
+  padding: 0.9rem 0.9rem 0.3rem;
+  border: 1px solid var(--rule);
+  border-radius: 3px;
+  background: var(--paper);
+  box-shadow: 0 2px 6px #3a260c1f;
+}
+
+h2 { font-size: 1.35rem; font-weight: 400 }
+header p, .key p { color: var(--muted-foreground); font-size: 0.75rem; line-height: 1.25 }
+header p { margin-top: 0.2rem; padding-right: 0.5rem; font-size: 0.8rem }
+
+.key, .entry { display: grid; grid-template-columns: subgrid }
+.key { grid-column: 2 / -1; margin: 0; padding: 0 0 0.6rem; list-style: none }
+.key li { display: flex; flex-direction: column; align-items: center; gap: 0.3rem; margin: 0; text-align: center }
+.key p { max-width: 8rem }
+.key b { display: block; color: var(--foreground) }
+
+.entry { grid-column: 1 / -1; align-items: center; padding: 0.3rem 0; border-top: 1px solid var(--rule) }
+h3 { display: flex; align-items: center; gap: 0.5rem; font-size: 1rem; font-weight: 700 }
+
+.meaning {
+  position: relative;
+  justify-self: center;
+  justify-content: center;
+  width: min(100%, 7rem);
+  min-height: 2.4rem;
+  padding: 0;
+  border: 1px solid var(--rule);
+  border-radius: 4px;
+  font: italic 1.05rem var(--font-serif);
+  text-align: center;
+  white-space: nowrap;
+  cursor: pointer;
+}
+.meaning:hover { border-color: var(--muted-foreground) }
+.meaning[aria-pressed="true"] { border-color: transparent; background: none; color: var(--muted-foreground) }
+
+/* A meaning is struck out in red pencil, and the last one left is ringed in blue. */
+.meaning::after {
+  content: "";
+  position: absolute;
+  inset: 50% 10% auto;
+  border-top: 2px solid var(--red-ink);
+  rotate: -7deg;
+  scale: 0 1;
+  transition: scale 0.15s;
+}
+.meaning[aria-pressed="true"]::after { scale: 1 }
+.meaning.settled {
+  border: 2px solid var(--blue-ink);
+  border-radius: 52% 46% 55% 45% / 58% 50% 50% 44%;
+  color: var(--blue-ink);
+}
+
+@media (max-width: 34rem) {
+  .glossary { grid-template-columns: 3.7rem repeat(var(--meanings), minmax(0, 1fr)); padding-inline: 0.6rem }
+  header { grid-column: 1 / -1; margin-bottom: 0.5rem }
+  h3 { flex-direction: column; gap: 0; font-size: 0.68rem }
+  .meaning { font-size: 0.95rem }
+  .key {
+    order: 1;
+    grid-column: 1 / -1;
+    grid-template-columns: 1fr 1fr;
+    gap: 0.6rem;
+    padding-top: 0.7rem;
+    border-top: 1px solid var(--rule);
+  }
+  .key li { flex-direction: row; align-items: start; gap: 0.45rem; text-align: left }
+}

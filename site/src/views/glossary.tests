@@ -1,0 +1,38 @@
+import test_tabs { css, open_tab }
+import ../playing { bays_with, click_bays, cross_off, note }
+
+with test_tabs
+
+test "the glossary lists the lot's symbols, and its examples have the right numbers" {
+  tab = open_tab("/sites/5")
+  expect tab.texts(css(".entry h3")) == ["Ladle", "Throne", "Spectacles"]
+  expect tab.texts(css(".key b")) == ["adjacent", "in line", "clusters", "distance"]
+  expect tab.texts(css(".example text")) == ["3", "3", "2", "2"]
+}
+
+test "the last meaning left is ringed, and a crossing can be taken back" {
+  tab = open_tab("/")
+  cross_off(tab, "Spear", "adjacent")
+  expect tab.texts(css(".meaning[aria-pressed=true]")) == ["adjacent"]
+  expect tab.texts(css(".settled")) == ["in line"]
+  cross_off(tab, "Spear", "adjacent")
+  expect tab.count(css(".settled")) == 0
+}
+
+test "a glossary that breaks the rules draws an objection" {
+  tab = open_tab("/")
+  cross_off(tab, "Spear", "adjacent")
+  cross_off(tab, "Ladle", "adjacent")
+  expect note(tab) == "The Spear and the Ladle can’t both mean “in line”."
+  cross_off(tab, "Ladle", "in line")
+  expect note(tab) == "The Ladle must mean something. Bring back a meaning."
+}
+
+test "a sign objects only once the player's own glossary leaves it no way out" {
+  tab = open_tab("/")
+  click_bays(tab, "A1")
+  expect bays_with(tab, "broken") == ""
+  cross_off(tab, "Spear", "adjacent")
+  expect bays_with(tab, "broken") == "C1"
+  expect note(tab) == "With these marks, no meaning that you’ve left suits the Spear 0 at C1."
+}

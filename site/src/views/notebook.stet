@@ -1,0 +1,27 @@
+// The note beside the lot, which says whatever matters most just now.
+import ../rules/standing { is_ground_marked }
+import ../session
+import ../story/wording { describe_trouble }
+
+pub view Notebook(play: session.game, advice: Str) {
+  <div class="notebook" role="status">
+    if play.is_solved {
+      <Note title="Restored">"Every cone is back in its place."</Note>
+    } else if play.trouble is some(trouble) {
+      <Note title="Objection" class="objection">{describe_trouble(trouble)}</Note>
+    } else if is_ground_marked(play.lot, play.notes) {
+      <Note title="Nearly there">
+        "Every bay is marked. Now leave each symbol with just one meaning."
+      </Note>
+    } else {
+      <Note title="Field note">{advice}</Note>
+    }
+  </div>
+}
+
+view Note(title: Str, children: view(), ...section) {
+  <section ...>
+    <h2 class="eyebrow">{title}</h2>
+    <p>children()</p>
+  </section>
+}
