@@ -1,4 +1,5 @@
 // The page's frame and its addresses.
+import widgets/tooltips
 import ./story/dig { SiteNumber }
 import ./views/art { Cone }
 import ./views/dig_screen { DigScreen }
@@ -11,6 +12,7 @@ view Frame(children: view()) {
     </a>
   </header>
   children()
+  <tooltips.Tooltips/>
 }
 
 view Home() at "/" in Frame { <DigScreen dig={:site(1)}/> }

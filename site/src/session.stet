@@ -1,23 +1,77 @@
 // The state of one dig while it's being played.
+import extra/undo { History }
 import ./rules/bay { Bay }
 import ./rules/lot { Meaning, Symbol }
 import ./rules/notes { Mark, Notes }
 import ./rules/standing { find_trouble }
+import ./rules/stroke { Stroke }
 import ./story/dig { Dig }
 
 pub helper game(dig: Dig) {
   pub live puzzle = dig.puzzle()
   pub live lot = @puzzle.lot
   pub var notes = Notes.blank(@lot)
+  pub live is_blank = @notes == Notes.blank(@lot)
   pub live is_solved = @puzzle.is_solved_by(@notes)
   pub live trouble = find_trouble(@lot, @notes)
 
-  pub fn toggle_meaning(symbol: Symbol, meaning: Meaning) {
-    @notes.set_allowed(symbol, meaning, not @notes.allows(symbol, meaning))
+  pub var tool = Mark.cone
+  var stroke: Stroke? = none
+
+  var history = History<Notes>.new()
+  pub live can_undo = @history.can_undo()
+  pub live can_redo = @history.can_redo()
+
+  pub fn choose_tool(mark: Mark) { @tool = mark }
+
+  pub fn begin_stroke(bay: Bay, mark: Mark) {
+    end_stroke()
+    if @is_solved or not @lot.can_hold_cone(bay) { return }
+    begun = Stroke(@notes, bay, mark)
+    take_step(begun.painted(@notes, @lot, bay))
+    @stroke = begun
   }
 
-  pub fn toggle_mark(bay: Bay, mark: Mark) {
-    if not @lot.can_hold_cone(bay) { return }
-    @notes.set_mark(bay, if @notes.mark(bay) == mark { :unknown } else { mark })
+  // The rest of a stroke adds nothing to the history, so one Undo takes back all of it.
+  pub fn continue_stroke(bay: Bay) {
+    current = @stroke else return
+    if @is_solved or bay == current.at { return }
+    write(current.painted(@notes, @lot, bay))
+    @stroke = Stroke { ..current, at: bay }
   }
+
+  pub fn end_stroke() { @stroke = none }
+
+  pub fn toggle_mark(bay: Bay, mark: Mark) {
+    begin_stroke(bay, mark)
+    end_stroke()
+  }
+
+  pub fn toggle_meaning(symbol: Symbol, meaning: Meaning) {
+    var changed = copy @notes
+    changed.set_allowed(symbol, meaning, not @notes.allows(symbol, meaning))
+    take_step(changed)
+  }
+
+  pub fn start_over() { take_step(Notes.blank(@lot)) }
+
+  pub fn undo() {
+    end_stroke()
+    var earlier = copy @notes
+    if @history.undo(edit earlier) { write(earlier) }
+  }
+
+  pub fn redo() {
+    end_stroke()
+    var later = copy @notes
+    if @history.redo(edit later) { write(later) }
+  }
+
+  fn take_step(changed: Notes) {
+    end_stroke()
+    @history.record(@notes)
+    write(changed)
+  }
+
+  fn write(changed: Notes) { @notes = changed }
 }

@@ -25,7 +25,7 @@
 
 .chalk-cross {
   fill: none;
-  stroke: var(--paint);
+  stroke: currentColor;
   stroke-width: 4;
   stroke-linecap: round;
   opacity: 0.5;

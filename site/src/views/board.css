@@ -27,6 +27,7 @@
   display: grid;
   grid-template: repeat(var(--side), minmax(0, 1fr)) / repeat(var(--side), minmax(0, 1fr));
   aspect-ratio: 1;
+  touch-action: pinch-zoom;
   background: url(/grit.svg), var(--asphalt);
   box-shadow: 0 0 0 2px #1c1d20, 0 4px 12px #0007;
 }
@@ -40,6 +41,7 @@
   border: 1px solid #f4f0e433;
   border-radius: 0;
   background: transparent;
+  color: var(--paint);
   cursor: pointer;
   transition: background-color 0.15s;
   -webkit-tap-highlight-color: transparent;

@@ -1,15 +1,31 @@
 // The screen on which a dig is played.
+import widgets/shortcuts
 import ../session
 import ../story/dig { Dig }
 import ./board { Board }
+import ./commands { Action, commands }
 import ./glossary { Glossary }
 import ./notebook { Notebook }
+import ./tools { Tools }
 
 pub view DigScreen(dig: Dig) {
   live play = session.game(dig)
+  var listener = shortcuts.Listener()
+
+  fn run(command: Action) {
+    match command {
+      :cone_tool => @play.choose_tool(:cone)
+      :bare_tool => @play.choose_tool(:bare)
+      :undo => @play.undo()
+      :redo => @play.redo()
+    }
+  }
 
   <title>"{dig.name()} · Signs of the Road Age"</title>
-  <main class="dig">
+  <main
+    class="dig"
+    on.keydown={if @listener.press(event, commands) is some(command) { run(command) }}
+  >
     <header>
       <p class="eyebrow">{dig.caption()}</p>
       <h1>{dig.name()}</h1>
@@ -18,7 +34,7 @@ pub view DigScreen(dig: Dig) {
         "each symbol counts has been forgotten."
       </p>
     </header>
-    <div class="ground"><Board play={@play}/></div>
+    <div class="ground"><Board play={@play}/><Tools play={@play}/></div>
     <div class="desk">
       <Glossary play={@play}/>
       <Notebook play={@play} advice={dig.advice()}/>

@@ -1,0 +1,46 @@
+// A stroke is one press and drag over the lot. It changes only the bays that were like the one
+// where it began, so sweeping a row bare doesn't knock over the cones in it.
+import ./bay { Bay }
+import ./lot { Lot }
+import ./notes { Mark, Notes }
+
+pub data Stroke { from: Mark, to: Mark, at: Bay }
+
+// A stroke that begins on its own kind of mark rubs that kind out.
+pub fn Stroke.new(notes: Notes, at: Bay, tool: Mark) -> Stroke {
+  from = notes.mark(at)
+  Stroke { from, to: if from == tool { :unknown } else { tool }, at }
+}
+
+pub fn Stroke.painted(self, notes: Notes, lot: Lot, end: Bay) -> Notes {
+  claim every bay: Bay {
+    result.mark(bay) == notes.mark(bay) or (lot.can_hold_cone(bay) and notes.mark(bay) == @from)
+  }
+
+  var painted = notes
+  for bay in path(@at, end) {
+    if lot.can_hold_cone(bay) and notes.mark(bay) == @from { painted.set_mark(bay, @to) }
+  }
+
+  painted
+}
+
+// A quick hand crosses several bays between two of the pointer's reports.
+fn path(start: Bay, end: Bay) -> List<Bay> {
+  (across, down) = (end.column - start.column, end.row - start.row)
+  length = max(1, max(across.abs(), down.abs()))
+  List.filled_by(length + 1, i => Bay {
+    column: start.column + nearest(across * i, length),
+    row: start.row + nearest(down * i, length),
+  })
+}
+
+fn nearest(numerator: Int, denominator: Int) -> Int {
+  (2 * numerator + denominator).floor_div(2 * denominator)
+}
+
+test "a path joins its ends without a gap" (start: Bay, end: Bay) {
+  bays = path(start, end)
+  expect bays.first() == start and bays.last() == end
+  for i in 1..bays.size { expect start == end or bays[i].ring().has(bays[i - 1]) }
+}

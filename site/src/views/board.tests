@@ -1,0 +1,97 @@
+import test_tabs { BrowserTab, css, open_blank_tab, open_tab }
+import ../playing { bays_with, click_bays, cross_off, drawn_lot }
+
+with test_tabs
+
+const untouched = ". . A0 . / . . . . / . P3 P4 . / . . . A4"
+
+fn point(tab: BrowserTab, name: Str) { tab.point_at(css("#bay-{name}"), 20.0, 20.0) }
+
+test "a click makes the chosen mark, and a right click makes the other" {
+  tab = open_tab("/")
+  tab.right_click(css("#bay-A1"))
+  tab.click("Bare")
+  click_bays(tab, "B1")
+  tab.right_click(css("#bay-A2"))
+  expect drawn_lot(tab) == "x x A0 . / ^ . . . / . P3 P4 . / . . . A4"
+}
+
+test "a quick drag marks every bay that it crosses, spares cones and signs, and is one step" {
+  tab = open_tab("/")
+  click_bays(tab, "B2")
+  tab.click("Bare")
+  point(tab, "A2")
+  tab.pointer_down()
+  point(tab, "D2")
+  point(tab, "D4")
+  tab.pointer_up()
+  point(tab, "A4")
+  swept = ". . A0 . / x ^ x x / . P3 P4 x / . . . A4"
+  expect drawn_lot(tab) == swept
+  tab.click("Undo")
+  expect drawn_lot(tab) == ". . A0 . / . ^ . . / . P3 P4 . / . . . A4"
+  tab.click("Redo")
+  expect drawn_lot(tab) == swept
+}
+
+test "a drag ends when it leaves the lot" {
+  tab = open_tab("/")
+  point(tab, "D1")
+  tab.pointer_down()
+  tab.point_at(css("h1"), 5.0, 5.0)
+  tab.pointer_up()
+  point(tab, "A2")
+  expect drawn_lot(tab) == ". . A0 ^ / . . . . / . P3 P4 . / . . . A4"
+}
+
+test "Undo in the middle of a drag ends the drag" {
+  tab = open_tab("/")
+  point(tab, "A1")
+  tab.pointer_down()
+  point(tab, "A2")
+  tab.press("ctrl+z")
+  point(tab, "A4")
+  tab.pointer_up()
+  expect drawn_lot(tab) == untouched and tab.is_disabled("Undo")
+}
+
+test "a finger can tap and drag" {
+  tab = open_blank_tab()
+  tab.add_touch_screen()
+  tab.visit("/")
+  tab.tap(css("#bay-D1"))
+  tab.finger_down(css("#bay-A1"), 20.0, 20.0)
+  tab.finger_move(css("#bay-A3"), 20.0, 20.0)
+  tab.cancel_touch()
+  tab.tap(css("#bay-C4"))
+  expect drawn_lot(tab) == "^ . A0 ^ / ^ . . . / ^ P3 P4 . / . . ^ A4"
+}
+
+test "the keyboard moves within the lot, and makes both marks" {
+  tab = open_tab("/")
+  tab.focus(css("#bay-A1"))
+  for key in "left up down enter b right right right right space".words() { tab.press(key) }
+  expect drawn_lot(tab) == ". . A0 . / ^ . . x / . P3 P4 . / . . . A4"
+}
+
+test "starting over clears the ground and the glossary, and can be undone" {
+  tab = open_tab("/")
+  expect tab.is_disabled("Start over")
+  click_bays(tab, "A2")
+  cross_off(tab, "Spear", "adjacent")
+  tab.click("Start over")
+  expect drawn_lot(tab) == untouched and tab.count(css(".settled")) == 0
+  tab.click("Undo")
+  expect bays_with(tab, "is-cone") == "A2" and tab.count(css(".settled")) == 1
+}
+
+test "a sign fades once its meaning is settled and its bays are all marked" {
+  tab = open_tab("/")
+  tab.click("Bare")
+  click_bays(tab, "A1 B1 D1 C2 C4")
+  expect bays_with(tab, "spent") == ""
+  cross_off(tab, "Spear", "adjacent")
+  expect bays_with(tab, "spent") == "C1"
+  click_bays(tab, "C4")
+  expect bays_with(tab, "spent") == ""
+}

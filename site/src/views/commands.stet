@@ -1,0 +1,11 @@
+// The keyboard's shortcuts.
+import widgets/shortcuts { Command }
+
+pub type Action = cone_tool | bare_tool | undo | redo
+
+pub const commands: List<Command<Action>> = [
+  Command { id: :cone_tool, label: "Mark cones", keys: "c" },
+  Command { id: :bare_tool, label: "Mark bare ground", keys: "b" },
+  Command { id: :undo, label: "Undo", keys: "mod+z" },
+  Command { id: :redo, label: "Redo", keys: "mod+shift+z" },
+]
