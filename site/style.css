@@ -30,3 +30,10 @@ h2, h3 { margin: 0; font-family: var(--font-serif) }
   letter-spacing: 0.14em;
   text-transform: uppercase;
 }
+
+.paint-arrow { color: #f4f0e4 }
+.paint-parking { color: #ffd84d }
+.paint-wheelchair { color: #86c8ff }
+.paint-bicycle { color: #8fe3a2 }
+.paint-charger { color: #ffa9c9 }
+.paint-diamond { color: #c9b2ff }

@@ -1,10 +1,3 @@
-.paint-arrow { color: #f4f0e4 }
-.paint-parking { color: #ffd84d }
-.paint-wheelchair { color: #86c8ff }
-.paint-bicycle { color: #8fe3a2 }
-.paint-charger { color: #ffa9c9 }
-.paint-diamond { color: #c9b2ff }
-
 .paint text {
   fill: currentColor;
   font: 700 47px var(--font-road);

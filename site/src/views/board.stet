@@ -6,6 +6,7 @@ import ../rules/reading { is_broken }
 import ../rules/standing { is_spent }
 import ../session
 import ./art { ChalkCross, Cone, PaintedSign }
+import ./chalk { Chalk }
 
 pub view Board(play: session.game) {
   <div class="trench" style.--side={play.lot.side}>
@@ -23,6 +24,7 @@ view Bays(play: session.game) {
   // The Tab key stops at one bay, and the arrow keys move among them.
   var cursor = Bay { column: 0, row: 0 }
   var pointer_id = 0
+  var inspected: Sign? = none
 
   fn press(bay: Bay, pointer: PointerEvent) {
     @pointer_id = pointer.id
@@ -66,11 +68,20 @@ view Bays(play: session.game) {
         play={play}
         bay={bay}
         tabindex={if bay == @cursor { 0 } else { -1 }}
-        on.focus={@cursor = bay}
+        on.focus={
+          @cursor = bay
+          @inspected = play.lot.sign_at(bay)
+        }
+        on.blur={@inspected = none}
+        on.pointerenter={@inspected = play.lot.sign_at(bay)}
+        on.pointerleave={if not event.touch { @inspected = none }}
         on.pointerdown={press(bay, event)}
         on.pointermove={}
         on.click={if event.click_count == 0 { play.toggle_mark(bay, play.tool) }}
       />
+    }
+    if @inspected is some(sign) {
+      <Chalk lot={play.lot} sign={sign} meanings={play.notes.meanings_left(sign.symbol)}/>
     }
   </div>
 }

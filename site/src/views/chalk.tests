@@ -1,0 +1,27 @@
+import test_tabs { BrowserTab, css, open_tab }
+import ../playing { cross_off }
+import ../rules/bay { square }
+
+with test_tabs
+
+// The bays of a 5 by 5 lot that lie under these chalk shapes, as the browser lays them out.
+fn bays_under(tab: BrowserTab, shapes: Str) -> Text {
+  boxes = tab.bounding_boxes(css(".chalk :is({shapes})"))
+  names = square(5).map(bay => bay.name())
+  names
+    .filter(name => boxes.any(box => box.overlaps(tab.bounding_box(css("#bay-{name}")))))
+    .join(" ")
+}
+
+test "pointing at a sign chalks out the meanings that the player has left it" {
+  tab = open_tab("/sites/5")
+  tab.hover("C4, Ladle 2")
+  expect bays_under(tab, ".around") == "B3 C3 D3 B4 C4 D4 B5 C5 D5"
+  expect bays_under(tab, ".across, .down") == "C1 C2 C3 A4 B4 C4 D4 E4 C5"
+  expect bays_under(tab, "circle") == "C2 B3 D3 A4 E4 B5 D5"
+
+  cross_off(tab, "Ladle", "in line")
+  expect tab.count(css(".chalk")) == 0
+  tab.hover("C4, Ladle 2")
+  expect tab.count(css(".chalk rect")) == 1
+}
