@@ -5,7 +5,7 @@ pub table Symbol | letter: Str | title: Str {
   arrow          | "A"         | "Spear"
   parking        | "P"         | "Ladle"
   wheelchair     | "W"         | "Throne"
-  bicycle        | "B"         | "Spectacles"
+  bicycle        | "B"         | "Owl"
   charger        | "C"         | "Serpent"
   diamond        | "D"         | "Jewel"
 }

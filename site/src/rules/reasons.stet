@@ -83,7 +83,7 @@ fn find_owner(lot: Lot, notes: Notes, fact: Fact) -> Symbol? {
   lot.symbols().first_where(other => other != symbol and notes.settled(other) == meaning)
 }
 
-fn suppose_opposite(notes: Notes, fact: Fact) -> Notes {
+pub fn suppose_opposite(notes: Notes, fact: Fact) -> Notes {
   claim every answer: Answer {
     if agree(notes, answer) and not is_true(fact, answer) { agree(result, answer) }
   }

@@ -22,3 +22,8 @@ pub fn sign_name(sign: Sign) -> Text {
 }
 
 pub fn quoted(meaning: Meaning) -> Text { "“{meaning.title}”" }
+
+pub fn listed(items: [Text], conjunction: Str) -> Text {
+  if items.size <= 1 { return items.join("") }
+  "{items[..items.size - 1].join(", ")} {conjunction} {items[items.size - 1]}"
+}

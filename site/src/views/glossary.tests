@@ -5,7 +5,7 @@ with test_tabs
 
 test "the glossary lists the lot's symbols, and its examples have the right numbers" {
   tab = open_tab("/sites/5")
-  expect tab.texts(css(".entry h3")) == ["Ladle", "Throne", "Spectacles"]
+  expect tab.texts(css(".entry h3")) == ["Ladle", "Throne", "Owl"]
   expect tab.texts(css(".key b")) == ["adjacent", "in line", "clusters", "distance"]
   expect tab.texts(css(".example text")) == ["3", "3", "2", "2"]
 }

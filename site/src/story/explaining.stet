@@ -1,0 +1,120 @@
+// Puts a hint into words. They're drawn from what the hint has proved, and never from the player's
+// notes or the answer.
+import ../rules/bay { field }
+import ../rules/hint { Hint }
+import ../rules/lot { Meaning, Sign }
+import ../rules/notes { Fact, Mark, Notes }
+import ../rules/reading { marks_around, marks_in_line }
+import ../rules/reasons { suppose_opposite }
+import ./wording { listed, quoted, sign_name }
+
+// Says where to look, without saying what's to be found.
+pub fn nudge(hint: Hint) -> Text {
+  opening = if hint.is_correction { "One of your notes can’t be right. " } else { "" }
+  opening + match hint.reason {
+    :taken(owner) => "No two symbols share a meaning, and you know what the {owner.title} means."
+    :sign(sign) if hint.facts[0].bay() is none => "Try each meaning on {sign_name(sign)}."
+    :sign(sign) => "See what {sign_name(sign)} says about the ground."
+    :pair(first, _, second) => "Weigh {sign_name(first)} against {sign_name(second)}."
+  }
+}
+
+pub fn explain(hint: Hint) -> Text {
+  known = hint.basis.notes
+  argument = match hint.reason {
+    :taken(owner) => "The {owner.title} means {choices(known.meanings_left(owner))}, and no two symbols share a meaning."
+    :sign(sign) if hint.facts[0] is :crossed(_, meaning) => misfit(known, sign, meaning)
+    :sign(sign) => demand(known, sign, hint.facts.any(fact => fact is :cone(_)))
+    :pair(first, forced, second) => supposition(known, hint.facts[0], first, forced, second)
+  }
+
+  "{argument} So {state(hint.facts)}."
+}
+
+// Why a meaning can't give a sign's number.
+fn misfit(known: Notes, sign: Sign, meaning: Meaning) -> Text {
+  name = sign_name(sign)
+  match meaning {
+    :adjacent => "{miscount(marks_around(known, sign.bay), sign.number)} around {name}."
+    :line => "{miscount(marks_in_line(known, sign.bay), sign.number)} in line with {name}."
+    :clusters =>
+      "The bays around {name} can’t hold exactly {sign.number.with_noun("cluster", "clusters")}."
+    :distance => {
+      nearer =
+        field.first_where(bay => known.mark(bay) == :cone and sign.bay.steps_to(bay) < sign.number)
+      if nearer is some(bay) {
+        return "The cone at {bay.name()} is only {steps(sign.bay.steps_to(bay))} from {name}."
+      }
+
+      "No cone can stand exactly {steps(sign.number)} from {name}."
+    }
+  }
+}
+
+fn miscount(marks: [Mark], number: Int) -> Text {
+  placed = marks.count(mark => mark == :cone)
+  room = marks.count(mark => mark != :bare)
+  if placed > number { return "You’ve already found {cones(placed)}" }
+  if room == 0 { "There’s no room for a cone" } else { "There’s room for only {cones(room)}" }
+}
+
+// What a sign asks of the ground.
+fn demand(known: Notes, sign: Sign, needs_cone: Bool) -> Text {
+  (title, name, number) = (sign.symbol.title, sign_name(sign), sign.number)
+  meaning = known.settled(sign.symbol)
+    else return "So far, the {title} could mean {choices(known.meanings_left(sign.symbol))}. "
+      + "Whichever it is, {name} needs the same thing."
+
+  place = if meaning == :line { "in its row and column" } else { "around it" }
+  need = match meaning {
+    :clusters => "{name} can’t have exactly {number.with_noun("cluster", "clusters")} any other way"
+    :distance if needs_cone =>
+      "the nearest cone to {name} is {steps(number)} away, and just one such bay is free"
+    :distance => "the nearest cone to {name} is {steps(number)} away"
+    _ if needs_cone => "{name} has only just enough room {place}"
+    _ if number == 0 => "{name} allows no cone {place}"
+    _ => "{name} already has {cones(number)} {place}"
+  }
+
+  "The {title} means {quoted(meaning)}: {need}."
+}
+
+fn supposition(known: Notes, fact: Fact, first: Sign, forced: [Fact], second: Sign) -> Text {
+  opposite = match fact {
+    :cone(bay) => state([:bare(bay)])
+    :bare(bay) => state([:cone(bay)])
+    :crossed(symbol, meaning) => "the {symbol.title} means {quoted(meaning)}"
+  }
+
+  supposed = suppose_opposite(known, fact)
+  "Suppose that {opposite}. Then {read_as(supposed, first)} shows that {state(forced)}. "
+    + "But that leaves no way to satisfy {read_as(supposed, second)}."
+}
+
+fn read_as(notes: Notes, sign: Sign) -> Text {
+  "{sign_name(sign)} ({listed(notes.meanings_left(sign.symbol).map(meaning => "{meaning.title}"), "or")})"
+}
+
+fn state(facts: [Fact]) -> Text {
+  if facts is [:crossed(symbol, meaning)] {
+    return "the {symbol.title} doesn’t mean {quoted(meaning)}"
+  }
+
+  clauses = [
+    clause(facts.filter(fact => fact is :cone(_)), "has a cone", "have cones"),
+    clause(facts.filter(fact => fact is :bare(_)), "is bare", "are bare"),
+  ]
+  clauses.filter_map(words => words).join(", and ")
+}
+
+fn clause(facts: [Fact], one: Str, several: Str) -> Text? {
+  if facts.is_empty() { return none }
+  names = facts.filter_map(fact => fact.bay()?.name())
+  "{listed(names, "and")} {if names.size == 1 { one } else { several }}"
+}
+
+fn choices(meanings: [Meaning]) -> Text { listed(meanings.map(quoted), "or") }
+
+fn cones(count: Int) -> Text { count.with_noun("cone", "cones") }
+
+fn steps(count: Int) -> Text { count.with_noun("step", "steps") }
