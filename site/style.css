@@ -25,7 +25,7 @@ body { min-height: 100dvh; background: url(/grit.svg), var(--background) }
 h2, h3 { margin: 0; font-family: var(--font-serif) }
 
 .eyebrow {
-  color: var(--primary-text);
+  color: var(--ink, var(--primary-text));
   font: 700 0.72rem/1.4 var(--font-road);
   letter-spacing: 0.14em;
   text-transform: uppercase;

@@ -1,6 +1,7 @@
 // The state of one dig while it's being played.
 import extra/undo { History }
 import ./rules/bay { Bay }
+import ./rules/hint { Hint, find_hint }
 import ./rules/lot { Meaning, Symbol }
 import ./rules/notes { Mark, Notes }
 import ./rules/standing { find_trouble }
@@ -21,6 +22,11 @@ pub helper game(dig: Dig) {
   var history = History<Notes>.new()
   pub live can_undo = @history.can_undo()
   pub live can_redo = @history.can_redo()
+
+  pub var hint: Hint? = none
+  var is_hint_explained = false
+  pub live explained_hint: Hint? = if @is_hint_explained { @hint } else { none }
+  pub live can_hint = not @is_solved and @trouble is not some(:no_meaning(_))
 
   pub fn choose_tool(mark: Mark) { @tool = mark }
 
@@ -53,6 +59,19 @@ pub helper game(dig: Dig) {
     take_step(changed)
   }
 
+  // The first request says where to look, the second says why, and the third makes the note.
+  pub fn advance_hint() {
+    if not @can_hint { return }
+    if @explained_hint is some(explained) {
+      take_step(explained.applied_to(@notes))
+    } else if @hint is not none {
+      @is_hint_explained = true
+    } else {
+      @hint = find_hint(@lot, @notes)
+      @is_hint_explained = false
+    }
+  }
+
   pub fn start_over() { take_step(Notes.blank(@lot)) }
 
   pub fn undo() {
@@ -73,5 +92,8 @@ pub helper game(dig: Dig) {
     write(changed)
   }
 
-  fn write(changed: Notes) { @notes = changed }
+  fn write(changed: Notes) {
+    @notes = changed
+    if @hint is some(hint) and not (@can_hint and hint.still_applies(changed)) { @hint = none }
+  }
 }

@@ -5,7 +5,8 @@ import ./answer { Answer }
 import ./inquiry { Inquiry, Step }
 import ./lot { Lot }
 import ./notes { Fact, Notes, is_true, possible_facts }
-import ./reasons { Reason, justifies }
+import ./reasons { Reason, justifies, suppose_opposite }
+import ./bay { Bay }
 
 pub data Hint {
   // The part of the player's notes that could be proved.
@@ -59,6 +60,30 @@ pub fn Hint.applied_to(self, notes: Notes) -> Notes {
   }
 
   after
+}
+
+// A hint stands until it has been followed, or until something that it rests on is taken back.
+pub fn Hint.still_applies(self, notes: Notes) -> Bool {
+  is_needed =
+    @facts.any(fact => if @is_correction { notes.denies(fact) } else { not notes.has(fact) })
+  is_needed and @basis.steps.all(step => notes.has(step.fact))
+}
+
+pub fn Hint.cites(self, bay: Bay) -> Bool {
+  match @reason {
+    :taken(_) => false
+    :sign(sign) => sign.bay == bay
+    :pair(first, _, second) => first.bay == bay or second.bay == bay
+  }
+}
+
+// The notes as they would be if the hint's supposition were true.
+pub fn Hint.supposed(self) -> Notes {
+  match @reason {
+    :pair(_, forced, _) => suppose_opposite(@basis.notes, @facts[0]).adding(forced)
+    _ if @facts[0] is :crossed(_, _) => suppose_opposite(@basis.notes, @facts[0])
+    _ => @basis.notes
+  }
 }
 
 fn difficulty(step: Step, known: Notes) -> Int {

@@ -1,11 +1,9 @@
 // The lot, seen from above in its trench.
 import ../rules/bay { Bay, column_letter }
+import ../rules/hint { Hint }
 import ../rules/lot { Lot, Sign }
-import ../rules/notes { Mark }
-import ../rules/reading { is_broken }
-import ../rules/standing { is_spent }
 import ../session
-import ./art { ChalkCross, Cone, PaintedSign }
+import ./bay_button { BayButton }
 import ./chalk { Chalk }
 
 pub view Board(play: session.game) {
@@ -82,6 +80,8 @@ view Bays(play: session.game) {
     }
     if @inspected is some(sign) {
       <Chalk lot={play.lot} sign={sign} meanings={play.notes.meanings_left(sign.symbol)}/>
+    } else if play.explained_hint is some(hint) {
+      <HintChalk lot={play.lot} hint={hint}/>
     }
   </div>
 }
@@ -92,32 +92,11 @@ fn bay_under(pointer: PointerEvent, lot: Lot) -> Bay? {
   lot.bays().first_where(bay => bay.column == column and bay.row == row)
 }
 
-view BayButton(play: session.game, bay: Bay, ...button) {
-  sign = play.lot.sign_at(bay)
-  mark = play.notes.mark(bay)
-
-  <button
-    type="button"
-    id="bay-{bay.name()}"
-    class="plain bay is-{mark.name}"
-    class.has-sign={sign is not none}
-    class.broken={sign is some(painted) and is_broken(play.notes, painted)}
-    class.spent={sign is some(painted) and is_spent(play.notes, painted) and not play.is_solved}
-    aria-label="{bay.name()}, {describe(sign, mark)}"
-    ...
-  >
-    <svg viewBox="0 0 100 100" aria-hidden="true">
-      if sign is some(painted) {
-        <PaintedSign sign={painted}/>
-      } else if mark == :cone {
-        <Cone/>
-      } else if mark == :bare {
-        <ChalkCross/>
-      }
-    </svg>
-  </button>
-}
-
-fn describe(sign: Sign?, mark: Mark) -> Text {
-  if sign is some(painted) { "{painted.symbol.title} {painted.number}" } else { mark.name }
+// A hint chalks out the one meaning that it's talking about, if there is just one.
+view HintChalk(lot: Lot, hint: Hint) {
+  for sign in lot.signs.filter(sign => hint.cites(sign.bay)) key sign.bay.name() {
+    if hint.supposed().settled(sign.symbol) is some(meaning) {
+      <Chalk lot={lot} sign={sign} meanings={[meaning]}/>
+    }
+  }
 }

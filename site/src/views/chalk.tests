@@ -7,10 +7,9 @@ with test_tabs
 // The bays of a 5 by 5 lot that lie under these chalk shapes, as the browser lays them out.
 fn bays_under(tab: BrowserTab, shapes: Str) -> Text {
   boxes = tab.bounding_boxes(css(".chalk :is({shapes})"))
-  names = square(5).map(bay => bay.name())
-  names
-    .filter(name => boxes.any(box => box.overlaps(tab.bounding_box(css("#bay-{name}")))))
-    .join(" ")
+  bays = tab.bounding_boxes(css(".bay"))
+  covered = square(5).filter(bay => boxes.any(box => box.overlaps(bays[bay.row * 5 + bay.column])))
+  covered.map(bay => bay.name()).join(" ")
 }
 
 test "pointing at a sign chalks out the meanings that the player has left it" {

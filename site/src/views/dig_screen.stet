@@ -16,6 +16,7 @@ pub view DigScreen(dig: Dig) {
     match command {
       :cone_tool => @play.choose_tool(:cone)
       :bare_tool => @play.choose_tool(:bare)
+      :hint => @play.advance_hint()
       :undo => @play.undo()
       :redo => @play.redo()
     }

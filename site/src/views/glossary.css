@@ -55,6 +55,7 @@ h3 { display: flex; align-items: center; gap: 0.5rem; font-size: 1rem; font-weig
   border-radius: 52% 46% 55% 45% / 58% 50% 50% 44%;
   color: var(--blue-ink);
 }
+.meaning.hinted { background: color-mix(in srgb, var(--blue-ink) 18%, transparent); box-shadow: 0 0 0 2px var(--blue-ink) }
 
 @media (max-width: 34rem) {
   .glossary { grid-template-columns: 3.7rem repeat(var(--meanings), minmax(0, 1fr)); padding-inline: 0.6rem }

@@ -31,6 +31,9 @@ view Entry(play: session.game, symbol: Symbol) {
         type="button"
         class="plain meaning"
         class.settled={play.notes.settled(symbol) == meaning}
+        class.hinted={
+          play.explained_hint is some(hint) and hint.facts.has(:crossed(symbol, meaning))
+        }
         aria-label="Cross off {meaning.title} for the {symbol.title}"
         aria-pressed={not play.notes.allows(symbol, meaning)}
         on.click={play.toggle_meaning(symbol, meaning)}

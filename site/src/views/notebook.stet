@@ -1,12 +1,17 @@
 // The note beside the lot, which says whatever matters most just now.
 import ../rules/standing { is_ground_marked }
 import ../session
+import ../story/explaining { explain, nudge }
 import ../story/wording { describe_trouble }
 
 pub view Notebook(play: session.game, advice: Str) {
   <div class="notebook" role="status">
     if play.is_solved {
       <Note title="Restored">"Every cone is back in its place."</Note>
+    } else if play.explained_hint is some(hint) {
+      <Note title="The Professor explains" class="consultation">{explain(hint)}</Note>
+    } else if play.hint is some(hint) {
+      <Note title="The Professor coughs" class="consultation">{nudge(hint)}</Note>
     } else if play.trouble is some(trouble) {
       <Note title="Objection" class="objection">{describe_trouble(trouble)}</Note>
     } else if is_ground_marked(play.lot, play.notes) {

@@ -1,8 +1,18 @@
 .tools { display: flex; align-items: center; justify-content: end; gap: 0.15rem }
 .marks { display: flex; margin-right: auto }
 
-.marks button { gap: 0.3rem; min-height: 2.6rem; padding-inline: clamp(0.4rem, 2vw, 1rem); background: var(--paper) }
+.marks button { gap: 0.3rem; min-height: 2.6rem; padding-inline: clamp(0.4rem, 2vw, 1rem); border: 1px solid var(--foreground); background: var(--paper) }
 .marks button:first-child { border-radius: 5px 0 0 5px }
 .marks button:last-child { border-radius: 0 5px 5px 0 }
-.marks button[aria-pressed="true"] { border-color: var(--foreground); background: var(--foreground); color: var(--paper) }
+.marks button[aria-pressed="true"] { background: var(--foreground); color: var(--paper) }
 .marks svg { width: 1.4rem; height: 1.4rem }
+
+.hint {
+  width: clamp(5.4rem, 22vw, 7rem);
+  min-height: 2.6rem;
+  margin-left: 0.2rem;
+  padding-inline: 0;
+  border: 1px solid var(--blue-ink);
+  background: var(--paper);
+  color: var(--blue-ink);
+}

@@ -44,5 +44,19 @@ pub view Tools(play: session.game) {
     >
       <Icon name={icons.eraser}/>
     </button>
+    if not play.is_solved { <HintButton play={play}/> }
   </div>
+}
+
+view HintButton(play: session.game) {
+  <button class="hint" disabled={not play.can_hint} on.click={play.advance_hint()}>
+    <Icon name={icons.lightbulb}/>
+    if play.hint is none {
+      "Hint"
+    } else if play.explained_hint is none {
+      "Explain"
+    } else {
+      "Mark it"
+    }
+  </button>
 }

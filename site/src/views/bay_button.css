@@ -1,0 +1,40 @@
+.bay {
+  position: relative;
+  display: block;
+  min-width: 0;
+  min-height: 0;
+  padding: 0;
+  border: 1px solid #f4f0e433;
+  border-radius: 0;
+  background: transparent;
+  color: var(--paint);
+  cursor: pointer;
+  transition: background-color 0.15s;
+  -webkit-tap-highlight-color: transparent;
+}
+.bay svg { position: absolute; inset: 0; width: 100%; height: 100%; pointer-events: none }
+.bay:focus-visible { outline: 3px solid #fff; outline-offset: -4px }
+
+/* A bay lies under sand until it's marked, so what's left to do shows at a glance. */
+.is-unknown { background-color: #c4a87566 }
+.is-cone { background-color: #c2470a66 }
+.has-sign { cursor: help }
+.spent svg { opacity: 0.45 }
+.broken { background-color: #8f1414; box-shadow: inset 0 0 0 3px #ff6b5e }
+
+.cited { box-shadow: inset 0 0 0 3px #8ed2ff, inset 0 0 18px #8ed2ff99 }
+.cited svg { opacity: 1 }
+.hinted { background-image: repeating-linear-gradient(135deg, #8ed2ff77 0 3px, transparent 0 10px) }
+.supposed svg { opacity: 0.7; scale: 0.7; border: 2px dashed; border-radius: 50% }
+
+@media (hover: hover) {
+  .is-unknown:hover { background-color: #c4a87590 }
+}
+
+@media (prefers-reduced-motion: no-preference) {
+  .is-cone svg { animation: set-down 0.18s ease-out }
+}
+
+@keyframes set-down {
+  from { translate: 0 -14%; opacity: 0.3 }
+}

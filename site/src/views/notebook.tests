@@ -1,0 +1,70 @@
+import test_tabs { css, open_tab }
+import ../playing { bays_with, click_bays, cross_off, drawn_lot, note }
+
+with test_tabs
+
+test "a hint says where to look, then why, and then makes the note" {
+  tab = open_tab("/")
+  tab.click("Hint")
+  expect note(tab) == "Try each meaning on the Spear 4 at D4."
+  expect bays_with(tab, "cited") == "D4" and tab.count(css(".hinted")) == 0
+  tab.click("Explain")
+  expect note(tab)
+    == "There’s room for only 2 cones around the Spear 4 at D4. "
+      + "So the Spear doesn’t mean “adjacent”."
+  expect tab.name_of(css(".hinted")) == "Cross off adjacent for the Spear"
+  tab.click("Mark it")
+  expect tab.texts(css(".settled")) == ["in line"]
+  expect note(tab).starts_with("Start with the Spear")
+}
+
+test "a hint doesn't lean on a meaning that was only guessed, even rightly" {
+  // The Ladle does mean clusters here, but that can't be shown until the ground is nearly done.
+  tab = open_tab("/sites/5")
+  for meaning in ["adjacent", "in line", "distance"] { cross_off(tab, "Ladle", meaning) }
+  for _ in 0..6 {
+    tab.click("Hint")
+    tab.click("Explain")
+    expect note(tab).contains(" So ") and not note(tab).contains("The Ladle means")
+    tab.click("Mark it")
+  }
+}
+
+test "a hint stays while it's being followed, and goes when its grounds are taken back" {
+  tab = open_tab("/")
+  for _ in 0..8 { tab.press("h") }
+  expect bays_with(tab, "hinted") == "A1 B1 D1 C2 C4"
+  tab.right_click(css("#bay-B1"))
+  expect bays_with(tab, "hinted") == "A1 D1 C2 C4"
+  cross_off(tab, "Spear", "adjacent")
+  expect bays_with(tab, "hinted") == "" and tab.is_visible("Hint")
+}
+
+test "a hint corrects a mistake, and the correction can be undone" {
+  tab = open_tab("/")
+  cross_off(tab, "Spear", "adjacent")
+  click_bays(tab, "A1")
+  tab.click("Hint")
+  expect note(tab).starts_with("One of your notes can’t be right.")
+  tab.click("Explain")
+  tab.click("Mark it")
+  expect drawn_lot(tab).starts_with("x . A0")
+  tab.click("Undo")
+  expect drawn_lot(tab).starts_with("^ . A0")
+}
+
+test "there's no hint while a symbol has no meaning" {
+  tab = open_tab("/")
+  cross_off(tab, "Spear", "adjacent")
+  cross_off(tab, "Spear", "in line")
+  tab.press("h")
+  expect tab.is_disabled("Hint")
+  expect note(tab) == "The Spear must mean something. Bring back a meaning."
+}
+
+test "a supposition is sketched on the ground, but isn't marked" {
+  tab = open_tab("/sites/9")
+  for _ in 0..11 { tab.press("h") }
+  expect bays_with(tab, "cited") == "C1 C3" and bays_with(tab, "supposed") == "C2"
+  expect tab.count(css(".supposed .cone")) == 1 and bays_with(tab, "is-cone") == ""
+}
