@@ -1,4 +1,5 @@
 // The state of one dig while it's being played.
+import storage
 import extra/undo { History }
 import ./rules/bay { Bay }
 import ./rules/hint { Hint, find_hint }
@@ -6,12 +7,15 @@ import ./rules/lot { Meaning, Symbol }
 import ./rules/notes { Mark, Notes }
 import ./rules/standing { find_trouble }
 import ./rules/stroke { Stroke }
+import ./saving { Sheet, noted_facts, sheet_key }
 import ./story/dig { Dig }
 
 pub helper game(dig: Dig) {
   pub live puzzle = dig.puzzle()
   pub live lot = @puzzle.lot
-  pub var notes = Notes.blank(@lot)
+  live sheet = storage.slot(sheet_key(@lot), Sheet {}, on.outside_change: forget_the_past())
+  pub live notes = @sheet.value.notes(@lot)
+  pub live hints_taken = @sheet.value.hints
   pub live is_blank = @notes == Notes.blank(@lot)
   pub live is_solved = @puzzle.is_solved_by(@notes)
   pub live trouble = find_trouble(@lot, @notes)
@@ -69,6 +73,7 @@ pub helper game(dig: Dig) {
     } else {
       @hint = find_hint(@lot, @notes)
       @is_hint_explained = false
+      @sheet.change(sheet => sheet.hints += 1)
     }
   }
 
@@ -93,7 +98,15 @@ pub helper game(dig: Dig) {
   }
 
   fn write(changed: Notes) {
-    @notes = changed
+    facts = noted_facts(@lot, changed)
+    @sheet.change(sheet => sheet.facts = copy facts)
     if @hint is some(hint) and not (@can_hint and hint.still_applies(changed)) { @hint = none }
+  }
+
+  // Once another tab has changed the notes, an Undo here would erase its work.
+  fn forget_the_past() {
+    end_stroke()
+    @history.clear()
+    @hint = none
   }
 }

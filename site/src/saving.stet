@@ -1,0 +1,21 @@
+// What's kept in the browser between visits.
+import json { Json }
+import ./rules/lot { Lot }
+import ./rules/notes { Fact, Notes, possible_facts }
+
+// The work that has been done on one lot.
+pub data Sheet { facts: List<Fact> = [], hints: Size = 0 }
+pub Sheet is Json
+
+// A sheet is filed under the lot's own plan, so it can never be laid over a different puzzle.
+pub fn sheet_key(lot: Lot) -> Text { "sheet:{lot.plan().replace(" ", "").replace("\n", "/")}" }
+
+pub fn noted_facts(lot: Lot, notes: Notes) -> List<Fact> {
+  possible_facts(lot).filter(fact => notes.has(fact))
+}
+
+// Saved text can be edited by hand, so anything that doesn't belong on the lot is left out.
+pub fn Sheet.notes(self, lot: Lot) -> Notes {
+  possible = possible_facts(lot)
+  Notes.blank(lot).adding(@facts.filter(fact => possible.has(fact)))
+}

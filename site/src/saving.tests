@@ -1,0 +1,42 @@
+import test_tabs { css, open_tab }
+import ./playing { bays_with, click_bays, cross_off }
+import ./rules/helpers { at, lot_of }
+
+test "a saved cone on a sign, or off the lot, is left out" {
+  lot = lot_of("A1 . / . .")
+  sheet = Sheet { facts: [:cone(at("A1")), :cone(at("B2")), :cone(at("C1"))] }
+  expect sheet.notes(lot) == Notes.blank(lot).adding([:cone(at("B2"))])
+}
+
+test "each site keeps its own ground and glossary through a reload" with test_tabs {
+  tab = open_tab("/sites/1")
+  click_bays(tab, "A2")
+  tab.right_click(css("#bay-B2"))
+  cross_off(tab, "Spear", "adjacent")
+  tab.visit("/sites/2")
+  expect tab.count(css(".is-cone, .settled")) == 0
+  tab.visit("/sites/1")
+  tab.reload()
+  expect tab.is_visible("A2, cone") and tab.is_visible("B2, bare")
+  expect tab.texts(css(".settled")) == ["in line"]
+}
+
+test "two tabs share a dig, and neither can undo the other's work" with test_tabs {
+  (first, second) = (open_tab("/"), open_tab("/"))
+  click_bays(first, "A2")
+  first.click("Hint")
+  click_bays(second, "B2")
+  expect first.is_disabled("Undo") and first.is_visible("Hint")
+  click_bays(first, "D2")
+  expect bays_with(second, "is-cone") == "A2 B2 D2"
+}
+
+test "the game goes on when the save is damaged, or storage is full" with test_tabs {
+  tab = open_tab("/")
+  click_bays(tab, "A2")
+  for key in tab.stored_keys(:local) { tab.store(:local, key, "rubble") }
+  tab.reload()
+  tab.set_storage_full(true)
+  click_bays(tab, "B2 D2")
+  expect bays_with(tab, "is-cone") == "B2 D2"
+}
