@@ -17,7 +17,7 @@
   --blue-ink: light-dark(#14608f, #8ed2ff);
   --asphalt: #2c2e33;
   --paint: #f4f0e4;
-  --cone: #f9731f;
+  --brass: #d2ac4e;
 }
 
 body { min-height: 100dvh; background: url(/grit.svg), var(--background) }

@@ -36,3 +36,9 @@ pub fn bays_with(tab: BrowserTab, class_name: Str) -> Text {
   names = field.map(bay => bay.name())
   names.filter(name => tab.count(css("#bay-{name}.{class_name}")) > 0).join(" ")
 }
+
+pub fn solve_first_site(tab: BrowserTab) {
+  cross_off(tab, "Spear", "adjacent")
+  cross_off(tab, "Ladle", "in line")
+  click_bays(tab, "B2 D2 D3 A4 B4")
+}

@@ -1,7 +1,7 @@
 // A dig names one puzzle.
 import ../rules/lot { Lot }
 import ../rules/puzzle { Puzzle }
-import ./sites { sites }
+import ./sites { Theory, sites }
 
 pub const site_count = 12
 
@@ -33,6 +33,12 @@ pub fn Dig.caption(self) -> Text {
 pub fn Dig.advice(self) -> Text {
   match self {
     :site(number) => sites[number - 1].advice
+  }
+}
+
+pub fn Dig.theory(self) -> Theory {
+  match self {
+    :site(number) => sites[number - 1].theory
   }
 }
 

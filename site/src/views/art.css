@@ -24,4 +24,4 @@
   opacity: 0.5;
 }
 
-.tile { flex: none; width: 2.2rem; border-radius: 4px; background: var(--asphalt) }
+.tile { flex: none; width: var(--tile-size, 2.2rem); border-radius: 4px; background: var(--asphalt) }

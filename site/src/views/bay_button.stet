@@ -9,7 +9,12 @@ import ./art { ChalkCross, Cone, PaintedSign }
 
 pub view BayButton(play: session.game, bay: Bay, ...button) {
   sign = play.lot.sign_at(bay)
-  mark = play.notes.mark(bay)
+  // A solved lot is swept clean of sand and chalk.
+  mark = if play.is_solved and play.notes.mark(bay) != :cone {
+    Mark.bare
+  } else {
+    play.notes.mark(bay)
+  }
   hint = play.explained_hint
   drawn = if mark == :unknown { hint?.supposed().mark(bay) else mark } else { mark }
 
@@ -33,7 +38,7 @@ pub view BayButton(play: session.game, bay: Bay, ...button) {
         <PaintedSign sign={painted}/>
       } else if drawn == :cone {
         <Cone/>
-      } else if drawn == :bare {
+      } else if drawn == :bare and not play.is_solved {
         <ChalkCross/>
       }
     </svg>

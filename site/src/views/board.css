@@ -10,6 +10,7 @@
   user-select: none;
   -webkit-user-select: none;
 }
+.roped { margin-bottom: 8% }
 
 .ruler {
   display: grid;

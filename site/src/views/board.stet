@@ -5,9 +5,10 @@ import ../rules/lot { Lot, Sign }
 import ../session
 import ./bay_button { BayButton }
 import ./chalk { Chalk }
+import ./rope { Rope }
 
 pub view Board(play: session.game) {
-  <div class="trench" style.--side={play.lot.side}>
+  <div class="trench" class.roped={play.is_solved} style.--side={play.lot.side}>
     <div class="ruler letters" aria-hidden="true">
       for column in 0..play.lot.side { <span>{column_letter(column)}</span> }
     </div>
@@ -15,6 +16,7 @@ pub view Board(play: session.game) {
       for row in 1..=play.lot.side { <span>"{row}"</span> }
     </div>
     <Bays play={play}/>
+    if play.is_solved { <Rope/> }
   </div>
 }
 

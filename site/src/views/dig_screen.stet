@@ -1,10 +1,11 @@
 // The screen on which a dig is played.
 import widgets/shortcuts
 import ../session
-import ../story/dig { Dig }
+import ../story/dig { Dig, site_count }
 import ./board { Board }
 import ./commands { Action, commands }
 import ./glossary { Glossary }
+import ./label { Label }
 import ./notebook { Notebook }
 import ./tools { Tools }
 
@@ -37,8 +38,21 @@ pub view DigScreen(dig: Dig) {
     </header>
     <div class="ground"><Board play={@play}/><Tools play={@play}/></div>
     <div class="desk">
-      <Glossary play={@play}/>
-      <Notebook play={@play} advice={dig.advice()}/>
+      if @play.is_solved {
+        <Label dig={dig} puzzle={@play.puzzle} hints={@play.hints_taken}/>
+        <Onward dig={dig}/>
+      } else {
+        <Glossary play={@play}/>
+        <Notebook play={@play} advice={dig.advice()}/>
+      }
     </div>
   </main>
+}
+
+view Onward(dig: Dig) {
+  <div class="row">
+    if dig is :site(number) and number < site_count {
+      <a class="button primary" href="/sites/{number + 1}">"Next site"</a>
+    }
+  </div>
 }

@@ -6,9 +6,7 @@ import ../story/wording { describe_trouble }
 
 pub view Notebook(play: session.game, advice: Str) {
   <div class="notebook" role="status">
-    if play.is_solved {
-      <Note title="Restored">"Every cone is back in its place."</Note>
-    } else if play.explained_hint is some(hint) {
+    if play.explained_hint is some(hint) {
       <Note title="The Professor explains" class="consultation">{explain(hint)}</Note>
     } else if play.hint is some(hint) {
       <Note title="The Professor coughs" class="consultation">{nudge(hint)}</Note>
