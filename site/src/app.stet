@@ -1,8 +1,12 @@
 // The page's frame and its addresses.
+import icons { Icon }
+import router
 import widgets/tooltips
+import ./collection
 import ./story/dig { SiteNumber }
 import ./views/art { Cone }
 import ./views/dig_screen { DigScreen }
+import ./views/museum { Museum }
 
 view Frame(children: view()) {
   <header class="masthead">
@@ -10,12 +14,28 @@ view Frame(children: view()) {
       <svg viewBox="10 8 80 84" aria-hidden="true"><Cone/></svg>
       "Signs of the Road Age"
     </a>
+    <nav>
+      <a href="/museum">
+        <Icon name={icons.landmark}/>
+        <span class="word">"Sites and museum"</span>
+        if not collection.exhibits.is_empty() {
+          <span class="tally">"{collection.exhibits.size}"</span>
+        }
+      </a>
+    </nav>
   </header>
   children()
   <tooltips.Tooltips/>
 }
 
-view Home() at "/" in Frame { <DigScreen dig={:site(1)}/> }
+// The front door leads to wherever the expedition has got to.
+view Home() at "/" in Frame {
+  task go_on {
+    router.replace(collection.sites_left.first()?.address() else "/museum")
+  }
+}
+
+view MuseumScreen() at "/museum" in Frame { <Museum/> }
 
 view SiteScreen(number: SiteNumber) at "/sites/{number}" in Frame {
   <DigScreen dig={:site(number)}/>

@@ -1,7 +1,13 @@
 // What's kept in the browser between visits.
 import json { Json }
+import ./rules/bay { Bay }
 import ./rules/lot { Lot }
 import ./rules/notes { Fact, Notes, possible_facts }
+import ./story/dig { Dig }
+
+// It has its own copy of the lot and the cones, so the museum needn't solve each one again.
+pub data Exhibit { dig: Dig, lot: Lot, cones: List<Bay> }
+pub Exhibit is Json
 
 // The work that has been done on one lot.
 pub data Sheet { facts: List<Fact> = [], hints: Size = 0 }

@@ -1,6 +1,7 @@
 // The state of one dig while it's being played.
 import storage
 import extra/undo { History }
+import ./collection
 import ./rules/bay { Bay }
 import ./rules/hint { Hint, find_hint }
 import ./rules/lot { Meaning, Symbol }
@@ -100,6 +101,7 @@ pub helper game(dig: Dig) {
   fn write(changed: Notes) {
     facts = noted_facts(@lot, changed)
     @sheet.change(sheet => sheet.facts = copy facts)
+    if @puzzle.is_solved_by(changed) { collection.acquire(dig, @puzzle) }
     if @hint is some(hint) and not (@can_hint and hint.still_applies(changed)) { @hint = none }
   }
 

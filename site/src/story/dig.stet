@@ -1,5 +1,4 @@
 // A dig names one puzzle.
-import ../rules/lot { Lot }
 import ../rules/puzzle { Puzzle }
 import ./sites { Theory, sites }
 
@@ -8,13 +7,18 @@ pub const site_count = 12
 pub type SiteNumber = Int where 1 <= it <= site_count
 pub type Dig = site(SiteNumber)
 
+pub const expedition: List<Dig> = List.filled_by(site_count, i => Dig.site(i + 1))
+
+pub fn Dig.address(self) -> Href {
+  match self {
+    :site(number) => "/sites/{number}"
+  }
+}
+
 pub fn Dig.puzzle(self) -> Puzzle {
   match self {
-    :site(number) => {
-      site = sites[number - 1]
-      lot = Lot.from_plan(site.plan, site.meanings) else panic("A site's plan is misspelled.")
-      Puzzle.solve(lot, :two_signs) else panic("A site's signs don't settle it.")
-    }
+    :site(number) => Puzzle.solve(sites[number - 1].lot(), :two_signs)
+      else panic("A site's signs don't settle it.")
   }
 }
 

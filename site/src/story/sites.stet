@@ -1,6 +1,6 @@
 // The expedition's sites, from the easiest to the hardest. Their plans were picked from what the
 // generator makes.
-import ../rules/lot { Meaning }
+import ../rules/lot { Lot, Meaning }
 
 pub data Site {
   name: Text,
@@ -8,6 +8,10 @@ pub data Site {
   meanings: List<Meaning> = [:adjacent, :line, :clusters, :distance],
   advice: Text,
   theory: Theory,
+}
+
+pub fn Site.lot(self) -> Lot {
+  Lot.from_plan(@plan, @meanings) else panic("A site's plan is misspelled.")
 }
 
 // The words that were found at a lot, and what the museum makes of them.

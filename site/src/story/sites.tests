@@ -1,10 +1,8 @@
-import ../rules/lot { Lot }
 import ../rules/puzzle { Puzzle }
 
 test "every site can be reasoned out, and just the last four need two signs at once" {
   index = each(0..sites.size)
-  lot = Lot.from_plan(sites[index].plan, sites[index].meanings)
-    else panic("The plan is misspelled.")
+  lot = sites[index].lot()
   expect Puzzle.solve(lot, :two_signs) is not none
   expect (Puzzle.solve(lot, :one_sign) is none) == (index >= 8)
 }

@@ -54,5 +54,6 @@ view Onward(dig: Dig) {
     if dig is :site(number) and number < site_count {
       <a class="button primary" href="/sites/{number + 1}">"Next site"</a>
     }
+    <a class="button" href="/museum">"See it in the museum"</a>
   </div>
 }

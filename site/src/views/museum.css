@@ -1,0 +1,27 @@
+.museum { display: grid; gap: 2rem; max-width: 76rem; margin: 0 auto; padding: 2rem 1rem 4rem }
+
+header { text-align: center }
+h1 { margin: 0.2rem 0; font-size: clamp(1.8rem, 5vw, 2.6rem); font-weight: 400 }
+.lead { font: 1.1rem/1.35 var(--font-serif) }
+
+.gallery {
+  display: grid;
+  grid-template-columns: repeat(auto-fill, minmax(min(10rem, 40vw), 1fr));
+  gap: 1.5rem;
+  margin: 0;
+  padding: 0;
+  list-style: none;
+}
+.gallery li { margin: 0 }
+.gallery a { display: grid; gap: 0.1rem; color: inherit; text-align: center; text-decoration: none }
+cite { font: 1.05rem/1.2 var(--font-serif) }
+
+.miniature { width: 100%; margin-bottom: 0.5rem; transition: translate 0.15s }
+a:hover .miniature { translate: 0 -4px }
+rect { fill: var(--asphalt); stroke: #f4f0e433; stroke-width: 2 }
+.sand { fill: light-dark(#bda273, #66533a) }
+
+.buried { --ink: var(--muted-foreground) }
+.buried .miniature { border: 7px solid var(--soil); border-radius: 8px }
+.restored .miniature { border: 7px ridge var(--brass); box-shadow: 0 8px 14px -4px #0008 }
+.restored cite { font-style: italic; font-weight: 700 }

@@ -1,0 +1,35 @@
+import test_tabs { css, open_tab }
+import ../playing { solve_first_site }
+
+with test_tabs
+
+test "an empty museum shows no cones, and leads to any site" {
+  tab = open_tab("/museum")
+  expect tab.is_visible("0 of 12 sites restored")
+  expect tab.count(css(".buried")) == 12 and tab.count(css(".gallery .cone")) == 0
+  tab.click(css("cite", text: "The Great Apron"))
+  expect tab.address() == "/sites/8"
+}
+
+test "a solved site is hung once, and stays after starting over" {
+  tab = open_tab("/")
+  solve_first_site(tab)
+  tab.click("Undo")
+  tab.click("Redo")
+  tab.click("Start over")
+  tab.visit("/museum")
+  expect tab.is_visible("1 of 12 sites restored") and tab.texts(css(".tally")) == ["1"]
+  expect tab.texts(css(".restored cite")) == ["Shrine of the Keepers of Custom"]
+  expect tab.count(css(".gallery .cone")) == 5
+  for place in ["100 100", "300 100", "300 200", "0 300", "100 300"] {
+    expect tab.count(css("[transform='translate({place})'] .cone")) == 1
+  }
+}
+
+test "the front page moves on to the first unsolved site, but not while its label is being read" {
+  tab = open_tab("/")
+  solve_first_site(tab)
+  expect tab.texts(css("h1")) == ["The Lesser Forecourt"]
+  tab.visit("/")
+  expect tab.texts(css("h1")) == ["The Curved Approach"]
+}
