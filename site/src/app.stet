@@ -4,6 +4,7 @@ import router
 import widgets/tooltips
 import ./collection
 import ./story/dig { SiteNumber }
+import ./story/surveys { Depth, SurveyNumber }
 import ./views/art { Cone }
 import ./views/dig_screen { DigScreen }
 import ./views/museum { Museum }
@@ -39,6 +40,10 @@ view MuseumScreen() at "/museum" in Frame { <Museum/> }
 
 view SiteScreen(number: SiteNumber) at "/sites/{number}" in Frame {
   <DigScreen dig={:site(number)}/>
+}
+
+view SurveyScreen(depth: Depth, number: SurveyNumber) at "/surveys/{depth}/{number}" in Frame {
+  <DigScreen dig={:survey(depth, number)}/>
 }
 
 view Lost() at else in Frame {

@@ -16,6 +16,6 @@ test "a click sets a cone down, a second takes it away, and a sign takes none" {
 }
 
 test "an address with no dig says so" {
-  tab = open_tab(each("/sites/0", "/sites/13", "/sites/x", "/nowhere"))
+  tab = open_tab(each("/sites/0", "/sites/13", "/surveys/magma/1", "/nowhere"))
   expect tab.is_visible("No through road")
 }

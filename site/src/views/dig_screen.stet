@@ -1,5 +1,6 @@
 // The screen on which a dig is played.
 import widgets/shortcuts
+import ../collection
 import ../session
 import ../story/dig { Dig, site_count }
 import ./board { Board }
@@ -53,6 +54,8 @@ view Onward(dig: Dig) {
   <div class="row">
     if dig is :site(number) and number < site_count {
       <a class="button primary" href="/sites/{number + 1}">"Next site"</a>
+    } else if dig is :survey(depth, _) {
+      <button class="primary" on.click={collection.open_survey(depth)}>"Another survey"</button>
     }
     <a class="button" href="/museum">"See it in the museum"</a>
   </div>

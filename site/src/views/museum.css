@@ -25,3 +25,20 @@ rect { fill: var(--asphalt); stroke: #f4f0e433; stroke-width: 2 }
 .buried .miniature { border: 7px solid var(--soil); border-radius: 8px }
 .restored .miniature { border: 7px ridge var(--brass); box-shadow: 0 8px 14px -4px #0008 }
 .restored cite { font-style: italic; font-weight: 700 }
+
+.wing { padding-top: 2rem; border-top: 1px solid var(--rule) }
+h2 { font-size: 1.8rem; font-weight: 400 }
+
+.depths { display: flex; flex-wrap: wrap; align-items: start; justify-content: center; gap: 1rem; margin-top: -1rem }
+.depths div { display: grid; gap: 0.4rem; width: 14rem; text-align: center }
+.depths button {
+  display: block;
+  padding: 0.9rem;
+  border: 1px solid var(--rule);
+  border-radius: 5px;
+  background: var(--paper);
+  text-align: center;
+  cursor: pointer;
+}
+.depths button:hover { border-color: var(--primary-text) }
+.depths b { display: block; color: var(--primary-text); font: 700 1.25rem/1.4 var(--font-serif) }

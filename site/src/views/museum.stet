@@ -1,10 +1,12 @@
 // The museum, which shows what has been restored and is also where a dig is chosen.
+import icons { Icon }
 import ../collection
 import ../rules/bay { Bay }
 import ../rules/lot { Lot }
 import ../saving { Exhibit }
 import ../story/dig { Dig, expedition, site_count }
 import ../story/sites { sites }
+import ../story/surveys { Depth }
 import ./art { Cone, PaintedSign }
 
 pub view Museum() {
@@ -25,14 +27,46 @@ pub view Museum() {
     </header>
     <ul class="gallery sites">
       for i, dig in expedition key i {
-        if collection.exhibits.first_where(exhibit => exhibit.dig == dig) is some(exhibit) {
+        if collection.exhibit_of(dig) is some(exhibit) {
           <Restored exhibit={exhibit}/>
         } else {
           <Buried dig={dig} lot={sites[i].lot()}/>
         }
       }
     </ul>
+    <Surveys/>
   </main>
+}
+
+view Surveys() {
+  <header class="wing">
+    <h2>"Open surveys"</h2>
+    <p class="lead">
+      "There is no end of parking lots. Sink a trench anywhere, and you’ll strike a new one."
+    </p>
+  </header>
+  <div class="depths">
+    for depth in Depth.all {
+      <div>
+        <button
+          class="plain"
+          aria-label="New {depth.name} survey"
+          on.click={collection.open_survey(depth)}
+        >
+          <b><Icon name={icons.shovel}/>" {depth.title}"</b>
+          "{depth.side} × {depth.side} bays, {depth.symbols} symbols"
+        </button>
+        if collection.unfinished_survey(depth) is some(dig) {
+          <a href={dig.address()}>"Go back to {dig.name()}"</a>
+        }
+      </div>
+    }
+  </div>
+  <ul class="gallery surveys">
+    for i, exhibit in collection.exhibits.filter(exhibit => exhibit.dig is :survey(_, _)) key i {
+      <Restored exhibit={exhibit}/>
+    }
+  </ul>
 }
 
 view Restored(exhibit: Exhibit) {

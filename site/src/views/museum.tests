@@ -33,3 +33,30 @@ test "the front page moves on to the first unsolved site, but not while its labe
   tab.visit("/")
   expect tab.texts(css("h1")) == ["The Curved Approach"]
 }
+
+test "an unfinished survey can be found again, and is the same for a friend" {
+  tab = open_tab("/museum")
+  tab.click("New clay survey")
+  address = tab.address()
+  expect tab.count(css(".bay")) == 36 and tab.count(css(".entry")) == 4
+  friend = open_tab(address, browser: "friend")
+  expect friend.texts(css(".bay")) == tab.texts(css(".bay"))
+
+  tab.visit("/museum")
+  tab.click(css(".depths a"))
+  expect tab.address() == address
+}
+
+test "a solved survey is hung apart from the sites, and leads to another" {
+  tab = open_tab("/museum")
+  tab.click("New topsoil survey")
+  address = tab.address()
+  while tab.count(css(".label")) == 0 { tab.press("h") }
+  tab.click("Another survey")
+  expect tab.address() != address and tab.address().starts_with("/surveys/topsoil/")
+  expect tab.count(css(".label, .is-cone")) == 0 and tab.is_disabled("Undo")
+
+  tab.visit("/museum")
+  expect tab.count(css(".surveys .restored")) == 1 and tab.is_visible("0 of 12 sites restored")
+  expect tab.count(css(".depths a")) == 1
+}
