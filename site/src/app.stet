@@ -7,9 +7,21 @@ import ./story/dig { SiteNumber }
 import ./story/surveys { Depth, SurveyNumber }
 import ./views/art { Cone }
 import ./views/dig_screen { DigScreen }
+import ./views/help { Help }
 import ./views/museum { Museum }
 
 view Frame(children: view()) {
+  var is_help_open = false
+
+  // The shortcuts are heard only inside the dig, so that's where the focus goes back to.
+  action close_help() {
+    skip if running
+
+    @is_help_open = false
+    await next_draw()
+    Window.focus("dig")
+  }
+
   <header class="masthead">
     <a class="wordmark" href="/">
       <svg viewBox="10 8 80 84" aria-hidden="true"><Cone/></svg>
@@ -23,9 +35,14 @@ view Frame(children: view()) {
           <span class="tally">"{collection.exhibits.size}"</span>
         }
       </a>
+      <button class="plain" on.click={@is_help_open = true}>
+        <Icon name={icons.book_open}/>
+        <span class="word">"How to play"</span>
+      </button>
     </nav>
   </header>
   children()
+  if @is_help_open { <Help on.close={close_help()}/> }
   <tooltips.Tooltips/>
 }
 

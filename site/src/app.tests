@@ -19,3 +19,14 @@ test "an address with no dig says so" {
   tab = open_tab(each("/sites/0", "/sites/13", "/surveys/magma/1", "/nowhere"))
   expect tab.is_visible("No through road")
 }
+
+test "the instructions open over the dig, and keys don't reach through them" {
+  tab = open_tab("/")
+  tab.click("How to play")
+  expect tab.is_visible("Instructions to junior scholars")
+  tab.press("h")
+  tab.click("Back to work")
+  expect not tab.is_visible("Instructions to junior scholars") and tab.is_visible("Hint")
+  tab.press("h")
+  expect tab.is_visible("Explain")
+}

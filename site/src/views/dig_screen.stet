@@ -26,6 +26,8 @@ pub view DigScreen(dig: Dig) {
 
   <title>"{dig.name()} · Signs of the Road Age"</title>
   <main
+    id="dig"
+    tabindex="-1"
     class="dig"
     on.keydown={if @listener.press(event, commands) is some(command) { run(command) }}
   >

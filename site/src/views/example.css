@@ -1,4 +1,4 @@
-.example { flex: none; width: 4.1rem; border-radius: 3px }
+.example { flex: none; width: var(--example-size, 4.1rem); border-radius: 3px }
 rect { fill: var(--asphalt); stroke: #4a4d55; stroke-width: 0.4 }
 .seen { fill: #e9f3fa }
 path { fill: #f2610c }
