@@ -12,7 +12,8 @@
   --background: light-dark(#f1e8d6, #1b1815);
   --paper: light-dark(#fdf9ef, #29241f);
   --rule: light-dark(#d8cab0, #494035);
-  --soil: light-dark(#cfb68a, #54432e);
+  --soil: light-dark(#7b5d3c, #4a3926);
+  --sand: light-dark(#c4a873, #8a734c);
   --red-ink: light-dark(#b3261e, #ff9187);
   --blue-ink: light-dark(#14608f, #8ed2ff);
   --asphalt: #2c2e33;

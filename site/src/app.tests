@@ -30,3 +30,15 @@ test "the instructions open over the dig, and keys don't reach through them" {
   tab.press("h")
   expect tab.is_visible("Explain")
 }
+
+test "the largest lot and the museum fit a small phone" {
+  tab = open_tab(each("/sites/12", "/museum"))
+  tab.resize(340, 700)
+  expect not tab.overflows_horizontally(css("html"))
+  for box in tab.bounding_boxes(css("button")) { expect 0.0 <= box.x <= 340.0 - box.width }
+}
+
+test "nothing that's pressed at random breaks the page" {
+  set_time_limit(120s)
+  open_tab("/sites/5").run_random_steps(80)
+}

@@ -27,7 +27,8 @@ pub const sites: List<Site> = [
       .  .  .  A4
       """,
     meanings: [:adjacent, :line],
-    advice: "Start with the Spear in the corner. It says 4, but how many bays are adjacent to it?",
+    advice: "Start with the Spear in the corner. It says 4, but how many bays are adjacent to it? "
+      + "Cross off what it can’t mean, and then press the sand to mark it.",
     theory: Theory {
       inscription: "CUSTOMERS ONLY",
       title: "Shrine of the Keepers of Custom",

@@ -25,3 +25,4 @@
 }
 
 .tile { flex: none; width: var(--tile-size, 2.2rem); border-radius: 4px; background: var(--asphalt) }
+.professor { flex: none; width: clamp(2.4rem, 5vw, 3.2rem) }

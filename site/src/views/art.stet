@@ -1,9 +1,11 @@
 // The small drawings. Each fits a square that's 100 units wide.
 import ../rules/lot { Sign, Symbol }
 
-pub view Cone() {
+pub view Cone(has_shadow: Bool = true) {
   <g class="cone">
-    <ellipse cx="54" cy="83" rx="36" ry="8" fill="#000" opacity="0.35"/>
+    if has_shadow {
+      <ellipse cx="54" cy="83" rx="36" ry="8" fill="#000" opacity="0.35"/>
+    }
     <path d="M16 78l10-10h48l10 10v5H16z" fill="#a83c06"/>
     <path d="M16 78l10-10h48l10 10z" fill="#e05a10"/>
     <path d="M45 15q5-3 10 0l15 56q-20 9-40 0z" fill="#ff7d26"/>
@@ -47,4 +49,19 @@ pub view Glyph(symbol: Symbol) {
 // A symbol on its own scrap of asphalt, to stand in a line of text.
 pub view Tile(symbol: Symbol) {
   <svg class="tile" viewBox="-20 -20 140 140" aria-hidden="true"><Glyph symbol={symbol}/></svg>
+}
+
+// The Professor wears a cone, as the ancients are believed to have done.
+pub view Professor() {
+  <svg class="professor" viewBox="14 0 72 100" aria-hidden="true">
+    <path d="M18 100q4-22 32-22t32 22z" fill="#3d5566"/>
+    <circle cx="50" cy="60" r="18" fill="#c9946a"/>
+    <path d="M32 62q18 12 36 0q2 22-18 34q-20-12-18-34z" fill="#f4f0e4" stroke="#b8ae98"/>
+    <g fill="#e4f4ff" stroke="#2c2e33" stroke-width="2">
+      <circle cx="42" cy="58" r="6"/>
+      <circle cx="58" cy="58" r="6"/>
+      <path d="M48 57h4M39 59h3M55 59h3M46 75h8"/>
+    </g>
+    <g transform="translate(13 -9) scale(0.74 0.72)"><Cone has_shadow={false}/></g>
+  </svg>
 }

@@ -16,7 +16,17 @@
 .bay:focus-visible { outline: 3px solid #fff; outline-offset: -4px }
 
 /* A bay lies under sand until it's marked, so what's left to do shows at a glance. */
-.is-unknown { background-color: #c4a87566 }
+.is-unknown {
+  border-color: #5c442055;
+  background:
+    url(/sand.svg)
+      calc(var(--column) * 100% / (var(--side) - 1))
+      calc(var(--row) * 100% / (var(--side) - 1))
+      / calc(var(--side) * 100%),
+    url(/grit.svg),
+    var(--sand);
+  color: #2a1d08;
+}
 .is-cone { background-color: #c2470a66 }
 .has-sign { cursor: help }
 .spent svg { opacity: 0.45 }
@@ -24,11 +34,16 @@
 
 .cited { box-shadow: inset 0 0 0 3px #8ed2ff, inset 0 0 18px #8ed2ff99 }
 .cited svg { opacity: 1 }
-.hinted { background-image: repeating-linear-gradient(135deg, #8ed2ff77 0 3px, transparent 0 10px) }
-.supposed svg { opacity: 0.7; scale: 0.7; border: 2px dashed; border-radius: 50% }
+.hinted::before {
+  content: "";
+  position: absolute;
+  inset: 0;
+  background: repeating-linear-gradient(135deg, #1f7fc099 0 3px, #8ed2ff44 0 10px);
+}
+.supposed svg { opacity: 0.85; scale: 0.7; border: 2px dashed; border-radius: 50% }
 
 @media (hover: hover) {
-  .is-unknown:hover { background-color: #c4a87590 }
+  .is-unknown:hover { background-color: color-mix(in srgb, var(--sand), #fff 18%) }
 }
 
 @media (prefers-reduced-motion: no-preference) {

@@ -30,6 +30,8 @@ pub view BayButton(play: session.game, bay: Bay, ...button) {
       hint?.facts.any(fact => fact.bay() == bay and not play.notes.has(fact)) else false
     }
     class.supposed={drawn != mark}
+    style.--column={bay.column}
+    style.--row={bay.row}
     aria-label="{bay.name()}, {describe(sign, mark)}"
     ...
   >

@@ -15,7 +15,7 @@
 .ruler {
   display: grid;
   place-items: center;
-  color: light-dark(#4d3a1c, #e2d0ae);
+  color: #f7ecd4;
   font-size: 0.8rem;
   font-weight: 700;
 }
@@ -29,6 +29,6 @@
   grid-template: repeat(var(--side), minmax(0, 1fr)) / repeat(var(--side), minmax(0, 1fr));
   aspect-ratio: 1;
   touch-action: pinch-zoom;
-  background: url(/grit.svg), var(--asphalt);
+  background: url(/cracks.svg) 0 0 / 100%, url(/grit.svg), var(--asphalt);
   box-shadow: 0 0 0 2px #1c1d20, 0 4px 12px #0007;
 }

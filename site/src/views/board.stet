@@ -94,11 +94,9 @@ fn bay_under(pointer: PointerEvent, lot: Lot) -> Bay? {
   lot.bays().first_where(bay => bay.column == column and bay.row == row)
 }
 
-// A hint chalks out the one meaning that it's talking about, if there is just one.
+// A hint that's about one sign under one meaning chalks that out.
 view HintChalk(lot: Lot, hint: Hint) {
-  for sign in lot.signs.filter(sign => hint.cites(sign.bay)) key sign.bay.name() {
-    if hint.supposed().settled(sign.symbol) is some(meaning) {
-      <Chalk lot={lot} sign={sign} meanings={[meaning]}/>
-    }
+  if hint.reason is :sign(sign) and hint.supposed().settled(sign.symbol) is some(meaning) {
+    <Chalk lot={lot} sign={sign} meanings={[meaning]}/>
   }
 }

@@ -13,8 +13,9 @@ pub view Chalk(lot: Lot, sign: Sign, meanings: List<Meaning>) {
       <rect class="across" x="5" y={top + 10} width={size - 10} height="80" rx="18"/>
       <rect class="down" x={left + 4} y="5" width="92" height={size - 10} rx="18"/>
     }
-    if meanings.has(:distance) and sign.number > 0 {
-      for bay in lot.bays().filter(bay => sign.bay.steps_to(bay) == sign.number) key bay.name() {
+    if meanings.has(:distance) {
+      for bay in lot.bays() key bay.name() {
+        if sign.bay.steps_to(bay) != sign.number or not lot.can_hold_cone(bay) { continue }
         <circle cx={bay.column * 100 + 50} cy={bay.row * 100 + 50} r="36"/>
       }
     }

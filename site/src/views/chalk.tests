@@ -17,7 +17,7 @@ test "pointing at a sign chalks out the meanings that the player has left it" {
   tab.hover("C4, Ladle 2")
   expect bays_under(tab, ".around") == "B3 C3 D3 B4 C4 D4 B5 C5 D5"
   expect bays_under(tab, ".across, .down") == "C1 C2 C3 A4 B4 C4 D4 E4 C5"
-  expect bays_under(tab, "circle") == "C2 B3 D3 A4 E4 B5 D5"
+  expect bays_under(tab, "circle") == "C2 B3 D3 A4 E4 D5"  // B5 is as far, but has a sign.
 
   cross_off(tab, "Ladle", "in line")
   expect tab.count(css(".chalk")) == 0

@@ -34,9 +34,9 @@ pub view DigScreen(dig: Dig) {
     <header>
       <p class="eyebrow">{dig.caption()}</p>
       <h1>{dig.name()}</h1>
-      <p class="brief">
-        "Where did the sacred cones stand? Each painted sign counts something about them, but what "
-        "each symbol counts has been forgotten."
+      <p class="brief" class.familiar={dig is :site(number) and number > 1}>
+        "Nine thousand years from now, scholars have unearthed a parking lot. Where did the sacred "
+        "cones stand? Each sign counts something, but nobody remembers what."
       </p>
     </header>
     <div class="ground"><Board play={@play}/><Tools play={@play}/></div>
@@ -47,6 +47,7 @@ pub view DigScreen(dig: Dig) {
       } else {
         <Glossary play={@play}/>
         <Notebook play={@play} advice={dig.advice()}/>
+        <div class="margin"><img src="/ruins.svg" alt=""/></div>
       }
     </div>
   </main>

@@ -9,7 +9,7 @@ const center = Bay { column: 2, row: 2 }
 table example_cones(meaning: Meaning) -> Str {
   :adjacent => "B2 C2 D4 A5"
   :line     => "C1 D3 E3 A5"
-  :clusters => "B2 C2 B3 D4"
+  :clusters => "C2 D2 B3 B4"
   :distance => "D2 A5"
 }
 

@@ -61,7 +61,7 @@ h3 { display: flex; align-items: center; gap: 0.5rem; font-size: 1rem; font-weig
   .glossary { grid-template-columns: 3.7rem repeat(var(--meanings), minmax(0, 1fr)); padding-inline: 0.6rem }
   header { grid-column: 1 / -1; margin-bottom: 0.5rem }
   h3 { flex-direction: column; gap: 0; font-size: 0.68rem }
-  .meaning { font-size: 0.95rem }
+  .meaning { font-size: min(4vw, 1rem) }
   .key {
     order: 1;
     grid-column: 1 / -1;

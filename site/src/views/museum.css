@@ -19,7 +19,7 @@ cite { font: 1.05rem/1.2 var(--font-serif) }
 .miniature { width: 100%; margin-bottom: 0.5rem; transition: translate 0.15s }
 a:hover .miniature { translate: 0 -4px }
 rect { fill: var(--asphalt); stroke: #f4f0e433; stroke-width: 2 }
-.sand { fill: light-dark(#bda273, #66533a) }
+.sand { fill: var(--sand) }
 
 .buried { --ink: var(--muted-foreground) }
 .buried .miniature { border: 7px solid var(--soil); border-radius: 8px }

@@ -3,6 +3,7 @@ import ../rules/standing { is_ground_marked }
 import ../session
 import ../story/explaining { explain, nudge }
 import ../story/wording { describe_trouble }
+import ./art { Professor }
 
 pub view Notebook(play: session.game, advice: Str) {
   <div class="notebook" role="status">
@@ -24,7 +25,10 @@ pub view Notebook(play: session.game, advice: Str) {
 
 view Note(title: Str, children: view(), ...section) {
   <section ...>
-    <h2 class="eyebrow">{title}</h2>
-    <p>children()</p>
+    <Professor/>
+    <div>
+      <h2 class="eyebrow">{title}</h2>
+      <p>children()</p>
+    </div>
   </section>
 }

@@ -13,6 +13,7 @@ test "a hint says where to look, then why, and then makes the note" {
     == "There’s room for only 2 cones around the Spear 4 at D4. "
       + "So the Spear doesn’t mean “adjacent”."
   expect tab.name_of(css(".hinted")) == "Cross off adjacent for the Spear"
+  expect tab.count(css(".chalk .around")) == 1 and tab.count(css(".chalk .across")) == 0
   tab.click("Mark it")
   expect tab.texts(css(".settled")) == ["in line"]
   expect note(tab).starts_with("Start with the Spear")

@@ -16,3 +16,7 @@
   background: var(--paper);
   color: var(--blue-ink);
 }
+
+@media (width < 24rem) {
+  .marks svg { display: none }
+}
