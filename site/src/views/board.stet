@@ -24,12 +24,20 @@ view Bays(play: session.game) {
   // The Tab key stops at one bay, and the arrow keys move among them.
   var cursor = Bay { column: 0, row: 0 }
   var pointer_id = 0
+  var was_pressed = false
   var inspected: Sign? = none
 
   fn press(bay: Bay, pointer: PointerEvent) {
     @pointer_id = pointer.id
+    @was_pressed = true
     is_other_tool = pointer.button == 2 or pointer.shift or pointer.ctrl
     play.begin_stroke(bay, if (play.tool == :cone) != is_other_tool { :cone } else { :bare })
+  }
+
+  // A key or a screen reader may send a click with no press before it.
+  fn click(bay: Bay) {
+    if not @was_pressed { play.toggle_mark(bay, play.tool) }
+    @was_pressed = false
   }
 
   fn drag(pointer: PointerEvent) {
@@ -62,8 +70,7 @@ view Bays(play: session.game) {
   >
     for bay in play.lot.bays() key bay.name() {
       // The empty handler makes the bay hold on to the pointer, so a release outside is still
-      // heard. A click with no count comes from a key or a screen reader, and had no press before
-      // it.
+      // heard.
       <BayButton
         play={play}
         bay={bay}
@@ -77,7 +84,9 @@ view Bays(play: session.game) {
         on.pointerleave={if not event.touch { @inspected = none }}
         on.pointerdown={press(bay, event)}
         on.pointermove={}
-        on.click={if event.click_count == 0 { play.toggle_mark(bay, play.tool) }}
+        on.keydown.enter={@was_pressed = false}
+        on.keydown.space={@was_pressed = false}
+        on.click={click(bay)}
       />
     }
     if @inspected is some(sign) {

@@ -95,3 +95,19 @@ test "a sign fades once its meaning is settled and its bays are all marked" {
   click_bays(tab, "C4")
   expect bays_with(tab, "spent") == ""
 }
+
+test "a screen reader's click makes one mark, with or without a press before it" {
+  tab = open_tab("/")
+  tab.fire_event(css("#bay-A1"), "pointerdown")
+  tab.fire_event(css("#bay-A1"), "pointerup")
+  tab.fire_event(css("#bay-A1"), "click")
+  tab.fire_event(css("#bay-A2"), "click")
+  expect tab.is_visible("A1, cone") and tab.is_visible("A2, cone")
+}
+
+test "a key marks a bay that was just right-clicked" {
+  tab = open_tab("/")
+  tab.right_click(css("#bay-A1"))
+  tab.press_in(css("#bay-A1"), "enter")
+  expect tab.is_visible("A1, cone")
+}
