@@ -2,11 +2,11 @@
 // guess. It starts from a blank sheet, proves as many of the player's own notes as it can, and then
 // goes one step further.
 import ./answer { Answer }
+import ./bay { Bay }
 import ./inquiry { Inquiry, Step }
 import ./lot { Lot }
 import ./notes { Fact, Notes, is_true, possible_facts }
 import ./reasons { Reason, justifies, suppose_opposite }
-import ./bay { Bay }
 
 pub data Hint {
   // The part of the player's notes that could be proved.

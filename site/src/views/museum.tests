@@ -1,3 +1,4 @@
+import json
 import test_tabs { css, open_tab }
 import ../playing { solve_first_site }
 
@@ -59,4 +60,21 @@ test "a solved survey is hung apart from the sites, and leads to another" {
   tab.visit("/museum")
   expect tab.count(css(".surveys .restored")) == 1 and tab.is_visible("0 of 12 sites restored")
   expect tab.count(css(".depths a")) == 1
+}
+
+test "the last site leads to the finished museum, and so does the front page" {
+  set_time_limit(120s)
+  earlier = expedition[..11].map(dig => {
+    puzzle = dig.puzzle()
+    Exhibit { dig, lot: copy puzzle.lot, cones: copy puzzle.answer.cones }
+  })
+
+  tab = open_tab("/sites/12")
+  tab.store(:local, "exhibits", json.encode(earlier))
+  while tab.count(css(".label")) == 0 { tab.press("h") }
+  expect tab.has_text(css(".particulars"), "Gridlock. Sacred polymer on asphalt. 13 cones, with 6 ")
+  expect tab.texts(css(".desk a")) == ["See it in the museum"]
+
+  tab.visit("/")
+  expect tab.address() == "/museum" and tab.is_visible("12 of 12 sites restored")
 }
