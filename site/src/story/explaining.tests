@@ -1,3 +1,4 @@
+import ../rules/helpers { at, lot_of }
 import ../rules/hint { find_hint }
 import ./dig { Dig, SiteNumber }
 
@@ -48,4 +49,13 @@ test "each kind of reason is put truly" {
   expect lines[18]
     == "The Spear means “clusters”: the Spear 2 at E5 can’t have exactly 2 clusters "
       + "any other way. So D5 has a cone, and D4 is bare."
+}
+
+test "a distance is ruled out by a nearer cone, or by having nowhere to stand" {
+  lot = lot_of("A4 . . / . A3 . / . . .")
+  notes = Notes.blank(lot).adding([:cone(at("C1"))])
+  expect misfit(notes, lot.signs[0], :distance)
+    == "The cone at C1 is only 2 steps from the Spear 4 at A1."
+  expect misfit(Notes.blank(lot), lot.signs[1], :distance)
+    == "No cone can stand exactly 3 steps from the Spear 3 at B2."
 }

@@ -111,3 +111,13 @@ test "a key marks a bay that was just right-clicked" {
   tab.press_in(css("#bay-A1"), "enter")
   expect tab.is_visible("A1, cone")
 }
+
+test "two fingers don't paint a line between them" {
+  tab = open_blank_tab()
+  tab.add_touch_screen()
+  tab.visit("/")
+  tab.finger_down(css("#bay-A2"), 20.0, 20.0)
+  tab.finger_down(css("#bay-D2"), 20.0, 20.0, finger: 2)
+  tab.finger_move(css("#bay-A2"), 20.0, 50.0)
+  expect bays_with(tab, "is-cone") == "A2 D2"
+}

@@ -54,3 +54,24 @@ test "the label counts each hint once, through all of its stages" {
   for _ in 0..20 { tab.press("h") }
   expect tab.texts(css(".credit")) == ["Restored by the visitor, after 5 consultations."]
 }
+
+test "the right ground with the wrong glossary earns no label" {
+  tab = open_tab("/")
+  click_bays(tab, "B2 D2 D3 A4 B4")
+  cross_off(tab, "Spear", "in line")
+  cross_off(tab, "Ladle", "adjacent")
+  expect tab.count(css(".label")) == 0 and note(tab).ends_with("suits the Spear 0 at C1.")
+}
+
+test "a drag that solves the lot stops there" {
+  tab = open_tab("/")
+  cross_off(tab, "Spear", "adjacent")
+  cross_off(tab, "Ladle", "in line")
+  click_bays(tab, "B2 D2 D3")
+  tab.point_at(css("#bay-A4"), 20.0, 20.0)
+  tab.pointer_down()
+  tab.point_at(css("#bay-B4"), 20.0, 20.0)
+  tab.point_at(css("#bay-C4"), 20.0, 20.0)
+  tab.pointer_up()
+  expect tab.count(css(".label")) == 1
+}

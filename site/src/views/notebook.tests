@@ -69,3 +69,12 @@ test "a supposition is sketched on the ground, but isn't marked" {
   expect bays_with(tab, "cited") == "C1 C3" and bays_with(tab, "supposed") == "C2"
   expect tab.count(css(".supposed .cone")) == 1 and bays_with(tab, "is-cone") == ""
 }
+
+test "a correction is dropped once the mistake is rubbed out" {
+  tab = open_tab("/")
+  click_bays(tab, "B1")
+  tab.click("Hint")
+  expect note(tab).starts_with("One of your notes can’t be right.")
+  click_bays(tab, "B1")
+  expect note(tab).starts_with("Start with the Spear")
+}
