@@ -31,11 +31,12 @@ test "the instructions open over the dig, and keys don't reach through them" {
   expect tab.is_visible("Explain")
 }
 
-test "the largest lot and the museum fit a small phone" {
+test "the largest lot and the museum fit each layout at its narrowest" {
   tab = open_tab(each("/sites/12", "/museum"))
-  tab.resize(340, 700)
+  width = each(340, 384, 520, 976)
+  tab.resize(width, 700)
   expect not tab.overflows_horizontally(css("html"))
-  for box in tab.bounding_boxes(css("button")) { expect 0.0 <= box.x <= 340.0 - box.width }
+  for box in tab.bounding_boxes(css("button")) { expect 0.0 <= box.x <= F64(width) - box.width }
 }
 
 test "nothing that's pressed at random breaks the page" {

@@ -23,16 +23,16 @@ h1 { margin: 0.1rem 0 0.3rem; font-size: clamp(1.6rem, 3vw, 2.1rem); font-weight
   .margin img { display: block }
 }
 
-@media (width < 56rem), (height < 46rem) {
+@media (width < 61rem), (height < 46rem) {
   .familiar { display: none }
 }
 
-@media (min-width: 56rem) {
+@media (min-width: 61rem) {
   .dig {
     grid-template:
       "ground header" auto
       "ground desk" 1fr
-      / minmax(20rem, min(42rem, 100dvh - 10rem)) minmax(29rem, 35rem);
+      / minmax(27rem, min(42rem, 100dvh - 10rem)) minmax(28rem, 35rem);
     padding: 1.25rem 1.5rem 1rem;
   }
 }

@@ -60,6 +60,6 @@ view Onward(dig: Dig) {
     } else if dig is :survey(depth, _) {
       <button class="primary" on.click={collection.open_survey(depth)}>"Another survey"</button>
     }
-    <a class="button" href="/museum">"See it in the museum"</a>
+    <a class="button ghost" href="/museum">"See it in the museum"</a>
   </div>
 }

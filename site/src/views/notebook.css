@@ -14,7 +14,7 @@ p { margin-top: 0.15rem; font: 1.05rem/1.35 var(--font-serif) }
 
 /* In one column the note goes right under the Hint button. It has room to spare, so that the
    glossary below seldom moves. */
-@media (width < 56rem) {
+@media (width < 61rem) {
   .notebook { order: -1 }
   section { min-height: 7.2rem; padding-block: 0.4rem }
   p { font-size: 0.98rem; line-height: 1.25 }

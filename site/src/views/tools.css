@@ -1,4 +1,4 @@
-.tools { display: flex; align-items: center; justify-content: end; gap: 0.15rem }
+.tools { display: flex; align-items: center; justify-content: end; flex-wrap: wrap; gap: 0.15rem }
 .marks { display: flex; margin-right: auto }
 
 .marks button { gap: 0.3rem; min-height: 2.6rem; padding-inline: clamp(0.4rem, 2vw, 1rem); border: 1px solid var(--foreground); background: var(--paper) }
