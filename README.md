@@ -53,15 +53,15 @@ same cones and the same meanings as the puzzle's own (puzzle.stet).
 never given the answer. For any lot and any notes, these are proved (hint.stet and inquiry.stet):
 
 - A hint rests only on notes that the player has made, and that have an argument behind them. That
-  argument starts from a blank lot, and each of its steps reads at most two signs. So a lucky guess
-  is never built on.
+  argument starts from a blank lot, and each of its steps reads at most two signs. So a guess that
+  can't yet be proved is never built on, even if it's right.
 - What a hint adds is new, and follows from those notes and the signs that it cites.
 - What it adds is true of the answer, however wrong the player's notes are.
 
 It follows that a hint points out a mistake only once the mistake can be proved. The page's red
 objections don't look at the answer either, and only say that the notes can't all be right.
 
-It's also proved that a drag changes no sign, and no bay that's unlike the one where it began.
+It's also proved that painting a stroke never changes a sign's bay.
 
 ### Only tested
 
