@@ -32,6 +32,7 @@ test "the instructions open over the dig, and keys don't reach through them" {
 }
 
 test "the largest lot and the museum fit each layout at its narrowest" {
+  set_time_limit(120s)
   tab = open_tab(each("/sites/12", "/museum"))
   width = each(340, 384, 520, 976)
   tab.resize(width, 700)

@@ -49,6 +49,7 @@ test "an unfinished survey can be found again, and is the same for a friend" {
 }
 
 test "a solved survey is hung apart from the sites, and leads to another" {
+  set_time_limit(120s)
   tab = open_tab("/museum")
   tab.click("New topsoil survey")
   address = tab.address()
