@@ -15,6 +15,15 @@ test "a click sets a cone down, a second takes it away, and a sign takes none" {
   expect drawn_lot(tab) == ". . A0 . / . . . ^ / . P3 P4 . / . . . A4"
 }
 
+// story/dig.tests pins this lot too, but only a page test runs the JavaScript that players get.
+test "a survey's address opens the lot that it always has" {
+  tab = open_tab("/surveys/bedrock/99999")
+  expect tab.texts(css(".dig header :is(.eyebrow, h1)")) == ["Bedrock survey", "Lot 99999"]
+  expect drawn_lot(tab)
+    == ". A1 . . C4 . . / . A2 D3 . D2 . . / . . . . . . B1 / B1 . . C2 . . . / "
+      + "D3 . . . B1 . . / B1 . A4 . . D3 . / . . . A4 . D5 ."
+}
+
 test "an address with no dig says so" {
   tab = open_tab(each("/sites/0", "/sites/13", "/surveys/magma/1", "/nowhere"))
   expect tab.is_visible("No through road")
