@@ -40,3 +40,54 @@ test "an answer fits only if it keeps every rule" {
   expect not answer_of("B2", parking: :adjacent).fits(lot)  // Two symbols share a meaning.
   expect not answer_of("B2 C1").fits(Lot { ..lot, meanings: [:adjacent, :distance] })
 }
+
+// The four meanings, worked out from their descriptions with none of the real code's geometry.
+fn plain_measure(cones: [Bay], meaning: Meaning, sign: Bay) -> Int? {
+  standing = field.filter(bay => cones.has(bay))
+  around = standing.filter(cone => squared_gap(sign, cone) is 1 | 2)
+  match meaning {
+    :adjacent => around.size
+    :line => standing.count(cone => (cone.column == sign.column) != (cone.row == sign.row))
+    :clusters => around.count(cone => spread(cone, 8, around)[0] == cone)
+    :distance => {
+      for steps in 0..=12 {
+        if spread(sign, steps, field).any(bay => cones.has(bay)) { return steps }
+      }
+
+      none
+    }
+  }
+}
+
+fn squared_gap(a: Bay, b: Bay) -> Int { (a.column - b.column).pow(2) + (a.row - b.row).pow(2) }
+
+// The part of the ground that a flood reaches, if it crosses one side at each step.
+fn spread(start: Bay, steps: Int, ground: [Bay]) -> List<Bay> {
+  var wet: List<Bay> = [start]
+  for _ in 0..steps {
+    wet = ground.filter(bay => wet.any(other => squared_gap(bay, other) <= 1))
+  }
+
+  wet
+}
+
+test "each meaning agrees with a plain model" (cones: List<Bay>, sign: Bay) {
+  answer = Answer { cones, glossary: [:adjacent; 6] }
+  for meaning in Meaning.all {
+    expect answer.measure(meaning, sign) == plain_measure(answer.cones, meaning, sign)
+  }
+}
+
+test "clusters agree with a flood fill, for every way to put cones around every bay" {
+  for sign in field {
+    var layouts: List<List<Bay>> = [[]]
+    for bay in field {
+      if squared_gap(sign, bay) is 1 | 2 { layouts = layouts + layouts.map(cones => cones + [bay]) }
+    }
+
+    for cones in take layouts {
+      expected = plain_measure(cones, :clusters, sign)
+      expect Answer { cones, glossary: [:adjacent; 6] }.measure(:clusters, sign) == expected
+    }
+  }
+}

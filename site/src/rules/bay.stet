@@ -9,9 +9,23 @@ pub data Bay { column: Coordinate, row: Coordinate }
 
 pub const field = square(max_side)
 
+// The bays share a side or a corner.
+pub spec fn touches(a: Bay, b: Bay) -> Bool {
+  a != b and -1 <= a.column - b.column <= 1 and -1 <= a.row - b.row <= 1
+}
+
+pub spec fn are_in_line(a: Bay, b: Bay) -> Bool {
+  a != b and (a.column == b.column or a.row == b.row)
+}
+
+pub spec fn steps_between(a: Bay, b: Bay) -> Int {
+  max(a.column, b.column) - min(a.column, b.column) + max(a.row, b.row) - min(a.row, b.row)
+}
+
 // The bays of a square lot, in reading order.
 pub fn square(side: Side) -> List<Bay> {
   claim every bay: Bay { result.has(bay) == (bay.column < side and bay.row < side) }
+  claim result.all_distinct(bay => bay)
 
   var bays = List<Bay>()
   for row in 0..side {
@@ -32,6 +46,15 @@ pub fn Bay.shifted(self, across: Int, down: Int) -> Bay? {
 
 // The eight places around a bay, clockwise, so that each shares a side with the next.
 pub fn Bay.ring(self) -> [Bay?; 8] {
+  claim every other: Bay { result.has(other) == touches(self, other) }
+  claim every i, first in result {
+    every j, second in result {
+      if first is some(a) and second is some(b) {
+        (a == b) == (i == j) and (steps_between(a, b) == 1) == ((i - j).abs() is 1 | 7)
+      }
+    }
+  }
+
   [
     @shifted(-1, -1), @shifted(0, -1), @shifted(1, -1), @shifted(1, 0),
     @shifted(1, 1), @shifted(0, 1), @shifted(-1, 1), @shifted(-1, 0),
@@ -40,6 +63,9 @@ pub fn Bay.ring(self) -> [Bay?; 8] {
 
 // The other bays in this one's row and column.
 pub fn Bay.line(self) -> List<Bay> {
+  claim every other: Bay { result.has(other) == are_in_line(self, other) }
+  claim result.all_distinct(bay => bay)
+
   var bays = List<Bay>()
   for i in 0..max_side {
     if i != @column { bays.push(Bay { column: i, row: @row }) }
@@ -51,6 +77,8 @@ pub fn Bay.line(self) -> List<Bay> {
 
 // A step goes across or down, and never diagonally.
 pub fn Bay.steps_to(self, other: Bay) -> Int {
+  claim result == steps_between(self, other)
+
   (@column - other.column).abs() + (@row - other.row).abs()
 }
 
