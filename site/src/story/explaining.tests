@@ -1,19 +1,25 @@
-import ../rules/helpers { at, lot_of }
+import ../rules/bay { Bay }
+import ../rules/helpers { at, bays, lot_of }
 import ../rules/hint { find_hint }
-import ./dig { Dig, SiteNumber }
+import ../rules/lot { Symbol }
+import ../rules/reading { is_broken }
+import ./dig { Dig, SiteNumber, expedition }
+import ./surveys { Depth }
 
-// Every explanation that a player would read who did nothing but follow hints.
-fn walkthrough(number: SiteNumber) -> List<Text> {
-  puzzle = Dig.site(number).puzzle()
-  var notes = Notes.blank(puzzle.lot), lines = List<Text>()
+// Every hint that a player would get who did nothing but follow them.
+fn hints_for(dig: Dig) -> List<Hint> {
+  puzzle = dig.puzzle()
+  var notes = Notes.blank(puzzle.lot), hints = List<Hint>()
   while not puzzle.is_solved_by(notes) {
     hint = find_hint(puzzle.lot, notes) else panic("The hints ran out.")
-    lines.push(explain(hint))
     notes = hint.applied_to(notes)
+    hints.push(hint)
   }
 
-  lines
+  hints
 }
+
+fn walkthrough(number: SiteNumber) -> List<Text> { hints_for(:site(number)).map(explain) }
 
 test "hints alone finish every site" { expect not walkthrough(each(1..=12)).is_empty() }
 
@@ -58,4 +64,136 @@ test "a distance is ruled out by a nearer cone, or by having nowhere to stand" {
     == "The cone at C1 is only 2 steps from the Spear 4 at A1."
   expect misfit(Notes.blank(lot), lot.signs[1], :distance)
     == "No cone can stand exactly 3 steps from the Spear 3 at B2."
+}
+
+// What's known of a 3 by 3 lot with a sign at A1. B1 and A2 are both around it and in line with it,
+// B2 is only around it, and C1 and A3 are only in line.
+fn corner(number: Int, cones: Str, bare: Str) -> (Notes, Sign) {
+  lot = lot_of("A{number} . . / . . . / . . .")
+  facts = bays(cones).map(bay => Fact.cone(bay)) + bays(bare).map(bay => Fact.bare(bay))
+  (Notes.blank(lot).adding(facts), lot.signs[0])
+}
+
+fn misfit_of(meaning: Meaning, number: Int, cones: Str = "", bare: Str = "") -> Text {
+  (known, sign) = corner(number, cones, bare)
+  misfit(known, sign, meaning)
+}
+
+fn demand_of(meaning: Meaning, number: Int, cones: Str = "", bare: Str = "") -> Text {
+  (marked, sign) = corner(number, cones, bare)
+  known = suppose_opposite(marked, :crossed(:arrow, meaning))
+  needs_cone = field.any(bay => {
+    known.mark(bay) == :unknown and is_broken(known.adding([:bare(bay)]), sign)
+  })
+
+  demand(known, sign, needs_cone)
+}
+
+test "a count that rules a meaning out is of the bays that the meaning looks at" {
+  expect misfit_of(:adjacent, 1, cones: "B1 B2 A2")
+    == "You’ve already found 3 cones around the Spear 1 at A1."
+  expect misfit_of(:line, 1, cones: "B1 B2 A2")
+    == "You’ve already found 2 cones in line with the Spear 1 at A1."
+  expect misfit_of(:adjacent, 3, cones: "B2", bare: "B1 A2")
+    == "There’s room for only 1 cone around the Spear 3 at A1."
+  expect misfit_of(:line, 3, cones: "B2", bare: "B1 A2")
+    == "There’s room for only 2 cones in line with the Spear 3 at A1."
+  expect misfit_of(:adjacent, 1, bare: "B1 B2 A2")
+    == "There’s no room for a cone around the Spear 1 at A1."
+}
+
+test "a distance is only blamed on a cone that's nearer" {
+  expect misfit_of(:distance, 2, cones: "C1 A2")
+    == "The cone at A2 is only 1 step from the Spear 2 at A1."
+}
+
+test "a sign's demand names the bays that its meaning looks at" {
+  (meaning, opening, place) = each(
+    (Meaning.adjacent, "The Spear means “adjacent”: the Spear", "around it"),
+    (Meaning.line, "The Spear means “in line”: the Spear", "in its row and column"),
+  )
+  expect demand_of(meaning, 0) == "{opening} 0 at A1 allows no cone {place}."
+  expect demand_of(meaning, 2, cones: "B1 A2") == "{opening} 2 at A1 already has 2 cones {place}."
+  expect demand_of(meaning, 1, bare: "B1 A2 A3")
+    == "{opening} 1 at A1 has only just enough room {place}."
+}
+
+test "a distance doesn't say that just one bay is free while several are" {
+  expect demand_of(:distance, 2)
+    == "The Spear means “distance”: the nearest cone to the Spear 2 at A1 is 2 steps away."
+}
+
+// Reads facts back from words such as "A1 and B2 have cones, and C3 is bare".
+fn facts_in(words: Str) -> List<Fact> {
+  var facts = List<Fact>(), named = List<Bay>()
+  for word in words.replace(",", "").replace(".", "").words() {
+    match word {
+      "has" | "have" => facts.extend(replace(edit named, []).map(bay => Fact.cone(bay)))
+      "bare" => facts.extend(replace(edit named, []).map(bay => Fact.bare(bay)))
+      else => named.extend(field.filter(bay => bay.name() == word))
+    }
+  }
+
+  for symbol in Symbol.all {
+    if words.starts_with("the {symbol.title} doesn’t mean") {
+      facts.extend(meanings_in(words).map(meaning => Fact.crossed(symbol, meaning)))
+    }
+  }
+
+  facts
+}
+
+fn meanings_in(words: Str) -> List<Meaning> {
+  Meaning.all.filter(meaning => words.contains(meaning.title))
+}
+
+fn between(words: Str, opening: Str, closing: Str) -> Text? {
+  rest = try words.cut_text(opening).1
+  "{rest.cut_text(closing).0}"
+}
+
+fn expect_states(words: Text?, facts: [Fact]) {
+  stated = facts_in(words else "")
+  expect stated.size == facts.size and facts.all(fact => stated.has(fact))
+}
+
+fn expect_true_words(hint: Hint) {
+  (words, known) = (explain(hint), hint.basis.notes)
+  expect_states(between(words, ". So ", "."), hint.facts)
+  for symbol in Symbol.all {
+    if between(words, "The {symbol.title} means “", "”") is some(title) {
+      expect known.settled(symbol)?.title == title
+    }
+
+    if between(words, "the {symbol.title} could mean", ".") is some(titles) {
+      expect meanings_in(titles) == known.meanings_left(symbol)
+    }
+  }
+
+  :pair(first, forced, second) = hint.reason else return
+  expect_states(between(words, "shows that ", "."), forced)
+  supposed = between(words, "Suppose that ", ".")
+  match hint.facts[0] {
+    :cone(bay) => expect_states(supposed, [:bare(bay)])
+    :bare(bay) => expect_states(supposed, [:cone(bay)])
+    :crossed(symbol, meaning) => expect supposed == "the {symbol.title} means “{meaning.title}”"
+  }
+
+  for (opening, sign) in [("Then", first), ("satisfy", second)] {
+    titles = between(words, "{opening} {sign_name(sign)} (", ")") else ""
+    expect meanings_in(titles) == hint.supposed().meanings_left(sign.symbol)
+  }
+}
+
+test "the words of every hint read back as just what it has proved" {
+  dig = each(expedition + Depth.all.map(depth => Dig.survey(depth, 1)))
+  for hint in hints_for(dig) { expect_true_words(hint) }
+}
+
+test "a nudge names what the hint cites, and gives nothing away" {
+  hints = hints_for(:site(9))
+  expect nudge(hints[0]) == "Try each meaning on the Owl 2 at A1."
+  expect nudge(hints[3]) == "Weigh the Owl 1 at C1 against the Owl 2 at C3."
+  expect nudge(hints[4]) == "See what the Owl 2 at A1 says about the ground."
+  expect nudge(hints[6]) == "No two symbols share a meaning, and you know what the Owl means."
 }

@@ -36,3 +36,20 @@ test "a sign objects only once the player's own glossary leaves it no way out" {
   expect bays_with(tab, "broken") == "C1"
   expect note(tab) == "With these marks, no meaning that you’ve left suits the Spear 0 at C1."
 }
+
+test "the glossary and the instructions describe each meaning as what it is" {
+  tab = open_tab("/sites/5")
+  expect tab.texts(css(".key p")) == [
+    "adjacent Cones in the eight bays around it",
+    "in line Cones anywhere in its row and column",
+    "clusters Groups, joined by sides, in the eight bays around it",
+    "distance Steps to the nearest cone, never diagonal",
+  ]
+  tab.click("How to play")
+  expect tab.texts(css(".help > ul li > span")) == [
+    "adjacent The cones that touch the sign, by a side or a corner.",
+    "in line The cones in its whole row and column. Nothing blocks the view.",
+    "clusters The separate groups in the eight bays around it. Sides join cones, corners don’t.",
+    "distance The steps to the nearest cone, across and down. Signs are walked over.",
+  ]
+}

@@ -75,3 +75,16 @@ test "a drag that solves the lot stops there" {
   tab.pointer_up()
   expect tab.count(css(".label")) == 1
 }
+
+// Site 9's answer was checked by hand against its plan.
+test "a label translates clusters and distances too" {
+  set_time_limit(120s)
+  tab = open_tab("/sites/9")
+  while tab.count(css(".label")) == 0 { tab.press("h") }
+  expect drawn_lot(tab) == "B2 A1 B1 D3 D3 / ^ ^ . . . / . . B2 . . / D2 A1 ^ . ^ / B1 ^ ^ ^ A2"
+  expect tab.texts(css(".label li")) == [
+    "The Spear counts the clusters around it, which were rival sects.",
+    "The Owl counts the adjacent cones, which were its household.",
+    "The Jewel gives the distance to a cone, which was walked as a penance.",
+  ]
+}
