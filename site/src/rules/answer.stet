@@ -46,6 +46,7 @@ fn Answer.shares_no_meaning(self, lot: Lot) -> Bool {
 
 // The number that a sign in this bay would carry. There's no distance if there are no cones.
 pub fn Answer.measure(self, meaning: Meaning, bay: Bay) -> Int? {
+  claim if result is some(number) { 0 <= number <= 12 }
   claim if meaning == :adjacent {
     result == field.count(other => touches(bay, other) and @cones.has(other))
   }

@@ -64,7 +64,7 @@ pub fn Bay.ring(self) -> [Bay?; 8] {
 // The other bays in this one's row and column.
 pub fn Bay.line(self) -> List<Bay> {
   claim every other: Bay { result.has(other) == are_in_line(self, other) }
-  claim result.all_distinct(bay => bay)
+  claim result.size == 12 and result.all_distinct(bay => bay)
 
   var bays = List<Bay>()
   for i in 0..max_side {

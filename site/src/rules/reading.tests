@@ -1,20 +1,10 @@
 import ./answer { Answer }
 import ./bay { square }
 import ./lot { Lot }
-import ./helpers { at, lot_of }
+import ./helpers { at, fillings, lot_of }
 
 type Place = Int where 0 <= it < 9
 type Number = Int where 0 <= it <= 8
-
-// Every way to fill the unknown bays, as a list of cones.
-fn fillings(lot: Lot, notes: Notes) -> List<List<Bay>> {
-  var ways: List<List<Bay>> = [notes.cones(lot)]
-  for bay in lot.bays() {
-    if notes.mark(bay) == :unknown { ways = ways + ways.map(cones => cones + [bay]) }
-  }
-
-  ways
-}
 
 test "a meaning is possible just when some filling gives the number" (
   marks: [Mark; 9],

@@ -1,6 +1,8 @@
 // How a player's notes stand with themselves. Like a hint, this never sees the answer.
+import ./answer { Answer }
+import ./bay { field }
 import ./lot { Lot, Meaning, Sign, Symbol }
-import ./notes { Notes }
+import ./notes { Notes, agree }
 import ./reading { could_mean, is_broken }
 
 // No sign could say more: it's a whole row and column, or the way from corner to corner.
@@ -25,7 +27,15 @@ pub fn find_trouble(lot: Lot, notes: Notes) -> Trouble? {
 
 // A sign is spent when its symbol is settled, and no further mark could change its number.
 pub fn is_spent(notes: Notes, sign: Sign) -> Bool {
+  // However the rest of the lot is filled in, a spent sign comes out right.
+  claim every answer: Answer {
+    if result and agree(notes, answer) { answer.satisfies(sign) }
+  }
+
   meaning = notes.settled(sign.symbol) else return false
+
+  // Until some cone is placed, there might turn out to be no distance at all.
+  if meaning == :distance and field.all(bay => notes.mark(bay) != :cone) { return false }
   every number in 0..=largest_number {
     could_mean(notes, Sign { ..sign, number }, meaning) == (number == sign.number)
   }
