@@ -31,19 +31,65 @@ pub spec fn agree(notes: Notes, answer: Answer) -> Bool {
   }) and every symbol: Symbol { notes.allows(symbol, answer.meaning_of(symbol)) }
 }
 
+// A fact that the lot itself gives away.
+pub spec fn is_given(fact: Fact, lot: Lot) -> Bool {
+  match fact {
+    :cone(_) => false
+    :bare(bay) => not lot.can_hold_cone(bay)
+    :crossed(symbol, meaning) => lot.symbols().has(symbol) and not lot.meanings.has(meaning)
+  }
+}
+
+// The notes have kept all that was given. A player has no way to rub that out.
+pub spec fn belong_on(notes: Notes, lot: Lot) -> Bool {
+  (every bay: Bay {
+    if is_given(:bare(bay), lot) { notes.mark(bay) == :bare }
+  })
+    and every symbol: Symbol {
+      every meaning: Meaning {
+        if is_given(:crossed(symbol, meaning), lot) { not notes.allows(symbol, meaning) }
+      }
+    }
+}
+
+pub spec fn is_fully_marked(notes: Notes) -> Bool {
+  every bay: Bay { notes.mark(bay) != :unknown }
+}
+
 // What's known before any thinking: where no cone can stand, and which meanings aren't on offer.
 pub fn Notes.blank(lot: Lot) -> Notes {
   claim every answer: Answer {
     if answer.is_allowed(lot) { agree(result, answer) }
   }
 
+  claim every fact: Fact { result.has(fact) == is_given(fact, lot) }
+  claim belong_on(result, lot)
+
   var notes = Notes {}
-  for bay in field {
+  for i, bay in field {
+    invariant every fact: Fact {
+      notes.has(fact) == (is_given(fact, lot) and fact is :bare(done) and field[..i].has(done))
+    }
+
     if not lot.can_hold_cone(bay) { notes.add(:bare(bay)) }
   }
 
-  for symbol in lot.symbols() {
-    for meaning in Meaning.all {
+  symbols = lot.symbols()
+  for i, symbol in symbols {
+    invariant every fact: Fact {
+      notes.has(fact)
+        == (is_given(fact, lot) and if fact is :crossed(done, _) { symbols[..i].has(done) })
+    }
+
+    for j, meaning in Meaning.all {
+      invariant every fact: Fact {
+        notes.has(fact)
+          == (is_given(fact, lot)
+            and if fact is :crossed(done, crossed) {
+              symbols[..i].has(done) or (done == symbol and Int(crossed) < j)
+            })
+      }
+
       if not lot.meanings.has(meaning) { notes.add(:crossed(symbol, meaning)) }
     }
   }
@@ -91,7 +137,8 @@ pub fn Notes.has(self, fact: Fact) -> Bool {
 
 pub fn Notes.add(edit self, fact: Fact) {
   claim every other: Fact {
-    if @has(other) { other == fact or (old self).has(other) }
+    is_replaced = fact.bay() is not none and other.bay() == fact.bay()
+    @has(other) == (other == fact or ((old self).has(other) and not is_replaced))
   }
 
   match fact {

@@ -2,7 +2,7 @@
 import ./answer { Answer }
 import ./bay { Bay, field }
 import ./inquiry { Inquiry }
-import ./lot { Lot }
+import ./lot { Lot, Meaning }
 import ./notes { Notes, possible_facts }
 import ./reasons { Effort }
 
@@ -28,8 +28,23 @@ pub fn Puzzle.solve(lot: Lot, effort: Effort) -> Puzzle? {
   if answer.fits(lot) { Puzzle { lot, answer } } else { none }
 }
 
+// The notes have just the answer's cones, and leave each symbol just the answer's meaning.
+pub spec fn spell_out(notes: Notes, answer: Answer, lot: Lot) -> Bool {
+  (every bay: Bay {
+    if lot.covers(bay) { notes.has(:cone(bay)) == answer.cones.has(bay) }
+  })
+    and every sign in lot.signs {
+      every meaning: Meaning {
+        notes.allows(sign.symbol, meaning) == (meaning == answer.meaning_of(sign.symbol))
+      }
+    }
+}
+
 // Every cone has to be placed and every symbol settled, but bare bays may be left unmarked.
 pub fn Puzzle.is_solved_by(self, notes: Notes) -> Bool {
+  claim result == spell_out(notes, @answer, @lot)
+  claim result == any answer: Answer { answer.fits(@lot) and spell_out(notes, answer, @lot) }
+
   @lot.bays().all(bay => (notes.mark(bay) == :cone) == @answer.cones.has(bay))
     and @lot.symbols().all(symbol => notes.settled(symbol) == @answer.meaning_of(symbol))
 }

@@ -2,12 +2,18 @@
 import ./answer { Answer, count_clusters }
 import ./bay { Bay, field }
 import ./lot { Meaning, Sign }
-import ./notes { Mark, Notes, agree }
+import ./notes { Mark, Notes, agree, is_fully_marked }
 
 // A sign is broken if none of the meanings that its symbol has left could give its number.
 pub fn is_broken(notes: Notes, sign: Sign) -> Bool {
   claim every answer: Answer {
     if agree(notes, answer) and answer.satisfies(sign) { not result }
+  }
+
+  claim every answer: Answer {
+    if is_fully_marked(notes) and notes.settled(sign.symbol) is not none and agree(notes, answer) {
+      result or answer.satisfies(sign)
+    }
   }
 
   not Meaning.all.any(meaning => {
@@ -20,6 +26,13 @@ pub fn could_mean(notes: Notes, sign: Sign, meaning: Meaning) -> Bool {
   // A meaning is never ruled out while some answer would bear it out.
   claim every answer: Answer {
     if agree(notes, answer) and answer.measure(meaning, sign.bay) == sign.number { result }
+  }
+
+  // Once every bay is marked, it's only left if it does give the number.
+  claim every answer: Answer {
+    if result and is_fully_marked(notes) and agree(notes, answer) {
+      answer.measure(meaning, sign.bay) == sign.number
+    }
   }
 
   match meaning {
@@ -58,12 +71,24 @@ fn could_count(marks: [Mark], number: Int) -> Bool {
     if fills(cones, marks) and cones.count(is_cone => is_cone) == number { result }
   }
 
+  claim every cones: List<Bool> {
+    if result and not marks.has(:unknown) and fills(cones, marks) {
+      cones.count(is_cone => is_cone) == number
+    }
+  }
+
   marks.count(mark => mark == :cone) <= number <= marks.count(mark => mark != :bare)
 }
 
 fn could_cluster(take ring: List<Mark>, number: Int) -> Bool {
   claim every cones: List<Bool> {
     if fills(cones, old ring) and count_clusters(cones) == number { result }
+  }
+
+  claim every cones: List<Bool> {
+    if result and not (old ring).has(:unknown) and fills(cones, old ring) {
+      count_clusters(cones) == number
+    }
   }
 
   i = ring.find(:unknown) else return count_clusters(ring.map(mark => mark == :cone)) == number

@@ -2,7 +2,7 @@
 import ./answer { Answer }
 import ./bay { field }
 import ./lot { Lot, Meaning, Sign, Symbol }
-import ./notes { Notes, agree }
+import ./notes { Notes, agree, belong_on, is_fully_marked }
 import ./reading { could_mean, is_broken }
 
 // No sign could say more: it's a whole row and column, or the way from corner to corner.
@@ -10,16 +10,73 @@ const largest_number = 12
 
 pub type Trouble = no_meaning(Symbol) | shared(Symbol, Symbol, Meaning) | broken(Sign)
 
+spec fn is_founded(trouble: Trouble, lot: Lot, notes: Notes) -> Bool {
+  match trouble {
+    :no_meaning(symbol) => lot.symbols().has(symbol)
+      and every meaning: Meaning { not notes.allows(symbol, meaning) }
+    :shared(a, b, meaning) => a != b and every symbol in [a, b] {
+      lot.symbols().has(symbol) and notes.settled(symbol) == meaning
+    }
+    :broken(sign) => lot.signs.has(sign) and is_broken(notes, sign)
+  }
+}
+
+spec fn is_filled_in(notes: Notes, lot: Lot) -> Bool {
+  belong_on(notes, lot)
+    and is_fully_marked(notes)
+    and every sign in lot.signs { notes.settled(sign.symbol) is not none }
+}
+
 pub fn find_trouble(lot: Lot, notes: Notes) -> Trouble? {
+  // Notes that are all right never draw an objection.
+  claim every answer: Answer {
+    if answer.fits(lot) and agree(notes, answer) { result is none }
+  }
+
+  // An objection's own grounds are true, and there is one whenever there are grounds.
+  claim if result is some(trouble) { is_founded(trouble, lot, notes) }
+  claim every trouble: Trouble {
+    if is_founded(trouble, lot, notes) { result is not none }
+  }
+
+  // The page relies on this order, to withhold hints while a symbol has no meaning.
+  claim every symbol: Symbol {
+    if is_founded(:no_meaning(symbol), lot, notes) { result is some(:no_meaning(_)) }
+  }
+
+  // A lot that has been filled in wrongly always draws one.
+  claim every answer: Answer {
+    if is_filled_in(notes, lot) and agree(notes, answer) and not answer.fits(lot) {
+      result is not none
+    }
+  }
+
   symbols = lot.symbols()
   for symbol in symbols {
     if notes.meanings_left(symbol).is_empty() { return :no_meaning(symbol) }
   }
 
-  for symbol in symbols {
+  for i, symbol in symbols {
+    invariant every done in symbols[..i] {
+      every other in symbols {
+        other == done or notes.settled(done) is none or notes.settled(other) != notes.settled(done)
+      }
+    }
+
     meaning = notes.settled(symbol) else continue
     rival = symbols.first_where(other => other != symbol and notes.settled(other) == meaning)
     if rival is some(other) { return :shared(symbol, other, meaning) }
+  }
+
+  prove every answer: Answer {
+    if is_filled_in(notes, lot) and agree(notes, answer) { answer.is_allowed(lot) }
+  } by {
+    prove every sign in lot.signs {
+      symbols.has(sign.symbol) and notes.settled(sign.symbol) == answer.meaning_of(sign.symbol)
+    }
+
+    prove every cone in answer.cones { lot.can_hold_cone(cone) }
+    prove every sign in lot.signs { lot.meanings.has(answer.meaning_of(sign.symbol)) }
   }
 
   :broken(try lot.signs.first_where(sign => is_broken(notes, sign)))
@@ -42,5 +99,7 @@ pub fn is_spent(notes: Notes, sign: Sign) -> Bool {
 }
 
 pub fn is_ground_marked(lot: Lot, notes: Notes) -> Bool {
+  claim if belong_on(notes, lot) { result == is_fully_marked(notes) }
+
   lot.bays().all(bay => notes.mark(bay) != :unknown)
 }
