@@ -6,7 +6,7 @@ import ./bay { Bay }
 import ./inquiry { Inquiry, Step }
 import ./lot { Lot }
 import ./notes { Fact, Notes, is_true, possible_facts }
-import ./reasons { Reason, justifies, suppose_opposite }
+import ./reasons { Reason, argues_truly, justifies, suppose_opposite }
 
 pub data Hint {
   // The part of the player's notes that could be proved.
@@ -28,6 +28,11 @@ pub fn find_hint(lot: Lot, notes: Notes) -> Hint? {
     every fact in hint.facts {
       not notes.has(fact) and justifies(hint.reason, fact, lot, hint.basis.notes)
     }
+  }
+
+  // So does each thing that it says on the way there.
+  claim if result is some(hint) {
+    every fact in hint.facts { argues_truly(hint.reason, fact, hint.basis.notes) }
   }
 
   // However wrong the notes are, it never leads the player away from the answer.

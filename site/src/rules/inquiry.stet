@@ -3,7 +3,9 @@
 import ./answer { Answer }
 import ./lot { Lot }
 import ./notes { Fact, Notes, agree, is_true, possible_facts }
-import ./reasons { Effort, Reason, cites_only, find_reason, justifies, list_reasons, respects }
+import ./reasons {
+  Effort, Reason, argues_truly, cites_only, find_reason, justifies, list_reasons, respects,
+}
 
 pub data Step { fact: Fact, reason: Reason }
 
@@ -79,6 +81,7 @@ fn Inquiry.learn(edit self, fact: Fact, effort: Effort) -> Bool {
 // Every step that could be taken next.
 pub fn Inquiry.next_steps(self) -> List<Step> {
   claim every step in result { justifies(step.reason, step.fact, @lot, @notes) }
+  claim every step in result { argues_truly(step.reason, step.fact, @notes) }
 
   var steps = List<Step>()
   for fact in possible_facts(@lot) {

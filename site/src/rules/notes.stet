@@ -148,6 +148,15 @@ pub fn Notes.add(edit self, fact: Fact) {
   }
 }
 
+// The list has the other mark for the same bay.
+pub spec fn is_opposed(fact: Fact, facts: [Fact]) -> Bool {
+  match fact {
+    :cone(bay) => facts.has(:bare(bay))
+    :bare(bay) => facts.has(:cone(bay))
+    :crossed(_, _) => false
+  }
+}
+
 pub fn Notes.adding(self, facts: [Fact]) -> Notes {
   claim every answer: Answer {
     if agree(self, answer) and (every fact in facts { is_true(fact, answer) }) {
@@ -155,8 +164,29 @@ pub fn Notes.adding(self, facts: [Fact]) -> Notes {
     }
   }
 
+  claim every fact: Fact {
+    if result.has(fact) { @has(fact) or facts.has(fact) }
+  }
+
+  claim every fact: Fact {
+    if (@has(fact) or facts.has(fact)) and not is_opposed(fact, facts) { result.has(fact) }
+  }
+
   var notes = self
-  for fact in facts { notes.add(fact) }
+  for i, fact in facts {
+    invariant every other: Fact {
+      if notes.has(other) { @has(other) or facts[..i].has(other) }
+    }
+
+    invariant every other: Fact {
+      if (@has(other) or facts[..i].has(other)) and not is_opposed(other, facts) {
+        notes.has(other)
+      }
+    }
+
+    notes.add(fact)
+  }
+
   notes
 }
 

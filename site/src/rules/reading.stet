@@ -1,11 +1,14 @@
 // Whether one sign could still come out right, while some of the bays that it looks at are unknown.
 import ./answer { Answer, count_clusters }
-import ./bay { Bay, field }
-import ./lot { Meaning, Sign }
+import ./bay { Bay, field, steps_between }
+import ./lot { Meaning, Sign, Symbol }
 import ./notes { Mark, Notes, agree, is_fully_marked }
+
+part proofs/reading
 
 // A sign is broken if none of the meanings that its symbol has left could give its number.
 pub fn is_broken(notes: Notes, sign: Sign) -> Bool {
+  claim result == breaks(notes, sign)
   claim every answer: Answer {
     if agree(notes, answer) and answer.satisfies(sign) { not result }
   }
@@ -23,6 +26,8 @@ pub fn is_broken(notes: Notes, sign: Sign) -> Bool {
 
 // Whether the unknown bays could be filled so that this meaning gives the sign's number.
 pub fn could_mean(notes: Notes, sign: Sign, meaning: Meaning) -> Bool {
+  claim result == leaves_room(notes, sign, meaning)
+
   // A meaning is never ruled out while some answer would bear it out.
   claim every answer: Answer {
     if agree(notes, answer) and answer.measure(meaning, sign.bay) == sign.number { result }
@@ -41,6 +46,36 @@ pub fn could_mean(notes: Notes, sign: Sign, meaning: Meaning) -> Bool {
     :clusters => could_cluster(marks_around(notes, sign.bay), sign.number)
     :distance => could_be_nearest(notes, sign)
   }
+}
+
+pub spec fn breaks(notes: Notes, sign: Sign) -> Bool {
+  opaque
+  every meaning: Meaning {
+    not (notes.allows(sign.symbol, meaning) and leaves_room(notes, sign, meaning))
+  }
+}
+
+pub spec fn leaves_room(notes: Notes, sign: Sign, meaning: Meaning) -> Bool {
+  opaque
+  match meaning {
+    :adjacent => has_room_to_count(marks_around(notes, sign.bay), sign.number)
+    :line => has_room_to_count(marks_in_line(notes, sign.bay), sign.number)
+    :clusters => has_room_to_cluster(marks_around(notes, sign.bay), sign.number)
+    :distance => (any bay: Bay {
+      steps_between(sign.bay, bay) == sign.number and notes.mark(bay) != :bare
+    })
+      and not any bay: Bay {
+        steps_between(sign.bay, bay) < sign.number and notes.mark(bay) == :cone
+      }
+  }
+}
+
+spec fn has_room_to_count(marks: [Mark], number: Int) -> Bool {
+  marks.count(mark => mark == :cone) <= number <= marks.count(mark => mark != :bare)
+}
+
+spec fn has_room_to_cluster(marks: [Mark], number: Int) -> Bool {
+  any cones: List<Bool> { fills(cones, marks) and count_clusters(cones) == number }
 }
 
 // The cones are one way to fill in the unknown marks.
@@ -81,9 +116,7 @@ fn could_count(marks: [Mark], number: Int) -> Bool {
 }
 
 fn could_cluster(take ring: List<Mark>, number: Int) -> Bool {
-  claim every cones: List<Bool> {
-    if fills(cones, old ring) and count_clusters(cones) == number { result }
-  }
+  claim result == has_room_to_cluster(old ring, number)
 
   claim every cones: List<Bool> {
     if result and not (old ring).has(:unknown) and fills(cones, old ring) {

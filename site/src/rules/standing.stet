@@ -3,7 +3,7 @@ import ./answer { Answer }
 import ./bay { field }
 import ./lot { Lot, Meaning, Sign, Symbol }
 import ./notes { Notes, agree, belong_on, is_fully_marked }
-import ./reading { could_mean, is_broken }
+import ./reading { breaks, could_mean, is_broken }
 
 // No sign could say more: it's a whole row and column, or the way from corner to corner.
 const largest_number = 12
@@ -17,7 +17,7 @@ spec fn is_founded(trouble: Trouble, lot: Lot, notes: Notes) -> Bool {
     :shared(a, b, meaning) => a != b and every symbol in [a, b] {
       lot.symbols().has(symbol) and notes.settled(symbol) == meaning
     }
-    :broken(sign) => lot.signs.has(sign) and is_broken(notes, sign)
+    :broken(sign) => lot.signs.has(sign) and breaks(notes, sign)
   }
 }
 
