@@ -4,23 +4,43 @@
 import ./answer { Answer }
 import ./bay { Bay }
 import ./inquiry { Inquiry, Step }
-import ./lot { Lot }
-import ./notes { Fact, Notes, is_true, possible_facts }
-import ./reasons { Reason, argues_truly, justifies, suppose_opposite }
+import ./lot { Lot, Meaning, Symbol }
+import ./notes { Fact, Notes, agree, is_given, is_opposed, is_true, possible_facts }
+import ./reading { truth_breaks_nothing }
+import ./reasons { Reason, argues_truly, justifies, holds_up, suppose_opposite, supposes }
 
-pub data Hint {
+pub type Hint {
   // The part of the player's notes that could be proved.
-  basis: Inquiry,
-  reason: Reason,
-  facts: List<Fact>,
+  pub readonly basis: Inquiry,
+  pub readonly reason: Reason,
+  pub readonly facts: List<Fact>,
   // Whether the player has noted the opposite of the facts.
-  is_correction: Bool,
+  pub readonly is_correction: Bool,
 }
+  // It has one fact, or else several marks that one sign forces. Its words rely on that.
+  claim not @facts.is_empty()
+  claim @facts.size == 1
+    or (@reason is :sign(_) and every fact in @facts { fact.bay() is not none })
+  // Each thing that it says on the way to them is true, and so are they.
+  claim every fact in @facts {
+    argues_truly(@reason, fact, @basis.notes) and holds_up(@reason, fact, @basis.lot, @basis.notes)
+  }
+  claim every answer: Answer {
+    if answer.fits(@basis.lot) {
+      every fact in @facts { is_true(fact, answer) }
+    }
+  }
 
 pub fn find_hint(lot: Lot, notes: Notes) -> Hint? {
   // It rests only on what the player has already noted, and the basis has a proof of all of that.
   claim if result is some(hint) {
     hint.basis.lot == lot and every step in hint.basis.steps { notes.has(step.fact) }
+  }
+
+  claim every fact: Fact {
+    if result is some(hint) and hint.basis.notes.has(fact) {
+      notes.has(fact) or is_given(fact, lot)
+    }
   }
 
   // What it adds is new, and follows from that basis and the signs that it cites.
@@ -30,16 +50,21 @@ pub fn find_hint(lot: Lot, notes: Notes) -> Hint? {
     }
   }
 
-  // So does each thing that it says on the way there.
-  claim if result is some(hint) {
-    every fact in hint.facts { argues_truly(hint.reason, fact, hint.basis.notes) }
-  }
-
   // However wrong the notes are, it never leads the player away from the answer.
   claim every answer: Answer {
     if result is some(hint) and answer.fits(lot) {
       every fact in hint.facts { is_true(fact, answer) }
     }
+  }
+
+  // It calls itself a correction just when the player has noted the opposite, and so never blames
+  // notes that are all right.
+  claim if result is some(hint) {
+    every fact in hint.facts { notes.denies(fact) == hint.is_correction }
+  }
+
+  claim every answer: Answer {
+    if result is some(hint) and answer.fits(lot) and agree(notes, answer) { not hint.is_correction }
   }
 
   var basis = Inquiry(lot)
@@ -49,11 +74,45 @@ pub fn find_hint(lot: Lot, notes: Notes) -> Hint? {
   is_correction = steps.any(step => notes.denies(step.fact))
   pressing = steps.filter(step => notes.denies(step.fact) == is_correction)
   easiest = try pressing.min_by(step => difficulty(step, basis.notes))
-  facts = pressing.filter(step => goes_with(step, easiest)).map(step => step.fact)
-  Hint { basis, reason: easiest.reason, facts, is_correction }
+  Hint { basis, reason: easiest.reason, facts: facts_with(easiest, pressing), is_correction }
 }
 
 pub fn Hint.applied_to(self, notes: Notes) -> Notes {
+  // It makes the hint's notes, and no others.
+  claim every answer: Answer {
+    if answer.fits(@basis.lot) {
+      every fact in @facts { result.has(fact) }
+    }
+  }
+
+  claim every fact: Fact {
+    if result.has(fact) { notes.has(fact) or @facts.has(fact) }
+  }
+
+  // It takes back only the opposite mark, or the crossings of a symbol that it has proved wrong.
+  claim every fact: Fact {
+    if notes.has(fact) and not result.has(fact) {
+      is_opposed(fact, @facts)
+        or (fact is :crossed(symbol, _)
+          and not @basis.notes.has(fact)
+          and loses_every_meaning(symbol, notes, @facts))
+    }
+  }
+
+  // Such a symbol gets its true meaning back.
+  claim every answer: Answer {
+    if answer.fits(@basis.lot)
+        and @facts[0] is :crossed(symbol, _)
+        and loses_every_meaning(symbol, notes, @facts) {
+      result.allows(symbol, answer.meaning_of(symbol))
+    }
+  }
+
+  // Notes that were all right still are.
+  claim every answer: Answer {
+    if answer.fits(@basis.lot) and agree(notes, answer) { agree(result, answer) }
+  }
+
   var after = notes.adding(@facts)
 
   // If a symbol has lost its last meaning, the true one was crossed off by mistake. So all those
@@ -67,8 +126,19 @@ pub fn Hint.applied_to(self, notes: Notes) -> Notes {
   after
 }
 
+spec fn loses_every_meaning(symbol: Symbol, notes: Notes, facts: [Fact]) -> Bool {
+  every meaning: Meaning {
+    not notes.allows(symbol, meaning) or facts.has(:crossed(symbol, meaning))
+  }
+}
+
 // A hint stands until it has been followed, or until something that it rests on is taken back.
 pub fn Hint.still_applies(self, notes: Notes) -> Bool {
+  // While it stands, the player still has every note that it rests on.
+  claim every fact: Fact {
+    if result and @basis.notes.has(fact) { notes.has(fact) or is_given(fact, @basis.lot) }
+  }
+
   is_needed =
     @facts.any(fact => if @is_correction { notes.denies(fact) } else { not notes.has(fact) })
   is_needed and @basis.steps.all(step => notes.has(step.fact))
@@ -84,8 +154,22 @@ pub fn Hint.cites(self, bay: Bay) -> Bool {
 
 // The notes as they would be if the hint's supposition were true.
 pub fn Hint.supposed(self) -> Notes {
+  // A two-sign hint's sketch follows from the supposition and the first sign, and breaks the
+  // second.
+  claim every answer: Answer {
+    if @reason is :pair(first, _, second) {
+      (if supposes(answer, @basis.notes, @facts[0]) and answer.satisfies(first) {
+        agree(result, answer)
+      }) and if agree(result, answer) { not answer.satisfies(second) }
+    }
+  }
+
   match @reason {
-    :pair(_, forced, _) => suppose_opposite(@basis.notes, @facts[0]).adding(forced)
+    :pair(_, forced, second) => {
+      sketch = suppose_opposite(@basis.notes, @facts[0]).adding(forced)
+      proof truth_breaks_nothing(sketch, second)
+      sketch
+    }
     _ if @facts[0] is :crossed(_, _) => suppose_opposite(@basis.notes, @facts[0])
     _ => @basis.notes
   }
@@ -102,7 +186,17 @@ fn difficulty(step: Step, known: Notes) -> Int {
 }
 
 // All the marks that one sign forces make a single hint.
-fn goes_with(step: Step, lead: Step) -> Bool {
-  are_marks = step.fact.bay() is not none and lead.fact.bay() is not none
-  step == lead or (are_marks and lead.reason is :sign(_) and step.reason == lead.reason)
+fn facts_with(lead: Step, steps: [Step]) -> List<Fact> {
+  proved require steps.has(lead)
+  claim result.has(lead.fact)
+  claim result.size == 1
+    or (lead.reason is :sign(_) and every fact in result { fact.bay() is not none })
+  claim every fact in result {
+    any step in steps { step.fact == fact and identical(step.reason, lead.reason) }
+  }
+
+  if lead.reason is not :sign(_) or lead.fact.bay() is none { return [lead.fact] }
+  steps
+    .filter(step => step.reason == lead.reason and step.fact.bay() is not none)
+    .map(step => step.fact)
 }

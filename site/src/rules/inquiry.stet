@@ -2,9 +2,10 @@
 // add a fact is to find a reason for it.
 import ./answer { Answer }
 import ./lot { Lot }
-import ./notes { Fact, Notes, agree, is_true, possible_facts }
+import ./notes { Fact, Notes, agree, is_given, is_true, possible_facts }
 import ./reasons {
-  Effort, Reason, argues_truly, cites_only, find_reason, justifies, list_reasons, respects,
+  Effort, Reason, argues_truly, cites_only, find_reason, holds_up, justifies, list_reasons,
+  respects,
 }
 
 pub data Step { fact: Fact, reason: Reason }
@@ -32,6 +33,11 @@ pub type Inquiry {
   claim every i, step in @steps { follows(@lot, @steps[..i], step) }
   claim every answer: Answer {
     if bears_out(answer, @lot, @steps) { agree(@notes, answer) }
+  }
+  claim every fact: Fact {
+    if @notes.has(fact) {
+      is_given(fact, @lot) or any step in @steps { step.fact == fact }
+    }
   }
   // So the notes are true of any answer that fits.
   claim every answer: Answer {
@@ -82,6 +88,7 @@ fn Inquiry.learn(edit self, fact: Fact, effort: Effort) -> Bool {
 pub fn Inquiry.next_steps(self) -> List<Step> {
   claim every step in result { justifies(step.reason, step.fact, @lot, @notes) }
   claim every step in result { argues_truly(step.reason, step.fact, @notes) }
+  claim every step in result { holds_up(step.reason, step.fact, @lot, @notes) }
 
   var steps = List<Step>()
   for fact in possible_facts(@lot) {

@@ -134,6 +134,7 @@ pub fn find_reason(lot: Lot, notes: Notes, fact: Fact, effort: Effort) -> Reason
 pub fn list_reasons(lot: Lot, notes: Notes, fact: Fact) -> List<Reason> {
   claim every reason in result { justifies(reason, fact, lot, notes) }
   claim every reason in result { argues_truly(reason, fact, notes) }
+  claim every reason in result { holds_up(reason, fact, lot, notes) }
 
   first = find_reason(lot, notes, fact, :two_signs) else return []
   if first is not :sign(_) { return [first] }
