@@ -5,9 +5,16 @@ import ./answer { Answer }
 import ./bay { Bay }
 import ./inquiry { Inquiry, Step }
 import ./lot { Lot, Meaning, Symbol }
-import ./notes { Fact, Notes, agree, is_given, is_opposed, is_true, possible_facts }
+import ./notes {
+  Fact, Notes, agree, belong_on, include, is_given, is_possible, is_opposed, is_true,
+  possible_facts,
+}
+import ./puzzle { Puzzle, spell_out }
 import ./reading { truth_breaks_nothing }
-import ./reasons { Reason, argues_truly, justifies, holds_up, suppose_opposite, supposes }
+import ./reasons {
+  Reason, argues_truly, justifies, has_no_reason, holds_up, include_by_facts, is_dead_end,
+  suppose_opposite, supposes,
+}
 
 pub type Hint {
   // The part of the player's notes that could be proved.
@@ -67,10 +74,23 @@ pub fn find_hint(lot: Lot, notes: Notes) -> Hint? {
     if result is some(hint) and answer.fits(lot) and agree(notes, answer) { not hint.is_correction }
   }
 
+  // There's always a hint, until the lot is solved or a symbol has lost every meaning.
+  claim every puzzle: Puzzle {
+    if puzzle.lot == lot and belong_on(notes, lot) and result is none {
+      spell_out(notes, puzzle.answer, lot)
+        or any sign in lot.signs { loses_every_meaning(sign.symbol, notes, []) }
+    }
+  }
+
   var basis = Inquiry(lot)
   basis.pursue(possible_facts(lot).filter(fact => notes.has(fact)), :two_signs)
 
   steps = basis.next_steps().filter(step => not notes.has(step.fact))
+  prove every fact: Fact {
+    if is_possible(fact, lot) { basis.is_covered(fact, steps) }
+  }
+
+  proof runs_out_only_at_the_end(basis, notes, steps)
   is_correction = steps.any(step => notes.denies(step.fact))
   pressing = steps.filter(step => notes.denies(step.fact) == is_correction)
   easiest = try pressing.min_by(step => difficulty(step, basis.notes))
@@ -199,4 +219,21 @@ fn facts_with(lead: Step, steps: [Step]) -> List<Fact> {
   steps
     .filter(step => step.reason == lead.reason and step.fact.bay() is not none)
     .map(step => step.fact)
+}
+
+proof fn runs_out_only_at_the_end(basis: Inquiry, notes: Notes, steps: [Step]) {
+  require every step in basis.steps { notes.has(step.fact) }
+  require every fact: Fact {
+    if is_possible(fact, basis.lot) { basis.is_covered(fact, steps) }
+  }
+
+  claim every puzzle: Puzzle {
+    if steps.is_empty() and puzzle.lot == basis.lot and belong_on(notes, basis.lot) {
+      spell_out(notes, puzzle.answer, basis.lot)
+        or any sign in basis.lot.signs { loses_every_meaning(sign.symbol, notes, []) }
+    }
+  } by {
+    prove is_dead_end(basis.notes, puzzle.lot, puzzle.answer)
+    include_by_facts(notes, basis.notes)
+  }
 }

@@ -2,10 +2,10 @@
 // add a fact is to find a reason for it.
 import ./answer { Answer }
 import ./lot { Lot }
-import ./notes { Fact, Notes, agree, is_given, is_true, possible_facts }
+import ./notes { Fact, Notes, agree, belong_on, is_given, is_possible, is_true, possible_facts }
 import ./reasons {
-  Effort, Reason, argues_truly, cites_only, find_reason, holds_up, justifies, list_reasons,
-  respects,
+  Effort, Reason, are_unmissable, argues_truly, cites_only, find_reason, has_no_reason,
+  start_unmissable, stay_unmissable, holds_up, justifies, list_reasons, respects,
 }
 
 pub data Step { fact: Fact, reason: Reason }
@@ -43,13 +43,25 @@ pub type Inquiry {
   claim every answer: Answer {
     if answer.fits(@lot) { agree(@notes, answer) }
   }
+  // Working in some other order can't get stuck short of them.
+  claim are_unmissable(@notes, @lot)
+  claim belong_on(@notes, @lot)
 
-pub fn Inquiry.new(lot: Lot) -> Inquiry { Inquiry { lot, steps: [], notes: Notes.blank(lot) } }
+pub fn Inquiry.new(lot: Lot) -> Inquiry {
+  claim result.lot == lot and result.steps.is_empty()
+
+  notes = Notes.blank(lot)
+  proof start_unmissable(notes, lot)
+  Inquiry { lot, steps: [], notes }
+}
 
 // Proves as many of these facts as it can, each from the signs and those already proved.
 pub fn Inquiry.pursue(edit self, facts: [Fact], effort: Effort) {
   claim @lot == old @lot
   claim every step in @steps { (old @steps).has(step) or facts.has(step.fact) }
+  claim every fact in facts {
+    if effort == :two_signs and @is_open(fact) { has_no_reason(fact, @lot, @notes) }
+  }
 
   loop {
     // Weighing two signs is far slower, so it waits until single signs have nothing left to say.
@@ -62,6 +74,9 @@ pub fn Inquiry.pursue(edit self, facts: [Fact], effort: Effort) {
 fn Inquiry.sweep(edit self, facts: [Fact], effort: Effort) -> Bool {
   claim @lot == old @lot
   claim every step in @steps { (old @steps).has(step) or facts.has(step.fact) }
+  claim every fact in facts {
+    if not result and effort == :two_signs and @is_open(fact) { has_no_reason(fact, @lot, @notes) }
+  }
 
   var has_learned = false
   for fact in facts {
@@ -76,11 +91,16 @@ fn Inquiry.sweep(edit self, facts: [Fact], effort: Effort) -> Bool {
 fn Inquiry.learn(edit self, fact: Fact, effort: Effort) -> Bool {
   claim @lot == old @lot
   claim every step in @steps { (old @steps).has(step) or step.fact == fact }
+  claim if not result { identical(self, old self) }
+  claim if not result and effort == :two_signs and @is_open(fact) {
+    has_no_reason(fact, @lot, @notes)
+  }
 
   if not @is_open(fact) { return false }
   reason = find_reason(@lot, @notes, fact, effort) else return false
-  @steps.push(Step { fact, reason })
   @notes.add(fact)
+  proof stay_unmissable(old @notes, @notes, reason, fact, @lot)
+  @steps.push(Step { fact, reason })
   true
 }
 
@@ -89,14 +109,25 @@ pub fn Inquiry.next_steps(self) -> List<Step> {
   claim every step in result { justifies(step.reason, step.fact, @lot, @notes) }
   claim every step in result { argues_truly(step.reason, step.fact, @notes) }
   claim every step in result { holds_up(step.reason, step.fact, @lot, @notes) }
+  claim every fact: Fact {
+    if is_possible(fact, @lot) { @is_covered(fact, result) }
+  }
 
   var steps = List<Step>()
-  for fact in possible_facts(@lot) {
+  facts = possible_facts(@lot)
+  for i, fact in facts {
+    invariant every done in facts[..i] { @is_covered(done, steps) }
+
     if not @is_open(fact) { continue }
     for reason in take list_reasons(@lot, @notes, fact) { steps.push(Step { fact, reason }) }
   }
 
   steps
+}
+
+// One of the steps proves the fact, if it's still open and any reason would.
+pub spec fn Inquiry.is_covered(self, fact: Fact, steps: [Step]) -> Bool {
+  not @is_open(fact) or has_no_reason(fact, @lot, @notes) or any step in steps { step.fact == fact }
 }
 
 fn Inquiry.is_open(self, fact: Fact) -> Bool { not @notes.has(fact) and not @notes.denies(fact) }

@@ -52,6 +52,18 @@ pub spec fn belong_on(notes: Notes, lot: Lot) -> Bool {
     }
 }
 
+// The later notes have every mark and crossing that the earlier ones do.
+pub spec fn include(later: Notes, earlier: Notes) -> Bool {
+  (every bay: Bay {
+    earlier.mark(bay) == :unknown or later.mark(bay) == earlier.mark(bay)
+  })
+    and every symbol: Symbol {
+      every meaning: Meaning {
+        if later.allows(symbol, meaning) { earlier.allows(symbol, meaning) }
+      }
+    }
+}
+
 pub spec fn is_fully_marked(notes: Notes) -> Bool {
   every bay: Bay { notes.mark(bay) != :unknown }
 }
@@ -199,14 +211,35 @@ pub fn Notes.denies(self, fact: Fact) -> Bool {
   }
 }
 
+pub spec fn is_possible(fact: Fact, lot: Lot) -> Bool {
+  match fact {
+    :cone(bay) | :bare(bay) => lot.can_hold_cone(bay)
+    :crossed(symbol, meaning) => lot.symbols().has(symbol) and lot.meanings.has(meaning)
+  }
+}
+
 // Everything that could be noted about a lot, true or not, with the glossary first.
 pub fn possible_facts(lot: Lot) -> List<Fact> {
+  claim every fact: Fact { result.has(fact) == is_possible(fact, lot) }
+
   var facts = List<Fact>()
-  for symbol in lot.symbols() {
-    for meaning in lot.meanings { facts.push(:crossed(symbol, meaning)) }
+  symbols = lot.symbols()
+  for i, symbol in symbols {
+    invariant every fact: Fact {
+      facts.has(fact)
+        == (is_possible(fact, lot) and fact is :crossed(done, _) and symbols[..i].has(done))
+    }
+
+    facts.extend(lot.meanings.map(meaning => Fact.crossed(symbol, meaning)))
   }
 
-  for bay in lot.bays() {
+  bays = lot.bays()
+  for i, bay in bays {
+    invariant every fact: Fact {
+      facts.has(fact)
+        == (is_possible(fact, lot) and if fact.bay() is some(done) { bays[..i].has(done) })
+    }
+
     if lot.can_hold_cone(bay) { facts.extend([:cone(bay), :bare(bay)]) }
   }
 

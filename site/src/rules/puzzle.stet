@@ -3,13 +3,17 @@ import ./answer { Answer }
 import ./bay { Bay, field }
 import ./inquiry { Inquiry }
 import ./lot { Lot, Meaning }
-import ./notes { Notes, possible_facts }
-import ./reasons { Effort }
+import ./notes { Notes, agree, include, is_fully_marked, possible_facts }
+import ./reasons { Effort, is_dead_end }
 
 pub type Puzzle { pub readonly lot: Lot, pub readonly answer: Answer }
   claim @answer.fits(@lot)
   claim every other: Answer {
     if other.fits(@lot) { are_same(other, @answer, @lot) }
+  }
+  // In whatever order it's reasoned out, the reasons last until it's solved.
+  claim every end: Notes {
+    if is_dead_end(end, @lot, @answer) { is_fully_marked(end) and spell_out(end, @answer, @lot) }
   }
 
 // The same bays have cones, and each symbol on the lot has the same meaning.
@@ -25,6 +29,16 @@ pub fn Puzzle.solve(lot: Lot, effort: Effort) -> Puzzle? {
   if field.any(bay => inquiry.notes.mark(bay) == :unknown) { return none }
 
   answer = try inquiry.notes.answer(lot)
+  prove every sign in lot.signs {
+    lot.symbols().has(sign.symbol)
+      and inquiry.notes.settled(sign.symbol) == answer.meaning_of(sign.symbol)
+  }
+
+  prove spell_out(inquiry.notes, answer, lot)
+  prove every end: Notes {
+    if is_dead_end(end, lot, answer) { agree(end, answer) and include(end, inquiry.notes) }
+  }
+
   if answer.fits(lot) { Puzzle { lot, answer } } else { none }
 }
 

@@ -3,12 +3,15 @@
 import ./answer { Answer }
 import ./bay { Bay, field }
 import ./lot { Lot, Meaning, Sign, Symbol }
-import ./notes { Fact, Mark, Notes, agree, is_opposed, is_true }
+import ./notes {
+  Fact, Mark, Notes, agree, belong_on, include, is_given, is_opposed, is_possible, is_true,
+}
 import ./reading {
   breaks, breaks_either_way, is_broken, looks_at, stays_broken, truth_breaks_nothing,
 }
 
 part proofs/reasons
+part proofs/dead_ends
 
 pub type Reason =
   // The opposite would break this sign.
@@ -96,12 +99,40 @@ spec fn are_forced(notes: Notes, sign: Sign, marks: [Fact]) -> Bool {
   every mark in marks { is_forced(notes, sign, mark) and not is_opposed(mark, marks) }
 }
 
+spec fn are_all_forced(notes: Notes, sign: Sign, marks: [Fact]) -> Bool {
+  are_forced(notes, sign, marks) and every fact: Fact {
+    marks.has(fact)
+      == (is_unmarked(notes, fact) and bears_on(notes, sign, fact) and is_forced(notes, sign, fact))
+  }
+}
+
 spec fn is_forced(notes: Notes, sign: Sign, mark: Fact) -> Bool {
   mark.bay() is not none and breaks(suppose_opposite(notes, mark), sign)
 }
 
 spec fn is_unmarked(notes: Notes, fact: Fact) -> Bool {
   fact.bay() is some(bay) and notes.mark(bay) == :unknown
+}
+
+// What a full search has learned, if it finds no reason for a fact.
+pub spec fn has_no_reason(fact: Fact, lot: Lot, notes: Notes) -> Bool {
+  opaque
+  supposed = suppose_opposite(notes, fact)
+  (every owner: Symbol { not is_owner(owner, fact, lot, notes) }) and every sign in lot.signs {
+    if bears_on(notes, sign, fact) {
+      not breaks(supposed, sign) and starts_no_chain(sign, lot, supposed)
+    }
+  }
+}
+
+// Nothing that this sign forces would break a sign that's still whole.
+spec fn starts_no_chain(first: Sign, lot: Lot, notes: Notes) -> Bool {
+  opaque
+  every second in lot.signs {
+    every forced: List<Fact> {
+      if is_chain(notes, first, forced, second) { breaks(notes, second) }
+    }
+  }
 }
 
 // How many signs one reason may weigh together.
@@ -111,6 +142,7 @@ pub fn find_reason(lot: Lot, notes: Notes, fact: Fact, effort: Effort) -> Reason
   claim if result is some(reason) { justifies(reason, fact, lot, notes) }
   claim if result is some(reason) { argues_truly(reason, fact, notes) }
   claim if result is some(reason) { holds_up(reason, fact, lot, notes) }
+  claim if result is none and effort == :two_signs { has_no_reason(fact, lot, notes) }
 
   if find_owner(lot, notes, fact) is some(owner) { return :taken(owner) }
 
@@ -135,6 +167,7 @@ pub fn list_reasons(lot: Lot, notes: Notes, fact: Fact) -> List<Reason> {
   claim every reason in result { justifies(reason, fact, lot, notes) }
   claim every reason in result { argues_truly(reason, fact, notes) }
   claim every reason in result { holds_up(reason, fact, lot, notes) }
+  claim if result.is_empty() { has_no_reason(fact, lot, notes) }
 
   first = find_reason(lot, notes, fact, :two_signs) else return []
   if first is not :sign(_) { return [first] }
@@ -144,6 +177,10 @@ pub fn list_reasons(lot: Lot, notes: Notes, fact: Fact) -> List<Reason> {
 
 fn find_owner(lot: Lot, notes: Notes, fact: Fact) -> Symbol? {
   claim if result is some(owner) { is_owner(owner, fact, lot, notes) }
+  claim if result is none {
+    every owner: Symbol { not is_owner(owner, fact, lot, notes) }
+  }
+
   claim every answer: Answer {
     if result is not none and answer.is_allowed(lot) and agree(notes, answer) {
       is_true(fact, answer)
@@ -220,8 +257,11 @@ fn find_pair(lot: Lot, supposed: Notes, first: Sign) -> Reason? {
       and is_chain(supposed, first, shown, second)
   }
 
+  claim if result is none { starts_no_chain(first, lot, supposed) }
+
   forced = forced_marks(supposed, first)
   affected = lot.signs.filter(sign => forced.any(fact => bears_on(supposed, sign, fact)))
+  proof misses_no_chain(lot, supposed, first, forced)
   second = try find_broken(supposed.adding(forced), affected)
   shown = forced.filter(fact => bears_on(supposed, second, fact))
   proof shown_marks_are_enough(supposed, forced, shown, second)
@@ -231,12 +271,7 @@ fn find_pair(lot: Lot, supposed: Notes, first: Sign) -> Reason? {
 // The marks that one sign insists on, whichever of its remaining meanings is the true one.
 fn forced_marks(notes: Notes, sign: Sign) -> List<Fact> {
   proved require not breaks(notes, sign)
-  claim every fact: Fact {
-    result.has(fact)
-      == (is_unmarked(notes, fact) and bears_on(notes, sign, fact) and is_forced(notes, sign, fact))
-  }
-
-  claim are_forced(notes, sign, result)
+  claim are_all_forced(notes, sign, result)
   claim every answer: Answer {
     if agree(notes, answer) and answer.satisfies(sign) {
       every fact in result { is_true(fact, answer) }
