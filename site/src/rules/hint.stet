@@ -74,6 +74,16 @@ pub fn find_hint(lot: Lot, notes: Notes) -> Hint? {
     if result is some(hint) and answer.fits(lot) and agree(notes, answer) { not hint.is_correction }
   }
 
+  // A mistake comes first, as soon as there's a reason against it.
+  claim every fact: Fact {
+    if result is some(hint)
+        and is_possible(fact, lot)
+        and notes.denies(fact)
+        and hint.basis.is_open(fact) {
+      hint.is_correction or has_no_reason(fact, lot, hint.basis.notes)
+    }
+  }
+
   // There's always a hint, until the lot is solved or a symbol has lost every meaning.
   claim every puzzle: Puzzle {
     if puzzle.lot == lot and belong_on(notes, lot) and result is none {
@@ -81,6 +91,9 @@ pub fn find_hint(lot: Lot, notes: Notes) -> Hint? {
         or any sign in lot.signs { loses_every_meaning(sign.symbol, notes, []) }
     }
   }
+
+  claim terminates
+  claim never panics except ["deep recursion"]
 
   var basis = Inquiry(lot)
   basis.pursue(possible_facts(lot).filter(fact => notes.has(fact)), :two_signs)

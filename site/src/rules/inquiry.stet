@@ -64,6 +64,8 @@ pub fn Inquiry.pursue(edit self, facts: [Fact], effort: Effort) {
   }
 
   loop {
+    decreases @notes.blanks_left()
+
     // Weighing two signs is far slower, so it waits until single signs have nothing left to say.
     if @sweep(facts, :one_sign) { continue }
     if effort == :one_sign or not @sweep(facts, effort) { return }
@@ -78,6 +80,8 @@ fn Inquiry.sweep(edit self, facts: [Fact], effort: Effort) -> Bool {
     if not result and effort == :two_signs and @is_open(fact) { has_no_reason(fact, @lot, @notes) }
   }
 
+  claim @notes.blanks_left() + Int(result) <= old @notes.blanks_left()
+
   var has_learned = false
   for fact in facts {
     if not @learn(fact, effort) { continue }
@@ -91,7 +95,12 @@ fn Inquiry.sweep(edit self, facts: [Fact], effort: Effort) -> Bool {
 fn Inquiry.learn(edit self, fact: Fact, effort: Effort) -> Bool {
   claim @lot == old @lot
   claim every step in @steps { (old @steps).has(step) or step.fact == fact }
-  claim if not result { identical(self, old self) }
+  claim if result {
+    @notes.blanks_left() < old @notes.blanks_left()
+  } else {
+    identical(self, old self)
+  }
+
   claim if not result and effort == :two_signs and @is_open(fact) {
     has_no_reason(fact, @lot, @notes)
   }
@@ -130,4 +139,6 @@ pub spec fn Inquiry.is_covered(self, fact: Fact, steps: [Step]) -> Bool {
   not @is_open(fact) or has_no_reason(fact, @lot, @notes) or any step in steps { step.fact == fact }
 }
 
-fn Inquiry.is_open(self, fact: Fact) -> Bool { not @notes.has(fact) and not @notes.denies(fact) }
+pub fn Inquiry.is_open(self, fact: Fact) -> Bool {
+  not @notes.has(fact) and not @notes.denies(fact)
+}

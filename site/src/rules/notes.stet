@@ -147,7 +147,15 @@ pub fn Notes.has(self, fact: Fact) -> Bool {
   }
 }
 
+// The bays still to mark, and the meanings not yet crossed off.
+pub spec fn Notes.blanks_left(self) -> Int {
+  claim 0 <= result <= 73
+
+  @marks.count(mark => mark == :unknown) + @crossed.count(is_crossed => not is_crossed)
+}
+
 pub fn Notes.add(edit self, fact: Fact) {
+  claim (old self).has(fact) or (old self).denies(fact) or @blanks_left() < old @blanks_left()
   claim every other: Fact {
     is_replaced = fact.bay() is not none and other.bay() == fact.bay()
     @has(other) == (other == fact or ((old self).has(other) and not is_replaced))

@@ -124,6 +124,8 @@ fn could_cluster(take ring: List<Mark>, number: Int) -> Bool {
     }
   }
 
+  decreases ring.count(mark => mark == :unknown)
+
   i = ring.find(:unknown) else return count_clusters(ring.map(mark => mark == :cone)) == number
   ring[i] = :bare
   if could_cluster(copy ring, number) { return true }

@@ -2,7 +2,7 @@
 // where it began, so sweeping a row bare doesn't knock over the cones in it.
 import ./bay { Bay }
 import ./lot { Lot }
-import ./notes { Mark, Notes }
+import ./notes { Fact, Mark, Notes }
 
 pub data Stroke { from: Mark, to: Mark, at: Bay }
 
@@ -15,6 +15,15 @@ pub fn Stroke.new(notes: Notes, at: Bay, tool: Mark) -> Stroke {
 pub fn Stroke.painted(self, notes: Notes, lot: Lot, end: Bay) -> Notes {
   claim every bay: Bay {
     result.mark(bay) == notes.mark(bay) or (lot.can_hold_cone(bay) and notes.mark(bay) == @from)
+  }
+
+  claim every bay: Bay {
+    is_painted = path(@at, end).has(bay) and lot.can_hold_cone(bay) and notes.mark(bay) == @from
+    result.mark(bay) == if is_painted { @to } else { notes.mark(bay) }
+  }
+
+  claim every fact: Fact {
+    if fact is :crossed(_, _) { result.has(fact) == notes.has(fact) }
   }
 
   var painted = notes
