@@ -87,13 +87,8 @@ pub fn Answer.cones_in_line(self, bay: Bay) -> List<Bool> {
   claim result.count(is_cone => is_cone)
     == field.count(other => are_in_line(bay, other) and @cones.has(other))
 
-  line = bay.line()
-  spec places = line.map(other => some(other))
-  prove every other: Bay { places.has(other) == line.has(other) }
-  proof counts_each_once(places, @cones)
-  prove places.count(place => place is some(other) and @cones.has(other))
-    == line.count(other => @cones.has(other))
-  line.map(other => @cones.has(other))
+  proof counts_the_line(bay, bay.line(), @cones)
+  bay.line().map(other => @cones.has(other))
 }
 
 // Cones around a sign are in one cluster if they share a side.

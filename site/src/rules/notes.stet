@@ -106,7 +106,25 @@ pub fn Notes.blank(lot: Lot) -> Notes {
     }
   }
 
+  proof givens_are_true(notes, lot)
   notes
+}
+
+proof fn givens_are_true(notes: Notes, lot: Lot) {
+  require every fact: Fact { notes.has(fact) == is_given(fact, lot) }
+  claim belong_on(notes, lot) and every answer: Answer {
+    if answer.is_allowed(lot) { agree(notes, answer) }
+  }
+
+  prove every bay: Bay {
+    not notes.has(:cone(bay)) and notes.has(:bare(bay)) != lot.can_hold_cone(bay)
+  }
+
+  prove every symbol: Symbol {
+    every meaning: Meaning {
+      notes.allows(symbol, meaning) != is_given(:crossed(symbol, meaning), lot)
+    }
+  }
 }
 
 fn mark_index(bay: Bay) -> Int { bay.row * max_side + bay.column }
