@@ -97,8 +97,6 @@ pub fn count_clusters(ring: [Bool]) -> Int {
 
   var clusters = 0
   for i, is_cone in ring {
-    invariant clusters == ends_before(ring, i)
-
     if is_cone and not ring[(i + 1) % ring.size] { clusters += 1 }
   }
 

@@ -234,6 +234,7 @@ fn facts_with(lead: Step, steps: [Step]) -> List<Fact> {
     .map(step => step.fact)
 }
 
+// With no step left, the basis is a dead end, and a puzzle's only dead end is its answer.
 proof fn runs_out_only_at_the_end(basis: Inquiry, notes: Notes, steps: [Step]) {
   require every step in basis.steps { notes.has(step.fact) }
   require every fact: Fact {
@@ -247,6 +248,5 @@ proof fn runs_out_only_at_the_end(basis: Inquiry, notes: Notes, steps: [Step]) {
     }
   } by {
     prove is_dead_end(basis.notes, puzzle.lot, puzzle.answer)
-    include_by_facts(notes, basis.notes)
   }
 }

@@ -88,11 +88,6 @@ pub fn Notes.blank(lot: Lot) -> Notes {
 
   symbols = lot.symbols()
   for i, symbol in symbols {
-    invariant every fact: Fact {
-      notes.has(fact)
-        == (is_given(fact, lot) and if fact is :crossed(done, _) { symbols[..i].has(done) })
-    }
-
     for j, meaning in Meaning.all {
       invariant every fact: Fact {
         notes.has(fact)
@@ -211,19 +206,7 @@ pub fn Notes.adding(self, facts: [Fact]) -> Notes {
   }
 
   var notes = self
-  for i, fact in facts {
-    invariant every other: Fact {
-      if notes.has(other) { @has(other) or facts[..i].has(other) }
-    }
-
-    invariant every other: Fact {
-      if (@has(other) or facts[..i].has(other)) and not is_opposed(other, facts) {
-        notes.has(other)
-      }
-    }
-
-    notes.add(fact)
-  }
+  for fact in facts { notes.add(fact) }
 
   notes
 }

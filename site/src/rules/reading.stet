@@ -48,6 +48,7 @@ pub fn could_mean(notes: Notes, sign: Sign, meaning: Meaning) -> Bool {
   }
 }
 
+// What is_broken and could_mean have to work out, without saying how.
 pub spec fn breaks(notes: Notes, sign: Sign) -> Bool {
   opaque
   every meaning: Meaning {

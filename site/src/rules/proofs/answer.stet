@@ -13,7 +13,6 @@ proof fn ends_match_firsts(ring: [Bool]) {
       == if ends_before(ring, 8) == 0 and ring.has(true) { 1 } else { ends_before(ring, 8) }
   } by {
     unfold firsts_before(ring, 8) 9
-    unfold ends_before(ring, 8) 9
   }
 }
 
@@ -68,9 +67,4 @@ proof fn counts_the_line(bay: Bay, line: [Bay], cones: [Bay]) {
     == field.count(other => are_in_line(bay, other) and cones.has(other))
 
   counts_each_bay_once(line, cones)
-  count_same(
-    field,
-    other => line.has(other) and cones.has(other),
-    other => are_in_line(bay, other) and cones.has(other),
-  )
 }

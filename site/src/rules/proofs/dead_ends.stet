@@ -55,9 +55,6 @@ pub proof fn stay_unmissable(earlier: Notes, later: Notes, reason: Reason, fact:
     }
   } by {
     dead_end_has(end, earlier, reason, fact, lot, answer)
-    prove every other: Fact {
-      if later.has(other) { end.has(other) }
-    }
 
     include_by_facts(end, later)
   }
@@ -82,6 +79,8 @@ pub proof fn include_by_facts(later: Notes, earlier: Notes) {
   }
 }
 
+// If a dead end lacked the fact, the same reason would hold up there, and the search would find
+// one.
 proof fn dead_end_has(
   end: Notes,
   notes: Notes,
@@ -95,10 +94,7 @@ proof fn dead_end_has(
   claim end.has(fact)
 
   if end.has(fact) { return }
-  prove agree(end, answer) and not end.denies(fact)
-  is_searched(end, fact, lot, answer)
   (earlier, later) = (suppose_opposite(notes, fact), suppose_opposite(end, fact))
-  prove include(later, earlier)
   match reason {
     :taken(owner) => { prove is_owner(owner, fact, lot, end) }
     :sign(sign) => {
@@ -116,20 +112,15 @@ proof fn dead_end_has(
 proof fn is_searched(end: Notes, fact: Fact, lot: Lot, answer: Answer) {
   require is_dead_end(end, lot, answer) and not end.has(fact) and not end.denies(fact)
   claim has_no_reason(fact, lot, end)
-
-  if not is_possible(fact, lot) {
-    prove fact is :crossed(symbol, _) and not lot.symbols().has(symbol)
-  }
 }
 
+// The search skips a sign that the fact doesn't bear on, but the supposition can't break that one.
 proof fn breaks_no_sign(end: Notes, fact: Fact, sign: Sign, lot: Lot, answer: Answer) {
   require is_dead_end(end, lot, answer) and not end.has(fact) and not end.denies(fact)
   require lot.signs.has(sign)
   claim not breaks(suppose_opposite(end, fact), sign)
 
-  is_searched(end, fact, lot, answer)
   if bears_on(end, sign, fact) { return }
-  prove agree(end, answer) and answer.satisfies(sign)
   truth_breaks_nothing(end, sign)
   stays_broken(suppose_opposite(end, fact), end, sign)
 }
@@ -150,22 +141,20 @@ proof fn has_no_chain(
   supposed = suppose_opposite(end, fact)
   if not is_chain(supposed, first, forced, second) { return }
   is_searched(end, fact, lot, answer)
+
+  // The second sign is whole under the supposition, so the search would have found this chain if it
+  // had tried the first.
   breaks_no_sign(end, fact, second, lot, answer)
-  if bears_on(end, first, fact) {
-    prove starts_no_chain(first, lot, supposed)
-    return
-  }
+  if bears_on(end, first, fact) { return }
 
   // The first sign would force these marks without the supposition, so they've been made already.
   prove every mark in forced { end.has(mark) } by {
     stays_broken(suppose_opposite(supposed, mark), suppose_opposite(end, mark), first)
     truth_breaks_nothing(suppose_opposite(end, mark), first)
     prove agree(end, answer) and answer.satisfies(first)
-    prove is_true(mark, answer)
     if not end.has(mark) { breaks_no_sign(end, mark, first, lot, answer) }
   }
 
-  prove every mark in forced { supposed.has(mark) }
   include_by_facts(supposed, supposed.adding(forced))
   stays_broken(supposed.adding(forced), supposed, second)
 }
@@ -184,16 +173,9 @@ proof fn stays_a_chain(
     stays_broken(suppose_opposite(earlier, mark), suppose_opposite(later, mark), first)
   }
 
-  prove every mark in forced { earlier.adding(forced).has(mark) }
-  prove every fact: Fact {
-    if earlier.adding(forced).has(fact) { not is_opposed(fact, forced) }
-  }
-
-  prove every fact: Fact {
-    if earlier.has(fact) { later.has(fact) }
-  }
-
   include_by_facts(later.adding(forced), earlier.adding(forced))
+
+  // So the second sign is still broken.
   stays_broken(earlier.adding(forced), later.adding(forced), second)
 }
 
@@ -221,7 +203,6 @@ proof fn misses_no_chain(lot: Lot, notes: Notes, first: Sign, forced: List<Fact>
   } by {
     shown_marks_are_enough(notes, forced, [], second)
     include_by_facts(notes, notes.adding([]))
-    stays_broken(notes.adding([]), notes, second)
   }
 }
 
@@ -235,10 +216,6 @@ proof fn adds_the_most(notes: Notes, sign: Sign, forced: List<Fact>, some_forced
     if not notes.has(mark) and not (is_unmarked(notes, mark) and bears_on(notes, sign, mark)) {
       stays_broken(suppose_opposite(notes, mark), notes, sign)
     }
-  }
-
-  prove every fact: Fact {
-    if notes.has(fact) or forced.has(fact) { not is_opposed(fact, forced) }
   }
 
   include_by_facts(notes.adding(forced), notes.adding(some_forced))

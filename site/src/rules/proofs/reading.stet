@@ -128,8 +128,6 @@ proof fn marks_keep_room(marks: [Mark], coned: [Mark], bared: [Mark], place: Int
 
   if place is some(at) {
     prove coned == marks.with_item_at(at, :cone) and bared == marks.with_item_at(at, :bare)
-  } else {
-    prove coned == marks
   }
 }
 

@@ -1,6 +1,7 @@
 // Lemmas for the claims that a two-sign reason is true all the way through.
 part of reasons
 
+// A sign that's whole never forces both marks on one bay.
 proof fn forces_one_way(notes: Notes, sign: Sign) {
   require not breaks(notes, sign)
   claim every bay: Bay {
@@ -18,6 +19,7 @@ proof fn forces_one_way(notes: Notes, sign: Sign) {
   }
 }
 
+// A hint leaves out the forced marks that the second sign can't see, and the rest still break it.
 proof fn shown_marks_are_enough(notes: Notes, forced: List<Fact>, shown: List<Fact>, sign: Sign) {
   require every mark in forced { is_unmarked(notes, mark) and not is_opposed(mark, forced) }
   require every mark: Fact {
