@@ -6,14 +6,12 @@ import ./bay { Bay }
 import ./inquiry { Inquiry, Step }
 import ./lot { Lot, Meaning, Symbol }
 import ./notes {
-  Fact, Notes, agree, belong_on, include, is_given, is_possible, is_opposed, is_true,
-  possible_facts,
+  Fact, Notes, agree, belong_on, is_given, is_opposed, is_possible, is_true, possible_facts,
 }
 import ./puzzle { Puzzle, spell_out }
 import ./reading { truth_breaks_nothing }
 import ./reasons {
-  Reason, argues_truly, justifies, has_no_reason, holds_up, include_by_facts, is_dead_end,
-  suppose_opposite, supposes,
+  Reason, argues_truly, has_no_reason, holds_up, is_dead_end, justifies, suppose_opposite, supposes,
 }
 
 pub type Hint {
@@ -195,6 +193,11 @@ pub fn Hint.supposed(self) -> Notes {
         agree(result, answer)
       }) and if agree(result, answer) { not answer.satisfies(second) }
     }
+  }
+
+  // No other hint sketches a mark.
+  claim every bay: Bay {
+    @reason is :pair(_, _, _) or result.mark(bay) == @basis.notes.mark(bay)
   }
 
   match @reason {

@@ -24,3 +24,21 @@ test "pointing at a sign chalks out the meanings that the player has left it" {
   tab.hover("C4, Ladle 2")
   expect tab.count(css(".chalk rect")) == 1
 }
+
+test "a settled symbol is chalked with just its own meaning" {
+  (kept, counts) = each(
+    ("adjacent", [1, 0, 0]),
+    ("in line", [0, 2, 0]),
+    ("clusters", [1, 0, 0]),
+    ("distance", [0, 0, 6]),
+  )
+  tab = open_tab("/sites/5")
+  for meaning in ["adjacent", "in line", "clusters", "distance"] {
+    if meaning != kept { cross_off(tab, "Ladle", meaning) }
+  }
+
+  tab.hover("C4, Ladle 2")
+  for i, shapes in [".around", ".across, .down", "circle"] {
+    expect tab.count(css(".chalk :is({shapes})")) == counts[i]
+  }
+}

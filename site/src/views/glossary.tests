@@ -1,5 +1,6 @@
 import test_tabs { css, open_tab }
 import ../playing { bays_with, click_bays, cross_off, note }
+import ../rules/bay { square }
 
 with test_tabs
 
@@ -52,4 +53,21 @@ test "the glossary and the instructions describe each meaning as what it is" {
     "clusters The separate groups in the eight bays around it. Sides join cones, corners don’t.",
     "distance The steps to the nearest cone, across and down. Signs are walked over.",
   ]
+}
+
+test "each example shades the bays that its meaning looks at" {
+  tab = open_tab("/sites/5")
+  for i, expected in [
+    "B2 C2 D2 B3 D3 B4 C4 D4",
+    "C1 C2 A3 B3 D3 E3 C4 C5",
+    "B2 C2 D2 B3 D3 B4 C4 D4",
+    "C1 B2 C2 D2 A3 B3 D3 E3 B4 C4 D4 C5",
+  ] {
+    shaded = square(5).filter(bay => {
+      place = "[transform='translate({bay.column * 10} {bay.row * 10})']"
+      tab.count(css(".key li:nth-child({i + 1}) {place} .seen")) == 1
+    })
+
+    expect shaded.map(bay => bay.name()).join(" ") == expected
+  }
 }

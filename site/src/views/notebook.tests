@@ -78,3 +78,31 @@ test "a correction is dropped once the mistake is rubbed out" {
   click_bays(tab, "B1")
   expect note(tab).starts_with("Start with the Spear")
 }
+
+test "a hint cites, chalks and sketches no more than its words say" {
+  tab = open_tab("/")
+  for _ in 0..5 { tab.press("h") }
+  expect note(tab).contains("no two symbols share a meaning")
+  expect tab.count(css(".cited, .chalk, .supposed")) == 0
+
+  for _ in 0..3 { tab.press("h") }
+  expect note(tab)
+    == "The Spear means “in line”: the Spear 0 at C1 allows no cone in its row and column. "
+      + "So A1, B1, D1, C2 and C4 are bare."
+  expect bays_with(tab, "cited") == "C1" and tab.count(css(".chalk .across")) == 1
+  expect tab.count(css(".supposed, .chalk .around, .chalk circle")) == 0
+}
+
+test "a hint that holds for two meanings chalks out neither" {
+  tab = open_tab("/sites/9")
+  for _ in 0..14 { tab.press("h") }
+  expect note(tab).starts_with("So far, the Owl could mean") and tab.count(css(".chalk")) == 0
+}
+
+test "a hint gives way when a symbol loses its last meaning" {
+  tab = open_tab("/")
+  tab.click("Hint")
+  cross_off(tab, "Ladle", "adjacent")
+  cross_off(tab, "Ladle", "in line")
+  expect note(tab) == "The Ladle must mean something. Bring back a meaning."
+}
