@@ -40,3 +40,8 @@ test "the game goes on when the save is damaged, or storage is full" with test_t
   click_bays(tab, "B2 D2")
   expect bays_with(tab, "is-cone") == "B2 D2"
 }
+
+// Players' browsers hold sheets under these keys, so a new kind of key would lose their work.
+test "a sheet is filed under its lot's whole plan" {
+  expect sheet_key(lot_of("A1 . / . P12")) == "sheet:A1./.P12"
+}

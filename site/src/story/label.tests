@@ -1,4 +1,12 @@
 import ../rules/bay { square }
+import ../rules/helpers { lot_of }
+
+test "a label says so if no cone is at the edge" {
+  lot = lot_of("A1 A2 A2 A1 / A1 . . A1 / A1 A2 A2 A1 / A0 A0 A0 A0")
+  puzzle = Puzzle.solve(lot, :one_sign) else panic("It can be solved.")
+  expect materials(puzzle)
+    == "Sacred polymer on asphalt. 2 cones, with none keeping watch at the edge."
+}
 
 test "the edge is all four sides of a lot" {
   inside = square(4).filter(bay => not is_on_edge(bay, 4))

@@ -54,6 +54,7 @@ test "a solved survey is hung apart from the sites, and leads to another" {
   tab.click("New topsoil survey")
   address = tab.address()
   while tab.count(css(".label")) == 0 { tab.press("h") }
+  expect open_tab("/museum").count(css(".depths a")) == 0
   tab.click("Another survey")
   expect tab.address() != address and tab.address().starts_with("/surveys/topsoil/")
   expect tab.count(css(".label, .is-cone")) == 0 and tab.is_disabled("Undo")
