@@ -39,44 +39,78 @@ museum and its count of hints.
 
 ## The rules it keeps
 
-`Answer.fits`, in site/src/rules/answer.stet, defines a right answer. Everything below is proved
-against that definition, which is itself only tested, on examples worked by hand.
+The proofs are about site/src/rules and saving.stet. They stop where a value is put into words, drawn
+or stored, and they cover calls that return. Only finding a hint is also proved to end.
+
+### Proved
+
+**Each meaning counts what the table above says,** for any bay and any cones. `Answer.fits` accepts
+just the answers that keep the rules, and everything below is proved against it (answer.stet).
 
 **A symbol means the same thing everywhere, and no two share a meaning.** An answer has room for
 just one meaning for each symbol. That no two share one, and that every sign's number is right, is
 checked each time a puzzle is made, and it's proved that no `Puzzle` escapes that check.
 
-**The clues settle both glossary and grid.** Proved: any answer that fits a puzzle's signs has the
-same cones and the same meanings as the puzzle's own (puzzle.stet).
+**The clues settle both glossary and grid.** Any answer that fits a puzzle's signs has the same cones
+and the same meanings as the puzzle's own. Notes count as solving it just when they have those cones,
+and leave each symbol only that meaning (puzzle.stet).
 
 **Hints never rely on a meaning that the player couldn't yet prove.** The code that finds a hint is
-never given the answer. For any lot and any notes, these are proved (hint.stet and inquiry.stet):
+never given the answer. For any lot and any notes (hint.stet and inquiry.stet):
 
 - A hint rests only on notes that the player has made, and that have an argument behind them. That
   argument starts from a blank lot, and each of its steps reads at most two signs. So a guess that
   can't yet be proved is never built on, even if it's right.
-- What a hint adds is new, and follows from those notes and the signs that it cites.
-- What it adds is true of the answer, however wrong the player's notes are.
+- It adds at least one fact. What it adds is new, follows from those notes and the signs that it
+  cites, and is true of the answer, however wrong the player's notes are.
+- The marks that a two-sign hint gives follow from those notes, its supposition and the first sign,
+  and are enough to break the second. No other hint has marks to sketch.
+- It's a correction just when the player has noted the opposite. A mistake is pointed out only once
+  one or two signs prove it from those notes, and then it comes first.
+- Following it makes its notes and no others. It takes back only an opposite mark, or crossings of a
+  symbol that would have no meaning left, and that symbol gets its true meaning back.
 
-It follows that a hint points out a mistake only once the mistake can be proved. The page's red
-objections don't look at the answer either, and only say that the notes can't all be right.
+**Hints never run out.** On any puzzle, whatever the player has noted, there's a hint unless the lot
+is solved or a symbol has had every meaning crossed off. Finding it always ends, and can't panic
+unless the stack runs out. rules/proofs/dead_ends.stet has the argument.
 
-It's also proved that painting a stroke never changes a sign's bay.
+**An objection means that the notes can't all be right,** though it never sees the answer, and the
+symbols or the sign that it names do conflict with them. If every bay is marked and every symbol is
+settled, but wrongly, there's always one. A sign that fades as spent comes out right however the rest
+is filled in (standing.stet).
+
+**Notes are kept.** A stroke changes just the bays on its path that were like its first, and never a
+sign's bay or the glossary. A saved sheet gives back just the notes that were put on it, and no sheet
+can put a cone on a sign or off the lot.
+
+### Checked as it runs
+
+A site is solved when it's opened, and the page panics if its signs don't settle it. The generator
+throws away any lot that it can't solve.
 
 ### Only tested
 
 - That the twelve sites can be solved, and that the generator finds a puzzle. A few thousand surveys
   have been tried, and the tests try a sample.
-- That there's always a next hint, and that following hints finishes a lot. None is offered while a
-  symbol has had every meaning crossed off.
-- The words of hints, objections and labels, making a hint's note, and telling when a lot is solved.
-- Everything on the page: what's drawn, the pointer, touch and keys, Undo, saving and two tabs.
+- That a survey's address gives the same lot as ever. story/dig.tests pins a hundred at each depth,
+  and a page test opens one. A change to the reasoner can alter them, as well as one to the generator.
+- That just bedrock surveys and the last four sites need two signs at once.
+- That following hints finishes a lot, which hint is the easiest, and that one stays until it's
+  followed. None is offered while a symbol has had every meaning crossed off.
+- That a sign objects, or fades, as soon as it should on a lot that's partly marked. That's compared
+  with trying every way to fill in a 3 by 3 lot.
+- The words of hints, objections, definitions and labels. The hints of every site are also read back,
+  and compared with what they've proved.
+- The path that a stroke takes.
+- Everything on the page: which values it gives the rules, what's drawn, the pointer, touch and keys,
+  Undo, the browser's storage and two tabs.
 
 ## The code
 
 | In site/src | |
 |-|-|
 | rules/ | The puzzle, the reasoner, the generator and hints. It has no vars or views. |
+| rules/proofs/ | Lemmas, which are never run |
 | story/ | The sites, the surveys, and the words of hints and labels |
 | session.stet, collection.stet, saving.stet | The state of a dig and of the museum, and what's saved |
 | views/, app.stet | What's drawn, and the addresses |
