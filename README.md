@@ -56,7 +56,7 @@ and the same meanings as the puzzle's own. Notes count as solving it just when t
 and leave each symbol only that meaning (puzzle.stet).
 
 **Hints never rely on a meaning that the player couldn't yet prove.** The code that finds a hint is
-never given the answer. For any lot and any notes (hint.stet and inquiry.stet):
+never given the answer. For any puzzle and any notes (hint.stet and inquiry.stet):
 
 - A hint rests only on notes that the player has made, and that have an argument behind them. That
   argument starts from a blank lot, and each of its steps reads at most two signs. So a guess that
