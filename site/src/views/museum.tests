@@ -80,3 +80,13 @@ test "the last site leads to the finished museum, and so does the front page" {
   tab.visit("/")
   expect tab.address() == "/museum" and tab.is_visible("12 of 12 sites restored")
 }
+
+// The sites were picked from what the generator makes, so some share their notes with a survey.
+test "a site that was first solved as a survey is hung when it's opened" {
+  set_time_limit(120s)
+  tab = open_tab("/surveys/topsoil/4035")
+  while tab.count(css(".label")) == 0 { tab.press("h") }
+  tab.visit("/sites/5")
+  tab.click("See it in the museum")
+  expect tab.texts(css(".sites .restored cite")) == ["Place of the Weighing of Souls"]
+}
