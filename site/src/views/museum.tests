@@ -1,6 +1,7 @@
 import json
 import test_tabs { css, open_tab }
 import ../playing { solve_first_site }
+import ../saving { sheet_key }
 
 with test_tabs
 
@@ -89,4 +90,35 @@ test "a site that was first solved as a survey is hung when it's opened" {
   tab.visit("/sites/5")
   tab.click("See it in the museum")
   expect tab.texts(css(".sites .restored cite")) == ["Place of the Weighing of Souls"]
+}
+
+type Mishap = full_storage | lost_exhibits | damaged_exhibits | notes_from_elsewhere
+
+test "a lot that shows its label is in the museum once, whatever happened to the saves" {
+  set_time_limit(120s)
+  tab = open_tab("/sites/1")
+  solve_first_site(tab)
+  key = sheet_key(sites[0].lot())
+  solved = tab.stored(:local, key) else panic("It was saved.")
+  match Mishap.all[each(0..4)] {
+    :lost_exhibits => tab.store(:local, "exhibits", "[]")
+    :damaged_exhibits => tab.store(:local, "exhibits", "rubble")
+    :full_storage => {
+      tab.click("Start over")
+      tab.store(:local, "exhibits", none)
+      tab.store(:local, key, solved, is_heard: false)
+      tab.set_storage_full(true)
+      tab.reload()
+      tab.set_storage_full(false)
+      tab.reload()
+    }
+    :notes_from_elsewhere => {
+      tab.click("Start over")
+      tab.store(:local, "exhibits", none)
+      tab.store(:local, key, solved)
+    }
+  }
+
+  expect tab.count(css(".label")) == 1 and tab.texts(css(".tally")) == ["1"]
+  expect open_tab("/").address() == "/sites/2"
 }
