@@ -33,6 +33,13 @@ pub helper game(dig: Dig) {
   pub live explained_hint: Hint? = if @is_hint_explained { @hint } else { none }
   pub live can_hint = not @is_solved and @trouble is not some(:no_meaning(_))
 
+  // A lot can be solved with no move made here, as when a site and a survey have the same plan.
+  task hang_in_museum {
+    run while @is_solved and collection.exhibit_of(dig) is none
+
+    collection.acquire(dig, @puzzle)
+  }
+
   pub fn choose_tool(mark: Mark) { @tool = mark }
 
   pub fn begin_stroke(bay: Bay, mark: Mark) {
@@ -101,7 +108,6 @@ pub helper game(dig: Dig) {
   fn write(changed: Notes) {
     facts = noted_facts(@lot, changed)
     @sheet.change(sheet => sheet.facts = copy facts)
-    if @puzzle.is_solved_by(changed) { collection.acquire(dig, @puzzle) }
     if @hint is some(hint) and not (@can_hint and hint.still_applies(changed)) { @hint = none }
   }
 

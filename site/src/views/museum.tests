@@ -102,7 +102,10 @@ test "a lot that shows its label is in the museum once, whatever happened to the
   solved = tab.stored(:local, key) else panic("It was saved.")
   match Mishap.all[each(0..4)] {
     :lost_exhibits => tab.store(:local, "exhibits", "[]")
-    :damaged_exhibits => tab.store(:local, "exhibits", "rubble")
+    :damaged_exhibits => {
+      tab.store(:local, "exhibits", "rubble")
+      tab.reload()  // Until then, the page keeps the last list that it could read.
+    }
     :full_storage => {
       tab.click("Start over")
       tab.store(:local, "exhibits", none)
