@@ -125,3 +125,14 @@ test "a lot that shows its label is in the museum once, whatever happened to the
   expect tab.count(css(".label")) == 1 and tab.texts(css(".tally")) == ["1"]
   expect open_tab("/").address() == "/sites/2"
 }
+
+test "starting a new survey doesn't lose one that has notes" {
+  tab = open_tab("/museum")
+  tab.click("New clay survey")
+  name = tab.texts(css("h1"))[0]
+  for _ in 0..3 { tab.press("h") }
+  tab.back()
+  tab.click("New clay survey")
+  tab.back()
+  expect tab.texts(css(".depths a")).has("Go back to {name}")
+}
