@@ -1,5 +1,6 @@
 import json
-import test_tabs { css, open_tab }
+import random
+import test_tabs { css, open_blank_tab, open_tab }
 import ../playing { solve_first_site }
 import ../saving { sheet_key }
 
@@ -135,4 +136,20 @@ test "starting a new survey doesn't lose one that has notes" {
   tab.click("New clay survey")
   tab.back()
   expect tab.texts(css(".depths a")).has("Go back to {name}")
+}
+
+test "the museum leads to just the surveys that have notes, however they were reached" {
+  set_time_limit(120s)
+  digs = [Dig.survey(:topsoil, 1), Dig.survey(:topsoil, 2), Dig.survey(:clay, 1)]
+  var rng = random.new(each(1, 2)), has_notes = [false; 3]
+  (tab, museum) = (open_blank_tab(), open_tab("/museum"))
+  for _ in 0..8 {
+    chosen = rng.below(3)
+    tab.visit(digs[chosen].address())
+    tab.click(if has_notes[chosen] { "Start over" } else { css(".key + .entry h3 + .meaning") })
+    has_notes[chosen] = not has_notes[chosen]
+    for i, dig in digs {
+      expect museum.count(css(".depths a[href='{dig.address()}']")) == Int(has_notes[i])
+    }
+  }
 }
