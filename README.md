@@ -35,7 +35,8 @@ The arrow keys and Space work on the lot. C and B choose cones or bare ground, H
 and Ctrl+Z undoes. A hint first says where to look, then why, and then makes the note.
 
 Your notes are kept in the browser. Starting over clears them, but keeps the lot's place in the
-museum and its count of hints.
+museum and its count of hints. The museum leads back to every unsolved survey that has notes, and to
+the newest at each depth.
 
 ## The rules it keeps
 

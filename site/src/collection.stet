@@ -8,8 +8,11 @@ import ./story/surveys { Depth, SurveyNumber, last_survey }
 
 live saved = storage.slot("exhibits", List<Exhibit>())
 
-// The last survey that was opened at each depth, so that leaving one doesn't lose its number.
+// The newest survey at each depth, so that leaving one that's still blank doesn't lose its number.
 live opened = storage.slot("surveys", Map<Text, SurveyNumber>())
+
+// The digs that have notes. A sheet is filed under its lot's plan, which doesn't give an address.
+live begun = storage.slot("begun", List<Dig>())
 
 pub live exhibits = @saved.value
 pub live sites_left = expedition.filter(dig => exhibit_of(dig) is none)
@@ -30,7 +33,19 @@ pub fn open_survey(depth: Depth) {
   router.push(Dig.survey(depth, number).address())
 }
 
-pub fn unfinished_survey(depth: Depth) -> Dig? {
-  dig = Dig.survey(depth, try @opened.value.get(depth.name))
-  if exhibit_of(dig) is none { dig } else { none }
+pub fn set_begun(dig: Dig, has_notes: Bool) {
+  if @begun.value.has(dig) == has_notes { return }
+  @begun.change(digs => {
+    digs.retain(other => other != dig)
+    if has_notes { digs.push(dig) }
+  })
+}
+
+pub fn unfinished_surveys(depth: Depth) -> List<Dig> {
+  var digs = @begun.value.filter(dig => dig is :survey(its_depth, _) and its_depth == depth)
+  if @opened.value.get(depth.name) is some(number) and not digs.has(:survey(depth, number)) {
+    digs.push(:survey(depth, number))
+  }
+
+  digs.filter(dig => exhibit_of(dig) is none)
 }

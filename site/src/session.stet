@@ -40,6 +40,12 @@ pub helper game(dig: Dig) {
     collection.acquire(dig, @puzzle)
   }
 
+  task keep_a_way_back {
+    restart on @is_blank
+
+    collection.set_begun(dig, not @is_blank)
+  }
+
   pub fn choose_tool(mark: Mark) { @tool = mark }
 
   pub fn begin_stroke(bay: Bay, mark: Mark) {

@@ -1,4 +1,5 @@
 // A dig names one puzzle: either a site of the expedition, or a survey.
+import json { Json }
 import ../rules/generator { generate }
 import ../rules/puzzle { Puzzle }
 import ./sites { Theory, sites }
@@ -8,6 +9,7 @@ pub const site_count = 12
 
 pub type SiteNumber = Int where 1 <= it <= site_count
 pub type Dig = site(SiteNumber) | survey(Depth, SurveyNumber)
+pub Dig is Json
 
 pub const expedition: List<Dig> = List.filled_by(site_count, i => Dig.site(i + 1))
 

@@ -56,7 +56,7 @@ view Surveys() {
           <b><Icon name={icons.shovel}/>" {depth.title}"</b>
           "{depth.side} × {depth.side} bays, {depth.symbols} symbols"
         </button>
-        if collection.unfinished_survey(depth) is some(dig) {
+        for dig in collection.unfinished_surveys(depth) key dig.name() {
           <a href={dig.address()}>"Go back to {dig.name()}"</a>
         }
       </div>

@@ -133,6 +133,7 @@ test "starting a new survey doesn't lose one that has notes" {
   name = tab.texts(css("h1"))[0]
   for _ in 0..3 { tab.press("h") }
   tab.back()
+  expect tab.texts(css(".depths a")) == ["Go back to {name}"]
   tab.click("New clay survey")
   tab.back()
   expect tab.texts(css(".depths a")).has("Go back to {name}")
