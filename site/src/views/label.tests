@@ -88,3 +88,17 @@ test "a label translates clusters and distances too" {
     "The Jewel gives the distance to a cone, which was walked as a penance.",
   ]
 }
+
+test "on a phone, one press too many on the hint button leaves a solved lot alone" {
+  tab = open_tab("/")
+  tab.resize(390, 800)
+  for _ in 0..14 { tab.press("h") }
+  tab.point_at("Mark it", 70.0, 34.0)
+  for _ in 0..2 {
+    tab.pointer_down()
+    tab.pointer_up()
+    wait(550ms)
+  }
+
+  expect tab.count(css(".label")) == 1
+}
