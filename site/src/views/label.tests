@@ -102,3 +102,17 @@ test "on a phone, one press too many on the hint button leaves a solved lot alon
 
   expect tab.count(css(".label")) == 1
 }
+
+test "no tool takes another's place when a lot is solved" {
+  set_time_limit(120s)
+  tab = open_tab("/")
+  tab.resize(each(340, 390, 520, 976), 1200)
+  before = ["Cone", "Bare", "Undo", "Redo", "Start over", "Hint"].map(
+    name => (name, tab.bounding_box(name))
+  )
+  solve_first_site(tab)
+  for name in ["Undo", "Redo", "Start over"] {
+    box = tab.bounding_box(name)
+    for (other, old_box) in before { expect other == name or not box.overlaps(old_box) }
+  }
+}
