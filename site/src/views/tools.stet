@@ -44,7 +44,8 @@ pub view Tools(play: session.game) {
     >
       <Icon name={icons.eraser}/>
     </button>
-    if not play.is_solved { <HintButton play={play}/> }
+    // This stays on a solved lot, or Start over would slide under the finger that was pressing it.
+    <HintButton play={play}/>
   </div>
 }
 
