@@ -2,6 +2,7 @@
 import ../rules/bay { Bay, column_letter }
 import ../rules/hint { Hint }
 import ../rules/lot { Lot, Sign }
+import ../rules/notes { Mark }
 import ../session
 import ./bay_button { BayButton }
 import ./chalk { Chalk }
@@ -28,10 +29,10 @@ view Bays(play: session.game) {
   var inspected: Sign? = none
 
   fn press(bay: Bay, pointer: PointerEvent) {
+    mark = mark_for(pointer, play.tool) else return
     @pointer_id = pointer.id
     @was_pressed = true
-    is_other_tool = pointer.button == 2 or pointer.shift or pointer.ctrl
-    play.begin_stroke(bay, if (play.tool == :cone) != is_other_tool { :cone } else { :bare })
+    play.begin_stroke(bay, mark)
   }
 
   // A key or a screen reader may send a click with no press before it.
@@ -95,6 +96,11 @@ view Bays(play: session.game) {
       <HintChalk lot={play.lot} hint={hint}/>
     }
   </div>
+}
+
+fn mark_for(pointer: PointerEvent, tool: Mark) -> Mark? {
+  is_other_tool = pointer.button == 2 or pointer.shift or pointer.ctrl
+  if (tool == :cone) != is_other_tool { Mark.cone } else { Mark.bare }
 }
 
 fn bay_under(pointer: PointerEvent, lot: Lot) -> Bay? {

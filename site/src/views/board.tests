@@ -121,3 +121,8 @@ test "two fingers don't paint a line between them" {
   tab.finger_move(css("#bay-A2"), 20.0, 50.0)
   expect bays_with(tab, "is-cone") == "A2 D2"
 }
+
+// A test's tab has only two buttons to press.
+test "a mouse's Back button makes no mark" {
+  expect mark_for(PointerEvent { button: 3 }, :cone) is none
+}
