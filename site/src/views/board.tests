@@ -126,3 +126,12 @@ test "two fingers don't paint a line between them" {
 test "a mouse's Back button makes no mark" {
   expect mark_for(PointerEvent { button: 3 }, :cone) is none
 }
+
+test "just the left and right buttons mark, whatever else is held" (pointer: PointerEvent) {
+  for button in 0..=5 {
+    for tool in [Mark.cone, Mark.bare] {
+      mark = mark_for(PointerEvent { ..pointer, button }, tool)
+      expect (mark is not none) == (button is 0 | 2)
+    }
+  }
+}
