@@ -99,6 +99,8 @@ view Bays(play: session.game) {
 }
 
 fn mark_for(pointer: PointerEvent, tool: Mark) -> Mark? {
+  // The wheel and the side buttons belong to the browser.
+  if pointer.button != 0 and pointer.button != 2 { return none }
   is_other_tool = pointer.button == 2 or pointer.shift or pointer.ctrl
   if (tool == :cone) != is_other_tool { Mark.cone } else { Mark.bare }
 }
