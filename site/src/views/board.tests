@@ -135,3 +135,25 @@ test "just the left and right buttons mark, whatever else is held" (pointer: Poi
     }
   }
 }
+
+fn open_phone() -> BrowserTab {
+  tab = open_blank_tab()
+  tab.add_touch_screen()
+  tab.visit("/")
+  tab
+}
+
+fn pinch(tab: BrowserTab, first: Str, second: Str) {
+  tab.finger_down(css(first), 10.0, 10.0)
+  tab.finger_down(css(second), 10.0, 10.0, finger: 2)
+  tab.finger_move(css(second), 300.0, 10.0, finger: 2)
+  tab.finger_up()
+  tab.finger_up(finger: 2)
+}
+
+test "pinching to zoom doesn't move a cone" {
+  tab = open_phone()
+  tab.tap(css("#bay-B2"))
+  pinch(tab, "#bay-B2", "#bay-C2")
+  expect bays_with(tab, "is-cone") == "B2"
+}
