@@ -157,3 +157,18 @@ test "pinching to zoom doesn't move a cone" {
   pinch(tab, "#bay-B2", "#bay-C2")
   expect bays_with(tab, "is-cone") == "B2"
 }
+
+test "wherever a pinch begins, it leaves the notes, the hint, Undo and Redo as they were" {
+  set_time_limit(120s)
+  tab = open_phone()
+  for key in "h h h h h h h h h h h h ctrl+z h".words() { tab.press(key) }
+  before = tab.screen()
+  expect tab.is_enabled("Redo") and tab.is_visible("Explain") and tab.is_visible("A1, bare")
+
+  (first, second) =
+    each(("#bay-A1", "#bay-B2"), ("#bay-A2", "#bay-B3"), ("#bay-B3", "#bay-C4"), ("#bay-A2", "h1"))
+  pinch(tab, first, second)
+  expect tab.screen() == before
+  tab.press("ctrl+z")
+  expect drawn_lot(tab) == untouched
+}
