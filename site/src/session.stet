@@ -11,6 +11,8 @@ import ./rules/stroke { Stroke }
 import ./saving { Sheet, noted_facts, sheet_key }
 import ./story/dig { Dig }
 
+data Checkpoint { notes: Notes, history: History<Notes>, hint: Hint? }
+
 pub helper game(dig: Dig) {
   pub live puzzle = dig.puzzle()
   pub live lot = @puzzle.lot
@@ -23,6 +25,8 @@ pub helper game(dig: Dig) {
 
   pub var tool = Mark.cone
   var stroke: Stroke? = none
+  // How things stood before the first of the fingers that are down.
+  var before_press: Checkpoint? = none
 
   var history = History<Notes>.new()
   pub live can_undo = @history.can_undo()
@@ -49,11 +53,13 @@ pub helper game(dig: Dig) {
   pub fn choose_tool(mark: Mark) { @tool = mark }
 
   pub fn begin_stroke(bay: Bay, mark: Mark) {
-    end_stroke()
+    stop_painting()
     if @is_solved or not @lot.can_hold_cone(bay) { return }
+    before = @before_press.take() else Checkpoint { notes: @notes, history: @history, hint: @hint }
     begun = Stroke(@notes, bay, mark)
     take_step(begun.painted(@notes, @lot, bay))
     @stroke = begun
+    @before_press = before
   }
 
   // The rest of a stroke adds nothing to the history, so one Undo takes back all of it.
@@ -64,7 +70,21 @@ pub helper game(dig: Dig) {
     @stroke = Stroke { ..current, at: bay }
   }
 
-  pub fn end_stroke() { @stroke = none }
+  pub fn stop_painting() { @stroke = none }
+
+  pub fn end_stroke() {
+    stop_painting()
+    @before_press = none
+  }
+
+  // A touch that the browser takes over, as it does to zoom, was never meant as a mark.
+  pub fn cancel_stroke() {
+    stop_painting()
+    before = @before_press.take() else return
+    @history = before.history
+    write(before.notes)
+    @hint = before.hint
+  }
 
   pub fn toggle_mark(bay: Bay, mark: Mark) {
     begin_stroke(bay, mark)

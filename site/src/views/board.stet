@@ -46,7 +46,7 @@ view Bays(play: session.game) {
     if bay_under(pointer, play.lot) is some(bay) {
       play.continue_stroke(bay)
     } else {
-      play.end_stroke()
+      play.stop_painting()
     }
   }
 
@@ -62,7 +62,7 @@ view Bays(play: session.game) {
     aria-label="The lot"
     on.pointermove={drag(event)}
     on.pointerup={play.end_stroke()}
-    on.pointercancel={play.end_stroke()}
+    on.pointercancel={play.cancel_stroke()}
     on.contextmenu={event.prevent_default()}
     on.keydown.left.prevent={move_cursor(-1, 0)}
     on.keydown.right.prevent={move_cursor(1, 0)}

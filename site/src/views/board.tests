@@ -7,6 +7,13 @@ const untouched = ". . A0 . / . . . . / . P3 P4 . / . . . A4"
 
 fn point(tab: BrowserTab, name: Str) { tab.point_at(css("#bay-{name}"), 20.0, 20.0) }
 
+fn open_phone() -> BrowserTab {
+  tab = open_blank_tab()
+  tab.add_touch_screen()
+  tab.visit("/")
+  tab
+}
+
 test "a click makes the chosen mark, and a right click makes the other" {
   tab = open_tab("/")
   tab.right_click(css("#bay-A1"))
@@ -55,13 +62,14 @@ test "Undo in the middle of a drag ends the drag" {
   expect drawn_lot(tab) == untouched and tab.is_disabled("Undo")
 }
 
-test "a finger can tap and drag" {
-  tab = open_blank_tab()
-  tab.add_touch_screen()
-  tab.visit("/")
+test "a finger can tap and drag, and a drag that's interrupted is taken back" {
+  tab = open_phone()
   tab.tap(css("#bay-D1"))
   tab.finger_down(css("#bay-A1"), 20.0, 20.0)
   tab.finger_move(css("#bay-A3"), 20.0, 20.0)
+  tab.finger_up()
+  tab.finger_down(css("#bay-B2"), 20.0, 20.0)
+  tab.finger_move(css("#bay-D2"), 20.0, 20.0)
   tab.cancel_touch()
   tab.tap(css("#bay-C4"))
   expect drawn_lot(tab) == "^ . A0 ^ / ^ . . . / ^ P3 P4 . / . . ^ A4"
@@ -113,13 +121,15 @@ test "a key marks a bay that was just right-clicked" {
 }
 
 test "two fingers don't paint a line between them" {
-  tab = open_blank_tab()
-  tab.add_touch_screen()
-  tab.visit("/")
+  tab = open_phone()
   tab.finger_down(css("#bay-A2"), 20.0, 20.0)
   tab.finger_down(css("#bay-D2"), 20.0, 20.0, finger: 2)
-  tab.finger_move(css("#bay-A2"), 20.0, 50.0)
+  tab.finger_move(css("#bay-A2"), 20.0, 28.0)
   expect bays_with(tab, "is-cone") == "A2 D2"
+
+  // Any further, and the browser takes it for a pinch.
+  tab.finger_move(css("#bay-A2"), 20.0, 50.0)
+  expect bays_with(tab, "is-cone") == ""
 }
 
 // A test's tab has only two buttons to press.
@@ -134,13 +144,6 @@ test "just the left and right buttons mark, whatever else is held" (pointer: Poi
       expect (mark is not none) == (button is 0 | 2)
     }
   }
-}
-
-fn open_phone() -> BrowserTab {
-  tab = open_blank_tab()
-  tab.add_touch_screen()
-  tab.visit("/")
-  tab
 }
 
 fn pinch(tab: BrowserTab, first: Str, second: Str) {
