@@ -1,4 +1,4 @@
-import test_tabs { BrowserTab, css, open_blank_tab, open_tab }
+import test_tabs { BrowserTab, css, open_blank_tab, open_tab, wait }
 import ../playing { bays_with, click_bays, cross_off, drawn_lot }
 
 with test_tabs
@@ -174,4 +174,12 @@ test "wherever a pinch begins, it leaves the notes, the hint, Undo and Redo as t
   expect tab.screen() == before
   tab.press("ctrl+z")
   expect drawn_lot(tab) == untouched
+}
+
+test "a screen reader's click isn't lost after a right click" {
+  tab = open_tab("/")
+  tab.right_click(css("#bay-A1"))
+  wait(1s)
+  tab.fire_event(css("#bay-A2"), "click")
+  expect tab.is_visible("A2, cone")
 }
