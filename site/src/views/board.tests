@@ -183,3 +183,23 @@ test "a screen reader's click isn't lost after a right click" {
   tab.fire_event(css("#bay-A2"), "click")
   expect tab.is_visible("A2, cone")
 }
+
+test "however a press ended, a later click with no press makes its mark" {
+  set_time_limit(120s)
+  tab = open_phone()
+  tab.finger_down(css("#bay-A1"), 20.0, 20.0)
+  if each(false, true) { tab.finger_move(css("#bay-A3"), 20.0, 20.0) }
+  if each(false, true) { tab.cancel_touch() } else { tab.finger_up() }
+  wait(1s)
+  tab.fire_event(css("#bay-D2"), "click")
+  expect tab.is_visible("D2, cone")
+}
+
+test "however long a press lasts, it makes one mark" {
+  tab = open_tab("/")
+  point(tab, "A1")
+  tab.pointer_down()
+  wait(each(0s, 5s))
+  tab.pointer_up()
+  expect tab.is_visible("A1, cone")
+}
