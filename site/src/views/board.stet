@@ -8,6 +8,9 @@ import ./bay_button { BayButton }
 import ./chalk { Chalk }
 import ./rope { Rope }
 
+// A press's own click comes within this long of its release.
+const click_delay_ms = 500.0
+
 pub view Board(play: session.game) {
   <div class="trench" class.roped={play.is_solved} style.--side={play.lot.side}>
     <div class="ruler letters" aria-hidden="true">
@@ -25,20 +28,20 @@ view Bays(play: session.game) {
   // The Tab key stops at one bay, and the arrow keys move among them.
   var cursor = Bay { column: 0, row: 0 }
   var pointer_id = 0
-  var was_pressed = false
+  var released_at: F64? = none
   var inspected: Sign? = none
 
   fn press(bay: Bay, pointer: PointerEvent) {
     mark = mark_for(pointer, play.tool) else return
     @pointer_id = pointer.id
-    @was_pressed = true
     play.begin_stroke(bay, mark)
   }
 
-  // A key or a screen reader may send a click with no press before it.
-  fn click(bay: Bay) {
-    if not @was_pressed { play.toggle_mark(bay, play.tool) }
-    @was_pressed = false
+  // A key or a screen reader may send a click with no press before it, and some presses end with no
+  // click.
+  fn click(bay: Bay, pointer: PointerEvent) {
+    ends_a_press = @released_at.take() is some(time) and pointer.time_stamp - time < click_delay_ms
+    if not ends_a_press { play.toggle_mark(bay, play.tool) }
   }
 
   fn drag(pointer: PointerEvent) {
@@ -85,9 +88,10 @@ view Bays(play: session.game) {
         on.pointerleave={if not event.touch { @inspected = none }}
         on.pointerdown={press(bay, event)}
         on.pointermove={}
-        on.keydown.enter={@was_pressed = false}
-        on.keydown.space={@was_pressed = false}
-        on.click={click(bay)}
+        on.pointerup={@released_at = event.time_stamp}
+        on.keydown.enter={@released_at = none}
+        on.keydown.space={@released_at = none}
+        on.click={click(bay, event)}
       />
     }
     if @inspected is some(sign) {
