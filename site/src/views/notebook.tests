@@ -1,4 +1,4 @@
-import test_tabs { css, open_tab }
+import test_tabs { BrowserTab, css, open_tab }
 import ../playing { bays_with, click_bays, cross_off, drawn_lot, note }
 
 with test_tabs
@@ -105,4 +105,16 @@ test "a hint gives way when a symbol loses its last meaning" {
   cross_off(tab, "Ladle", "adjacent")
   cross_off(tab, "Ladle", "in line")
   expect note(tab) == "The Ladle must mean something. Bring back a meaning."
+}
+
+fn hold(tab: BrowserTab, key: Str) {
+  tab.key_down(key)
+  for _ in 0..15 { tab.key_repeat(key) }
+  tab.key_up(key)
+}
+
+test "holding H down doesn't solve the lot" {
+  tab = open_tab("/")
+  hold(tab, "h")
+  expect bays_with(tab, "is-cone") == ""
 }
