@@ -118,3 +118,14 @@ test "holding H down doesn't solve the lot" {
   hold(tab, "h")
   expect bays_with(tab, "is-cone") == ""
 }
+
+test "any key that asks for a hint takes it one stage, however long it's held" {
+  tab = open_tab("/")
+  tab.focus("Hint")
+  key = each("h", "enter", "space")
+  for stage in ["Explain", "Mark it", "Hint"] {
+    hold(tab, key)
+    expect tab.texts(css("button.hint")) == [stage]
+    expect tab.count(css(".meaning[aria-pressed=true]")) == Int(stage == "Hint")
+  }
+}
