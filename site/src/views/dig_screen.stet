@@ -14,11 +14,12 @@ pub view DigScreen(dig: Dig) {
   live play = session.game(dig)
   var listener = shortcuts.Listener()
 
-  fn run(command: Action) {
+  fn run(command: Action, key: KeyEvent) {
     match command {
       :cone_tool => @play.choose_tool(:cone)
       :bare_tool => @play.choose_tool(:bare)
-      :hint => @play.advance_hint()
+      // A key that's held down would give the whole lot away.
+      :hint => if not key.repeat { @play.advance_hint() }
       :undo => @play.undo()
       :redo => @play.redo()
     }
@@ -29,7 +30,7 @@ pub view DigScreen(dig: Dig) {
     id="dig"
     tabindex="-1"
     class="dig"
-    on.keydown={if @listener.press(event, commands) is some(command) { run(command) }}
+    on.keydown={if @listener.press(event, commands) is some(command) { run(command, event) }}
   >
     <header>
       <p class="eyebrow">{dig.caption()}</p>
