@@ -197,3 +197,19 @@ test "a nudge names what the hint cites, and gives nothing away" {
   expect nudge(hints[4]) == "See what the Owl 2 at A1 says about the ground."
   expect nudge(hints[6]) == "No two symbols share a meaning, and you know what the Owl means."
 }
+
+fn correction_of(number: SiteNumber, mistake: Fact) -> Text {
+  lot = Dig.site(number).puzzle().lot
+  explain(find_hint(lot, Notes.blank(lot).adding([mistake])) else panic("There's no hint."))
+}
+
+test "a hint says so when it has ruled a meaning out on the way" {
+  expect correction_of(2, :cone(at("E5")))
+    == "So far, the Throne could mean “adjacent” or “distance”. "
+      + "No cone can stand exactly 0 steps from the Throne 0 at E4. "
+      + "That leaves “adjacent”: the Throne 0 at E4 allows no cone around it. So E5 is bare."
+  expect correction_of(1, :cone(at("A1")))
+    == "Suppose that A1 has a cone. "
+      + "Then the Spear 0 at C1 (adjacent, as in line wouldn’t fit) shows that B2, C2 and D2 are bare. "
+      + "But that leaves no way to satisfy the Ladle 4 at C3 (adjacent or in line). So A1 is bare."
+}
