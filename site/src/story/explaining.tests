@@ -2,14 +2,20 @@ import ../rules/bay { Bay }
 import ../rules/helpers { at, bays, lot_of }
 import ../rules/hint { find_hint }
 import ../rules/lot { Symbol }
-import ../rules/reading { is_broken }
+import ../rules/notes { possible_facts }
+import ../rules/puzzle { Puzzle }
+import ../rules/reading { could_mean, is_broken }
 import ./dig { Dig, SiteNumber, expedition }
 import ./surveys { Depth }
 
 // Every hint that a player would get who did nothing but follow them.
 fn hints_for(dig: Dig) -> List<Hint> {
   puzzle = dig.puzzle()
-  var notes = Notes.blank(puzzle.lot), hints = List<Hint>()
+  hints_from(puzzle, Notes.blank(puzzle.lot))
+}
+
+fn hints_from(puzzle: Puzzle, take notes: Notes) -> List<Hint> {
+  var hints = List<Hint>()
   while not puzzle.is_solved_by(notes) {
     hint = find_hint(puzzle.lot, notes) else panic("The hints ran out.")
     notes = hint.applied_to(notes)
@@ -157,7 +163,35 @@ fn expect_states(words: Text?, facts: [Fact]) {
   expect stated.size == facts.size and facts.all(fact => stated.has(fact))
 }
 
+// The sign could come out right with just these meanings, and each of them forces all the marks.
+fn expect_each_forces(titles: Str, notes: Notes, sign: Sign, marks: [Fact]) {
+  for meaning in notes.meanings_left(sign.symbol) {
+    expect meanings_in(titles).has(meaning) == could_mean(notes, sign, meaning)
+    for mark in marks {
+      expect not could_mean(suppose_opposite(notes, mark), sign, meaning)
+    }
+  }
+}
+
+fn expect_no_silent_step(hint: Hint) {
+  (words, known) = (explain(hint), hint.basis.notes)
+  if hint.reason is :sign(sign) and between(words, "could mean", ".") is some(offered) {
+    left = between(words.replace(":", "."), "That leaves", ".") else offered
+    expect_each_forces(left, known, sign, hint.facts)
+    for meaning in meanings_in(offered) {
+      expect meanings_in(left).has(meaning) or words.contains(misfit(known, sign, meaning))
+    }
+  }
+
+  if hint.reason is :pair(first, forced, _) {
+    titles = between(words, "Then {sign_name(first)} (", ")") else ""
+    supposed = suppose_opposite(known, hint.facts[0])
+    expect_each_forces(titles.cut_text(", as ").0, supposed, first, forced)
+  }
+}
+
 fn expect_true_words(hint: Hint) {
+  expect_no_silent_step(hint)
   (words, known) = (explain(hint), hint.basis.notes)
   expect_states(between(words, ". So ", "."), hint.facts)
   for symbol in Symbol.all {
@@ -188,6 +222,22 @@ fn expect_true_words(hint: Hint) {
 test "the words of every hint read back as just what it has proved" {
   dig = each(expedition + Depth.all.map(depth => Dig.survey(depth, 1)))
   for hint in hints_for(dig) { expect_true_words(hint) }
+}
+
+test "so do the words of the hints that lead from any scribbles to the answer" (
+  number: SiteNumber,
+  scribbles: List<u8>,
+) {
+  set_time_limit(120s)
+  puzzle = Dig.site(number).puzzle()
+  facts = possible_facts(puzzle.lot)
+  var notes = Notes.blank(puzzle.lot)
+  for n in scribbles {
+    fact = facts[n % facts.size]
+    if fact.bay() is not none or not notes.denies(fact) { notes.add(fact) }
+  }
+
+  for hint in hints_from(puzzle, notes) { expect_true_words(hint) }
 }
 
 test "a nudge names what the hint cites, and gives nothing away" {
