@@ -4,7 +4,7 @@ import ../rules/bay { field }
 import ../rules/hint { Hint }
 import ../rules/lot { Meaning, Sign }
 import ../rules/notes { Fact, Mark, Notes }
-import ../rules/reading { marks_around, marks_in_line }
+import ../rules/reading { could_mean, marks_around, marks_in_line }
 import ../rules/reasons { suppose_opposite }
 import ./wording { listed, quoted, sign_name }
 
@@ -60,10 +60,9 @@ fn miscount(marks: [Mark], number: Int) -> Text {
 
 // What a sign asks of the ground.
 fn demand(known: Notes, sign: Sign, needs_cone: Bool) -> Text {
-  (title, name, number) = (sign.symbol.title, sign_name(sign), sign.number)
-  meaning = known.settled(sign.symbol)
-    else return "So far, the {title} could mean {choices(known.meanings_left(sign.symbol))}. "
-      + "Whichever it is, {name} needs the same thing."
+  (opening, name, number) = (narrow_down(known, sign), sign_name(sign), sign.number)
+  [meaning] = split_by_fit(known, sign).0
+    else return "{opening}. Whichever it is, {name} needs the same thing."
 
   place = if meaning == :line { "in its row and column" } else { "around it" }
   need = match meaning {
@@ -76,7 +75,27 @@ fn demand(known: Notes, sign: Sign, needs_cone: Bool) -> Text {
     _ => "{name} already has {cones(number)} {place}"
   }
 
-  "The {title} means {quoted(meaning)}: {need}."
+  "{opening}: {need}."
+}
+
+// What a sign could mean, with the reason against any meaning that it rules out by itself.
+fn narrow_down(known: Notes, sign: Sign) -> Text {
+  (title, left) = (sign.symbol.title, known.meanings_left(sign.symbol))
+  if left.size == 1 { return "The {title} means {choices(left)}" }
+
+  offer = "So far, the {title} could mean {choices(left)}"
+  (fitting, unfit) = split_by_fit(known, sign)
+  if unfit.is_empty() { return offer }
+  reasons = unfit.map(meaning => misfit(known, sign, meaning))
+  "{offer}. {reasons.join(" ")} That leaves {choices(fitting)}"
+}
+
+// Of the meanings that aren't crossed off, those that could give the sign's number, and the rest.
+fn split_by_fit(notes: Notes, sign: Sign) -> (List<Meaning>, List<Meaning>) {
+  left = notes.meanings_left(sign.symbol)
+  fitting = left.filter(meaning => could_mean(notes, sign, meaning))
+  unfit = left.filter(meaning => not fitting.has(meaning))
+  (fitting, unfit)
 }
 
 fn supposition(known: Notes, fact: Fact, first: Sign, forced: [Fact], second: Sign) -> Text {
@@ -87,12 +106,16 @@ fn supposition(known: Notes, fact: Fact, first: Sign, forced: [Fact], second: Si
   }
 
   supposed = suppose_opposite(known, fact)
-  "Suppose that {opposite}. Then {read_as(supposed, first)} shows that {state(forced)}. "
-    + "But that leaves no way to satisfy {read_as(supposed, second)}."
+  (fitting, unfit) = split_by_fit(supposed, first)
+  aside = if unfit.is_empty() { "" } else { ", as {titles(unfit, "and")} wouldn’t fit" }
+  "Suppose that {opposite}. "
+    + "Then {sign_name(first)} ({titles(fitting, "or")}{aside}) shows that {state(forced)}. "
+    + "But that leaves no way to satisfy {sign_name(second)} "
+    + "({titles(supposed.meanings_left(second.symbol), "or")})."
 }
 
-fn read_as(notes: Notes, sign: Sign) -> Text {
-  "{sign_name(sign)} ({listed(notes.meanings_left(sign.symbol).map(meaning => "{meaning.title}"), "or")})"
+fn titles(meanings: [Meaning], conjunction: Str) -> Text {
+  listed(meanings.map(meaning => "{meaning.title}"), conjunction)
 }
 
 fn state(facts: [Fact]) -> Text {
