@@ -25,6 +25,7 @@ pub helper game(dig: Dig) {
 
   pub var tool = Mark.cone
   var stroke: Stroke? = none
+
   // How things stood before the first of the fingers that are down.
   var before_press: Checkpoint? = none
 

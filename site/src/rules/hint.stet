@@ -170,6 +170,11 @@ pub fn Hint.still_applies(self, notes: Notes) -> Bool {
     if result and @basis.notes.has(fact) { notes.has(fact) or is_given(fact, @basis.lot) }
   }
 
+  // Once it has been followed, it makes way for the next.
+  claim if result {
+    any fact in @facts { not notes.has(fact) }
+  }
+
   is_needed =
     @facts.any(fact => if @is_correction { notes.denies(fact) } else { not notes.has(fact) })
   is_needed and @basis.steps.all(step => notes.has(step.fact))

@@ -8,6 +8,12 @@ pub data Stroke { from: Mark, to: Mark, at: Bay }
 
 // A stroke that begins on its own kind of mark rubs that kind out.
 pub fn Stroke.new(notes: Notes, at: Bay, tool: Mark) -> Stroke {
+  claim result.at == at and result.from == notes.mark(at)
+
+  // A press always changes its bay, and never makes the mark that wasn't chosen.
+  claim if tool != :unknown { result.to != result.from }
+  claim result.to == tool or result.to == :unknown
+
   from = notes.mark(at)
   Stroke { from, to: if from == tool { :unknown } else { tool }, at }
 }
