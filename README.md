@@ -4,7 +4,7 @@ A shading puzzle whose clue symbols have lost their meanings. Scholars of the fa
 unearthed a parking lot, and you work out both where the sacred cones stood and what each painted
 symbol counts. A solved lot goes into the museum, with a solemn and mistaken label.
 
-There are twelve sites that grow harder, and any number of generated surveys at three depths. A
+There are twelve sites that grow harder, and 99,999 generated surveys at each of three depths. A
 survey's address always gives the same lot, so it can be sent to a friend.
 
 It's written in Stet, whose pages are experimental. It has been tried only in Chromium.
@@ -15,6 +15,19 @@ It's written in Stet, whose pages are experimental. It has been tried only in Ch
     stet release        # writes the site to site/dist
 
 A host has to serve the page for every path, such as /sites/3.
+
+## Open questions
+
+The spec doesn't settle these.
+
+- **Should Start over ask first?** It doesn't. Undo brings the notes back, but only until the player
+  leaves the dig, reloads it or plays it in another tab.
+- **Should the museum keep a label?** It's drawn from the notes, so after Start over it can't be read
+  until the lot is solved again, and hints on that replay replace its "unaided".
+- **Should a survey ever repeat a site?** Topsoil 4035 is site 5, and bedrock 11216 is site 12. Each
+  pair shares its notes. Changing that would change what those addresses give.
+- **Should an objection weigh signs together?** It reads one at a time. So until the glossary is
+  settled, a lot that's fully but wrongly marked can be told "Nearly there".
 
 ## How to play
 
@@ -29,7 +42,8 @@ A sign's number is one of these:
 
 Press or drag to mark bays, and right-click for the other mark. Press a word in the glossary to
 cross it off. Point at a sign to see where it might be looking. A lot is solved when every cone is
-placed and each symbol has only its true meaning left. Bare bays needn't be marked.
+placed and each symbol has only its true meaning left. Bare bays needn't be marked. A pinch, or
+a touch that's interrupted, leaves no mark.
 
 The arrow keys and Space work on the lot. C and B choose cones or bare ground, H asks for a hint,
 and Ctrl+Z undoes. A hint first says where to look, then why, and then makes the note.
@@ -66,8 +80,11 @@ never given the answer. For any puzzle and any notes (hint.stet and inquiry.stet
   cites, and is true of the answer, however wrong the player's notes are.
 - The marks that a two-sign hint gives follow from those notes, its supposition and the first sign,
   and are enough to break the second. No other hint has marks to sketch.
-- It's a correction just when the player has noted the opposite. A mistake is pointed out only once
-  one or two signs prove it from those notes, and then it comes first.
+- It's a correction just when the player had noted the opposite as they asked. A mistake is pointed
+  out only once it can be proved from those notes. It comes first if it takes another symbol's
+  meaning, breaks a sign, or makes one sign force marks that break another. Two signs can prove more
+  than that, and such a mistake waits.
+- It goes once it has been followed, or a note that it rests on is taken back.
 - Following it makes its notes and no others. It takes back only an opposite mark, or crossings of a
   symbol that would have no meaning left, and that symbol gets its true meaning back.
 
@@ -91,8 +108,8 @@ throws away any lot that it can't solve.
 
 ### Only tested
 
-- That the twelve sites can be solved, and that the generator finds a puzzle. A few thousand surveys
-  have been tried, and the tests try a sample.
+- That the twelve sites can be solved, and that the generator finds a puzzle. Every survey has been
+  generated once, outside a browser, and the tests try a sample.
 - That a survey's address gives the same lot as ever. story/dig.tests pins a hundred at each depth,
   and a page test opens one. A change to the reasoner can alter them, as well as one to the generator.
 - That just bedrock surveys and the last four sites need two signs at once.
@@ -101,10 +118,11 @@ throws away any lot that it can't solve.
 - That a sign objects, or fades, as soon as it should on a lot that's partly marked. That's compared
   with trying every way to fill in a 3 by 3 lot.
 - The words of hints, objections, definitions and labels. The hints of every site are also read back,
-  and compared with what they've proved.
+  from blank and from scribbled notes, and compared with what they've proved. That includes saying
+  which meanings a sign has ruled out on the way.
 - The path that a stroke takes.
 - Everything on the page: which values it gives the rules, what's drawn, the pointer, touch and keys,
-  Undo, the browser's storage and two tabs.
+  Undo, the browser's storage, two tabs, and what the museum lists.
 
 ## The code
 
