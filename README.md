@@ -5,7 +5,8 @@ unearthed a parking lot, and you work out both where the sacred cones stood and 
 symbol counts. A solved lot goes into the museum, with a solemn and mistaken label.
 
 There are twelve sites that grow harder, and 99,999 generated surveys at each of three depths. A
-survey's address always gives the same lot, so it can be sent to a friend.
+survey's address always gives the same lot, so it can be sent to a friend. A survey may repeat a
+site, and then the two share their notes: topsoil 4035 is site 5, and bedrock 11216 is site 12.
 
 It's written in Stet, whose pages are experimental. It has been tried only in Chromium.
 
@@ -20,12 +21,8 @@ A host has to serve the page for every path, such as /sites/3.
 
 The spec doesn't settle these.
 
-- **Should Start over ask first?** It doesn't. Undo brings the notes back, but only until the player
-  leaves the dig, reloads it or plays it in another tab.
 - **Should the museum keep a label?** It's drawn from the notes, so after Start over it can't be read
   until the lot is solved again, and hints on that replay replace its "unaided".
-- **Should a survey ever repeat a site?** Topsoil 4035 is site 5, and bedrock 11216 is site 12. Each
-  pair shares its notes. Changing that would change what those addresses give.
 - **Should an objection weigh signs together?** It reads one at a time. So until the glossary is
   settled, a lot that's fully but wrongly marked can be told "Nearly there".
 
@@ -48,9 +45,13 @@ a touch that's interrupted, leaves no mark.
 The arrow keys and Space work on the lot. C and B choose cones or bare ground, H asks for a hint,
 and Ctrl+Z undoes. A hint first says where to look, then why, and then makes the note.
 
-Your notes are kept in the browser. Starting over clears them, but keeps the lot's place in the
-museum and its count of hints. The museum leads back to every unsolved survey that has notes, and to
-the newest at each depth.
+Your notes are kept in the browser. Start over asks first, even on a solved lot, and clears nothing
+until you confirm it. "Keep my notes" has the focus, and it or Escape leaves the notes, the hint, Undo
+and Redo as they were. While it's asking, no key or press changes the lot, and a double press on the
+eraser never answers yes. One Undo takes back a Start over.
+
+Starting over keeps the lot's place in the museum and its count of hints. The museum leads back to
+every unsolved survey that has notes, and to the newest at each depth.
 
 ## The rules it keeps
 
