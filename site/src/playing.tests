@@ -31,6 +31,8 @@ pub fn cross_off(tab: BrowserTab, symbol: Str, meaning: Str) {
 
 pub fn note(tab: BrowserTab) -> Text { tab.texts(css(".notebook p")).join(" ") }
 
+pub fn note_title(tab: BrowserTab) -> Text { tab.texts(css(".notebook h2")).join(" ") }
+
 // The names of the bays that have a class, in reading order.
 pub fn bays_with(tab: BrowserTab, class_name: Str) -> Text {
   names = field.map(bay => bay.name())
