@@ -52,6 +52,13 @@ pub spec fn belong_on(notes: Notes, lot: Lot) -> Bool {
     }
 }
 
+// Nothing is crossed off for a symbol that isn't on the lot. A player has no way to do that.
+pub spec fn spare_absent_symbols(notes: Notes, lot: Lot) -> Bool {
+  every symbol: Symbol {
+    lot.symbols().has(symbol) or every meaning: Meaning { notes.allows(symbol, meaning) }
+  }
+}
+
 // The later notes have every mark and crossing that the earlier ones do.
 pub spec fn include(later: Notes, earlier: Notes) -> Bool {
   (every bay: Bay {

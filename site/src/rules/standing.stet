@@ -2,7 +2,8 @@
 import ./answer { Answer }
 import ./bay { field }
 import ./lot { Lot, Meaning, Sign, Symbol }
-import ./notes { Notes, agree, belong_on, is_fully_marked }
+import ./notes { Notes, agree, belong_on, is_fully_marked, spare_absent_symbols }
+import ./puzzle { Puzzle }
 import ./reading { breaks, could_mean, is_broken }
 
 // No sign could say more: it's a whole row and column, or the way from corner to corner.
@@ -80,6 +81,14 @@ pub fn find_trouble(lot: Lot, notes: Notes) -> Trouble? {
   }
 
   :broken(try lot.signs.first_where(sign => is_broken(notes, sign)))
+}
+
+// A marked lot that draws no objection is told "Nearly there". That happens just when its ground is
+// right, and no true meaning is crossed off.
+pub proof fn nearly_there_is_true(puzzle: Puzzle, notes: Notes) {
+  require belong_on(notes, puzzle.lot) and is_ground_marked(puzzle.lot, notes)
+  require spare_absent_symbols(notes, puzzle.lot)
+  claim (find_trouble(puzzle.lot, notes) is none) == agree(notes, puzzle.answer)
 }
 
 // A sign is spent when its symbol is settled, and no further mark could change its number.
