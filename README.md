@@ -23,8 +23,6 @@ The spec doesn't settle these.
 
 - **Should the museum keep a label?** It's drawn from the notes, so after Start over it can't be read
   until the lot is solved again, and hints on that replay replace its "unaided".
-- **Should an objection weigh signs together?** It reads one at a time. So until the glossary is
-  settled, a lot that's fully but wrongly marked can be told "Nearly there".
 
 ## How to play
 
@@ -41,6 +39,12 @@ Press or drag to mark bays, and right-click for the other mark. Press a word in 
 cross it off. Point at a sign to see where it might be looking. A lot is solved when every cone is
 placed and each symbol has only its true meaning left. Bare bays needn't be marked. A pinch, or
 a touch that's interrupted, leaves no mark.
+
+The note beside the lot objects to a symbol with no meaning left, then to two that are settled on
+the same one, and then to a sign that can't be right. Once every bay is marked, it also weighs signs
+together. It names the first symbol in the glossary that has no meaning left that suits all of its
+signs, or failing that, a smallest group that can't each have a suitable meaning of their own. If
+there's still no objection, it says "Nearly there". An objection costs no consultation.
 
 The arrow keys and Space work on the lot. C and B choose cones or bare ground, H asks for a hint,
 and Ctrl+Z undoes. A hint first says where to look, then why, and then makes the note.
@@ -94,9 +98,13 @@ is solved or a symbol has had every meaning crossed off. Finding it always ends,
 unless the stack runs out. rules/proofs/dead_ends.stet has the argument.
 
 **An objection means that the notes can't all be right,** though it never sees the answer, and the
-symbols or the sign that it names do conflict with them. If every bay is marked and every symbol is
-settled, but wrongly, there's always one. A sign that fades as spent comes out right however the rest
-is filled in (standing.stet).
+symbols or the sign that it names do conflict with them. Signs are weighed together only when every
+bay is marked and there's no simpler objection, and then it names the first symbol or a smallest
+group, as above. A sign that fades as spent comes out right however the rest is filled in
+(standing.stet and sharing.stet).
+
+**A lot with every bay marked draws no objection just when its ground is right and no true meaning is
+crossed off.** That the page says "Nearly there" just then is only tested.
 
 **Notes are kept.** A stroke changes just the bays on its path that were like its first, and never a
 sign's bay or the glossary. A saved sheet gives back just the notes that were put on it, and no sheet

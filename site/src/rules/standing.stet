@@ -3,13 +3,20 @@ import ./answer { Answer }
 import ./bay { field }
 import ./lot { Lot, Meaning, Sign, Symbol }
 import ./notes { Notes, agree, belong_on, is_fully_marked, spare_absent_symbols }
-import ./puzzle { Puzzle }
+import ./puzzle { Puzzle, are_same }
 import ./reading { breaks, could_mean, is_broken }
+import ./sharing { is_crowded, keep_suitable, sharing_out_fits, shares_out, smallest_crowd, suits }
 
 // No sign could say more: it's a whole row and column, or the way from corner to corner.
 const largest_number = 12
 
-pub type Trouble = no_meaning(Symbol) | shared(Symbol, Symbol, Meaning) | broken(Sign)
+// The last two weigh signs together, which is done only once every bay is marked.
+pub type Trouble =
+  | no_meaning(Symbol)
+  | shared(Symbol, Symbol, Meaning)
+  | broken(Sign)
+  | unsuited(Symbol)
+  | crowded(List<Symbol>)
 
 spec fn is_founded(trouble: Trouble, lot: Lot, notes: Notes) -> Bool {
   match trouble {
@@ -19,8 +26,16 @@ spec fn is_founded(trouble: Trouble, lot: Lot, notes: Notes) -> Bool {
       lot.symbols().has(symbol) and notes.settled(symbol) == meaning
     }
     :broken(sign) => lot.signs.has(sign) and breaks(notes, sign)
+    :unsuited(symbol) => is_ground_marked(lot, notes)
+      and lot.symbols().has(symbol)
+      and every meaning: Meaning { not suits(meaning, symbol, lot, notes) }
+    :crowded(group) => is_ground_marked(lot, notes)
+      and (every symbol in group { lot.symbols().has(symbol) })
+      and is_crowded(group, keep_suitable(lot, notes))
   }
 }
+
+spec fn is_joint(trouble: Trouble) -> Bool { trouble is :unsuited(_) | :crowded(_) }
 
 spec fn is_filled_in(notes: Notes, lot: Lot) -> Bool {
   belong_on(notes, lot)
@@ -43,6 +58,13 @@ pub fn find_trouble(lot: Lot, notes: Notes) -> Trouble? {
   // The page relies on this order, to withhold hints while a symbol has no meaning.
   claim every symbol: Symbol {
     if is_founded(:no_meaning(symbol), lot, notes) { result is some(:no_meaning(_)) }
+  }
+
+  // Signs are weighed together only if there's no simpler objection.
+  claim every trouble: Trouble {
+    if is_founded(trouble, lot, notes) and not is_joint(trouble) {
+      result is some(found) and not is_joint(found)
+    }
   }
 
   // A lot that has been filled in wrongly always draws one.
@@ -80,7 +102,40 @@ pub fn find_trouble(lot: Lot, notes: Notes) -> Trouble? {
     prove every sign in lot.signs { lot.meanings.has(answer.meaning_of(sign.symbol)) }
   }
 
-  :broken(try lot.signs.first_where(sign => is_broken(notes, sign)))
+  if lot.signs.first_where(sign => is_broken(notes, sign)) is some(sign) { return :broken(sign) }
+  if not is_ground_marked(lot, notes) { return none }
+  weigh_together(lot, notes)
+}
+
+fn weigh_together(lot: Lot, notes: Notes) -> Trouble? {
+  proved require is_ground_marked(lot, notes)
+  claim every answer: Answer {
+    if answer.fits(lot) and agree(notes, answer) { result is none }
+  }
+
+  claim if result is some(trouble) { is_joint(trouble) and is_founded(trouble, lot, notes) }
+
+  // It names the first symbol that nothing suits, or failing that, a smallest group.
+  claim every symbol: Symbol {
+    if is_founded(:unsuited(symbol), lot, notes) {
+      result is some(:unsuited(named)) and Int(named) <= Int(symbol)
+    }
+  }
+
+  claim every group: List<Symbol> {
+    if is_founded(:crowded(group), lot, notes) {
+      result is some(:unsuited(_)) or (result is some(:crowded(named)) and named.size <= group.size)
+    }
+  }
+
+  (symbols, suitable) = (lot.symbols(), keep_suitable(lot, notes))
+  for symbol in Symbol.all {
+    if symbols.has(symbol) and suitable.meanings_left(symbol).is_empty() {
+      return :unsuited(symbol)
+    }
+  }
+
+  :crowded(try smallest_crowd(symbols, suitable))
 }
 
 // A marked lot that draws no objection is told "Nearly there". That happens just when its ground is
@@ -89,6 +144,17 @@ pub proof fn nearly_there_is_true(puzzle: Puzzle, notes: Notes) {
   require belong_on(notes, puzzle.lot) and is_ground_marked(puzzle.lot, notes)
   require spare_absent_symbols(notes, puzzle.lot)
   claim (find_trouble(puzzle.lot, notes) is none) == agree(notes, puzzle.answer)
+
+  lot = puzzle.lot
+  prove find_trouble(lot, notes) is not none or not is_founded(:crowded(lot.symbols()), lot, notes)
+  prove every glossary: [Meaning; 6] {
+    if shares_out(glossary, lot.symbols(), keep_suitable(lot, notes)) {
+      agree(notes, puzzle.answer)
+    }
+  } by {
+    sharing_out_fits(glossary, lot, notes)
+    prove are_same(Answer { cones: notes.cones(lot), glossary }, puzzle.answer, lot)
+  }
 }
 
 // A sign is spent when its symbol is settled, and no further mark could change its number.

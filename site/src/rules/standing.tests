@@ -29,3 +29,23 @@ test "a settled sign is spent just when every filling gives its number" {
     }
   }
 }
+
+test "a crowd is as small as it can be, though no symbol in it is settled" {
+  // With no cones, any meaning but distance suits a 0.
+  lot = lot_of("A0 P0 / W0 B0")
+  var notes = Notes.blank(lot)
+  expect find_trouble(lot, notes) == :crowded([:arrow, :parking, :wheelchair, :bicycle])
+  for symbol in [Symbol.arrow, :wheelchair, :bicycle] { notes.add(:crossed(symbol, :clusters)) }
+  expect find_trouble(lot, notes) == :crowded([:arrow, :wheelchair, :bicycle])
+  for symbol in [Symbol.wheelchair, :bicycle] { notes.add(:crossed(symbol, :line)) }
+  expect find_trouble(lot, notes) == :crowded([:wheelchair, :bicycle])
+}
+
+test "of two symbols that nothing suits, the glossary's first is named" {
+  // Each 2 needs distance, and each 0 needs adjacent.
+  lot = lot_of("P0 . P2 / A0 . . / A2 . .", meanings: [:adjacent, :distance])
+  notes = Notes.blank(lot).adding([:cone(at("C3"))])
+  expect find_trouble(lot, notes) is none
+  marked = notes.adding(bays("B1 B2 C2 B3").map(bay => Fact.bare(bay)))
+  expect find_trouble(lot, marked) == :unsuited(:arrow)
+}

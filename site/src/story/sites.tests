@@ -15,7 +15,8 @@ test "the first four sites bring in the meanings by degrees, and the rest offer 
 
 test "on every site, a marked ground draws an objection unless no bay is wrong" {
   set_time_limit(120s)
-  puzzle = Puzzle.solve(sites[each(0..sites.size)].lot(), :two_signs) else panic("It can be solved.")
+  puzzle =
+    Puzzle.solve(sites[each(0..sites.size)].lot(), :two_signs) else panic("It can be solved.")
   free = puzzle.lot.bays().filter(bay => puzzle.lot.can_hold_cone(bay))
   right = Notes.blank(puzzle.lot).adding(free.map(bay => if puzzle.answer.cones.has(bay) {
     Fact.cone(bay)

@@ -14,6 +14,10 @@ pub fn describe_trouble(trouble: Trouble) -> Text {
     :no_meaning(symbol) => "The {symbol.title} must mean something. Bring back a meaning."
     :shared(a, b, meaning) => "The {a.title} and the {b.title} can’t both mean {quoted(meaning)}."
     :broken(sign) => "With these marks, no meaning that you’ve left suits {sign_name(sign)}."
+    :unsuited(symbol) =>
+      "With these marks, no one meaning that you’ve left suits every sign of the {symbol.title}."
+    :crowded(group) => "With these marks, too few of the meanings that you’ve left suit "
+      + "{listed(group.map(symbol => "the {symbol.title}"), "and")} for each to have its own."
   }
 }
 

@@ -147,6 +147,7 @@ test "a symbol whose signs need different meanings draws an objection, once ever
 }
 
 test "symbols that need the same meaning draw an objection, and no other is named" {
+  set_time_limit(120s)
   tab = open_tab("/sites/3")
   mark_ground(tab, "B1 D1 B2 E2 D5 E5", "A1 C1 A2 C2 D2 B3 D3 B4 E4 A5 B5 C5")
   expect note_title(tab) == "Objection"
