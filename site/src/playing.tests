@@ -44,3 +44,9 @@ pub fn solve_first_site(tab: BrowserTab) {
   cross_off(tab, "Ladle", "in line")
   click_bays(tab, "B2 D2 D3 A4 B4")
 }
+
+pub fn solve_by_hints(tab: BrowserTab) {
+  while tab.count(css(".label")) == 0 { tab.press("h") }
+}
+
+pub fn start_over(tab: BrowserTab) { tab.click("Start over") }

@@ -1,0 +1,91 @@
+import test_tabs { BrowserTab, css, open_blank_tab, open_tab }
+import ./playing { click_bays, drawn_lot, solve_by_hints, solve_first_site, start_over }
+
+with test_tabs
+
+const first_name = "The Lesser Forecourt"
+
+fn credit_shown(tab: BrowserTab) -> Text { tab.texts(css(".credit")).join(" ") }
+
+// The tab is in the museum.
+fn credit_read(tab: BrowserTab, name: Str) -> Text {
+  tab.click("Read the label for {name}")
+  shown = credit_shown(tab)
+  tab.press("escape")
+  shown
+}
+
+// This is what the page saved before exhibits had credits, once site 1 had been solved by five
+// hints and then started over.
+fn store_old_save(tab: BrowserTab) {
+  text = `[{"dig":{"site":1},"lot":{"side":4,"signs":[`
+    + `{"bay":{"column":2,"row":0},"symbol":"arrow","number":0},`
+    + `{"bay":{"column":1,"row":2},"symbol":"parking","number":3},`
+    + `{"bay":{"column":2,"row":2},"symbol":"parking","number":4},`
+    + `{"bay":{"column":3,"row":3},"symbol":"arrow","number":4}],"meanings":["adjacent","line"]},`
+    + `"cones":[{"column":1,"row":1},{"column":3,"row":1},{"column":3,"row":2},`
+    + `{"column":0,"row":3},{"column":1,"row":3}]}]`
+  tab.store(:local, "exhibits", text)
+  tab.store(:local, "sheet:..A0./..../.P3P4./...A4", `{"facts":[],"hints":5}`)
+}
+
+test "a label can be read in the museum after its dig is started over" {
+  set_time_limit(120s)
+  tab = open_tab("/sites/1")
+  solve_first_site(tab)
+  start_over(tab)
+  click_bays(tab, "A1")
+  tab.reload()
+  expect tab.count(css(".label")) == 0
+
+  tab.visit("/museum")
+  tab.click("Read the label for {first_name}")
+  expect tab.texts(css(".label h2")) == ["Shrine of the Keepers of Custom"]
+  expect tab.has_text(css(".story"), "Only a Customer, or one who upholds the customs")
+  expect tab.texts(css(".label li")) == [
+    "The Spear counts the cones in line, which came to it in procession.",
+    "The Ladle counts the adjacent cones, which were its household.",
+  ]
+  expect credit_shown(tab) == "Restored by the visitor, unaided."
+
+  tab.click("Back to the gallery")
+  tab.click(css(".restored a"))
+  expect drawn_lot(tab) == "^ . A0 . / . . . . / . P3 P4 . / . . . A4"
+  expect tab.count(css(".label")) == 0
+}
+
+test "a credit counts the hints before an earlier Start over, and none on a replay" {
+  set_time_limit(120s)
+  earned = "Restored by the visitor, after 1 consultation."
+  tab = open_tab("/sites/1")
+  tab.click("Hint")
+  click_bays(tab, "A1")
+  start_over(tab)
+  solve_first_site(tab)
+  expect credit_shown(tab) == earned
+
+  start_over(tab)
+  solve_by_hints(tab)
+  expect credit_shown(tab) == earned
+  tab.reload()
+  expect credit_shown(tab) == earned
+  tab.visit("/museum")
+  expect credit_read(tab, first_name) == earned
+}
+
+test "an exhibit from an older save keeps the count that its lot had" {
+  set_time_limit(120s)
+  earned = "Restored by the visitor, after 5 consultations."
+  tab = open_blank_tab()
+  store_old_save(tab)
+  if each(true, false) {
+    tab.visit("/museum")
+    expect credit_read(tab, first_name) == earned
+  }
+
+  tab.visit("/sites/1")
+  solve_by_hints(tab)
+  expect credit_shown(tab) == earned
+  tab.visit("/museum")
+  expect credit_read(tab, first_name) == earned
+}
