@@ -1,5 +1,7 @@
+import random
 import test_tabs { BrowserTab, css, open_blank_tab, open_tab }
 import ./playing { click_bays, drawn_lot, solve_by_hints, solve_first_site, start_over }
+import ./story/label { credit }
 
 with test_tabs
 
@@ -88,4 +90,61 @@ test "an exhibit from an older save keeps the count that its lot had" {
   expect credit_shown(tab) == earned
   tab.visit("/museum")
   expect credit_read(tab, first_name) == earned
+}
+
+type Move = follow_hint | finish | undo | redo | start_over | reload
+
+// Returns how many new hints that took.
+fn follow_hint(tab: BrowserTab) -> Int {
+  if tab.count(css(".label")) > 0 { return 0 }
+  for _ in 0..3 { tab.press("h") }
+  1
+}
+
+test "whatever two tabs do, an earned label stays, with the credit of its first solve" {
+  set_time_limit(120s)
+  var rng = random.new(each(1, 2, 3)), taken = 0
+  var earned: Int? = none
+  museum = open_blank_tab()
+  if each(false, true) {
+    store_old_save(museum)
+    earned = 5
+  }
+
+  museum.visit("/museum")
+  tabs = [open_tab("/sites/1"), open_tab("/sites/1")]
+  for _ in 0..16 {
+    tab = tabs[rng.below(2)]
+    match Move.all[rng.below(Move.all.size)] {
+      :follow_hint => taken += follow_hint(tab)
+      :finish => while tab.count(css(".label")) == 0 { taken += follow_hint(tab) }
+      :undo => tab.press("ctrl+z")
+      :redo => tab.press("ctrl+shift+z")
+      :start_over => if tab.is_enabled("Start over") { start_over(tab) }
+      :reload => tab.reload()
+    }
+
+    if tab.count(css(".label")) > 0 {
+      hints = earned else taken
+      earned = hints
+      for either in tabs { expect credit_shown(either) == credit(hints) }
+    }
+
+    if earned is some(hints) { expect credit_read(museum, first_name) == credit(hints) }
+  }
+
+  expect earned is not none
+}
+
+test "a site and the survey that repeats it have the credit of whichever was solved first" {
+  set_time_limit(120s)
+  tab = open_tab("/surveys/topsoil/4035")
+  solve_by_hints(tab)
+  earned = credit_shown(tab)
+  start_over(tab)
+  tab.visit("/sites/5")
+  solve_by_hints(tab)
+  expect credit_shown(tab) == earned
+  tab.visit("/museum")
+  for name in ["Lot 4035", Dig.site(5).name()] { expect credit_read(tab, name) == earned }
 }
