@@ -17,13 +17,6 @@ It's written in Stet, whose pages are experimental. It has been tried only in Ch
 
 A host has to serve the page for every path, such as /sites/3.
 
-## Open questions
-
-The spec doesn't settle these.
-
-- **Should the museum keep a label?** It's drawn from the notes, so after Start over it can't be read
-  until the lot is solved again, and hints on that replay replace its "unaided".
-
 ## How to play
 
 A sign's number is one of these:
@@ -54,8 +47,11 @@ until you confirm it. "Keep my notes" has the focus, and it or Escape leaves the
 and Redo as they were. While it's asking, no key or press changes the lot, and a double press on the
 eraser never answers yes. One Undo takes back a Start over.
 
-Starting over keeps the lot's place in the museum and its count of hints. The museum leads back to
-every unsolved survey that has notes, and to the newest at each depth.
+A solved lot stays in the museum, where its label can be read whatever becomes of its notes. The dig
+shows the label only while it's solved. Its credit counts the hints up to the first time that the lot
+was solved, including any before a Start over, and never changes. A survey that repeats a site shares
+that credit too. An exhibit that was saved before credits were kept has the count that its lot had by
+then. The museum leads back to every unsolved survey that has notes, and to the newest at each depth.
 
 ## The rules it keeps
 
@@ -110,6 +106,9 @@ crossed off.** That the page says "Nearly there" just then is only tested.
 sign's bay or the glossary. A saved sheet gives back just the notes that were put on it, and no sheet
 can put a cone on a sign or off the lot.
 
+**A hint adds one to a lot's credit until the lot is in the museum, and nothing after that.** Hanging
+a lot removes no exhibit, and changes no credit (saving.stet).
+
 ### Checked as it runs
 
 A site is solved when it's opened, and the page panics if its signs don't settle it. The generator
@@ -130,6 +129,8 @@ throws away any lot that it can't solve.
   from blank and from scribbled notes, and compared with what they've proved. That includes saying
   which meanings a sign has ruled out on the way.
 - The path that a stroke takes.
+- That a lot is hung when it's first solved, that nothing else on the page changes its credit, and
+  that the museum and the dig show the same label.
 - Everything on the page: which values it gives the rules, what's drawn, the pointer, touch and keys,
   Undo, the browser's storage, two tabs, and what the museum lists.
 

@@ -2,7 +2,7 @@
 import router
 import storage
 import ./rules/puzzle { Puzzle }
-import ./saving { Exhibit }
+import ./saving { Exhibit, Sheet, hang }
 import ./story/dig { Dig, expedition }
 import ./story/surveys { Depth, SurveyNumber, last_survey }
 
@@ -19,12 +19,8 @@ pub live sites_left = expedition.filter(dig => exhibit_of(dig) is none)
 
 pub fn exhibit_of(dig: Dig) -> Exhibit? { @exhibits.first_where(exhibit => exhibit.dig == dig) }
 
-pub fn acquire(dig: Dig, puzzle: Puzzle) {
-  @saved.change(all => {
-    if not all.any(exhibit => exhibit.dig == dig) {
-      all.push(Exhibit { dig, lot: copy puzzle.lot, cones: copy puzzle.answer.cones })
-    }
-  })
+pub fn acquire(dig: Dig, puzzle: Puzzle, sheet: Sheet) {
+  @saved.change(all => hang(edit all, dig, puzzle, sheet))
 }
 
 pub fn open_survey(depth: Depth) {

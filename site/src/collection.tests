@@ -148,3 +148,11 @@ test "a site and the survey that repeats it have the credit of whichever was sol
   tab.visit("/museum")
   for name in ["Lot 4035", Dig.site(5).name()] { expect credit_read(tab, name) == earned }
 }
+
+test "a credit outlasts the damage of its lot's sheet" {
+  tab = open_tab("/sites/1")
+  solve_by_hints(tab)
+  tab.store(:local, "sheet:..A0./..../.P3P4./...A4", "rubble")
+  tab.visit("/museum")
+  expect credit_read(tab, first_name) == "Restored by the visitor, after 5 consultations."
+}

@@ -3,15 +3,56 @@ import json { Json }
 import ./rules/bay { Bay }
 import ./rules/lot { Lot }
 import ./rules/notes { Fact, Notes, belong_on, is_given, is_opposed, is_possible, possible_facts }
+import ./rules/puzzle { Puzzle }
 import ./story/dig { Dig }
 
-// It has its own copy of the lot and the cones, so the museum needn't solve each one again.
-pub data Exhibit { dig: Dig, lot: Lot, cones: List<Bay> }
+// It has its own copy of the lot and the cones, so the museum needn't solve each one again. Older
+// saves have no `hints`, and go by the lot's sheet.
+pub data Exhibit { dig: Dig, lot: Lot, cones: List<Bay>, hints: Size? = none }
 pub Exhibit is Json
 
-// The work that has been done on one lot.
+// The work that has been done on one lot. Its count of hints stops once the lot is in the museum.
 pub data Sheet { facts: List<Fact> = [], hints: Size = 0 }
 pub Sheet is Json
+
+// Solving a lot is much quicker than generating it, which is left for a save that's been edited.
+pub fn Exhibit.puzzle(self) -> Puzzle { Puzzle.solve(@lot, :two_signs) else @dig.puzzle() }
+
+// The hints that a lot's label counts. A site and a survey that have the same lot share them.
+pub fn credited_hints(exhibits: [Exhibit], lot: Lot, sheet: Sheet) -> Size {
+  claim if not is_exhibited(exhibits, lot) { result == sheet.hints }
+
+  exhibits.first_where(exhibit => exhibit.lot == lot)?.hints else sheet.hints
+}
+
+fn is_exhibited(exhibits: [Exhibit], lot: Lot) -> Bool {
+  exhibits.any(exhibit => exhibit.lot == lot)
+}
+
+pub fn Sheet.count_hint(edit self, exhibits: [Exhibit], lot: Lot) {
+  spec before = credited_hints(exhibits, lot, old self)
+  claim credited_hints(exhibits, lot, self)
+    == if any exhibit in exhibits { exhibit.lot == lot } { before } else { before + 1 }
+
+  if not is_exhibited(exhibits, lot) { @hints += 1 }
+}
+
+pub fn hang(edit exhibits: List<Exhibit>, dig: Dig, puzzle: Puzzle, sheet: Sheet) {
+  claim exhibits.starts_with(old exhibits) and any exhibit in exhibits { exhibit.dig == dig }
+
+  // Hanging a lot changes neither its own credit nor another's.
+  claim credited_hints(exhibits, puzzle.lot, sheet) == credited_hints(old exhibits, puzzle.lot, sheet)
+  claim every lot: Lot {
+    every its_sheet: Sheet {
+      lot == puzzle.lot
+        or credited_hints(exhibits, lot, its_sheet) == credited_hints(old exhibits, lot, its_sheet)
+    }
+  }
+
+  if exhibits.any(exhibit => exhibit.dig == dig) { return }
+  hints = credited_hints(exhibits, puzzle.lot, sheet)
+  exhibits.push(Exhibit { dig, lot: puzzle.lot, cones: puzzle.answer.cones, hints })
+}
 
 // A sheet is filed under the lot's own plan, so it can never be laid over a different puzzle.
 pub fn sheet_key(lot: Lot) -> Text { "sheet:{lot.plan().replace(" ", "").replace("\n", "/")}" }

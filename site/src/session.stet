@@ -8,7 +8,7 @@ import ./rules/lot { Meaning, Symbol }
 import ./rules/notes { Mark, Notes }
 import ./rules/standing { find_trouble }
 import ./rules/stroke { Stroke }
-import ./saving { Sheet, noted_facts, sheet_key }
+import ./saving { Sheet, credited_hints, noted_facts, sheet_key }
 import ./story/dig { Dig }
 
 data Checkpoint { notes: Notes, history: History<Notes>, hint: Hint? }
@@ -18,7 +18,7 @@ pub helper game(dig: Dig) {
   pub live lot = @puzzle.lot
   live sheet = storage.slot(sheet_key(@lot), Sheet {}, on.outside_change: forget_the_past())
   pub live notes = @sheet.value.notes(@lot)
-  pub live hints_taken = @sheet.value.hints
+  pub live credit = credited_hints(collection.exhibits, @lot, @sheet.value)
   pub live is_blank = @notes == Notes.blank(@lot)
   pub live is_solved = @puzzle.is_solved_by(@notes)
   pub live trouble = find_trouble(@lot, @notes)
@@ -42,7 +42,7 @@ pub helper game(dig: Dig) {
   task hang_in_museum {
     run while @is_solved and collection.exhibit_of(dig) is none
 
-    collection.acquire(dig, @puzzle)
+    collection.acquire(dig, @puzzle, @sheet.value)
   }
 
   task keep_a_way_back {
@@ -108,7 +108,8 @@ pub helper game(dig: Dig) {
     } else {
       @hint = find_hint(@lot, @notes)
       @is_hint_explained = false
-      @sheet.change(sheet => sheet.hints += 1)
+      (exhibits, this_lot) = (collection.exhibits, @lot)
+      @sheet.change(sheet => sheet.count_hint(exhibits, this_lot))
     }
   }
 

@@ -25,6 +25,14 @@ pub view DigScreen(dig: Dig) {
     }
   }
 
+  // The press that sets down the last cone is still under way, and would take the focus back.
+  task draw_attention_to_label {
+    run while @play.is_solved
+
+    await sleep(600ms)
+    Window.focus("label")
+  }
+
   <title>"{dig.name()} · Signs of the Road Age"</title>
   <main
     id="dig"
@@ -43,7 +51,7 @@ pub view DigScreen(dig: Dig) {
     <div class="ground"><Board play={@play}/><Tools play={@play}/></div>
     <div class="desk">
       if @play.is_solved {
-        <Label dig={dig} puzzle={@play.puzzle} hints={@play.hints_taken}/>
+        <Label dig={dig} puzzle={@play.puzzle} hints={@play.credit}/>
         <Onward dig={dig}/>
       } else {
         <Glossary play={@play}/>

@@ -1,16 +1,10 @@
-// The label that takes the glossary's place once a lot is solved.
+// A restored lot's label, which is shown at its dig while it's solved, and always in the museum.
 import ../rules/puzzle { Puzzle }
 import ../story/dig { Dig }
 import ../story/label { credit, materials, period, translation }
 import ./art { Tile }
 
 pub view Label(dig: Dig, puzzle: Puzzle, hints: Int) {
-  // The press that sets down the last cone is still under way, and would take the focus back.
-  task draw_attention {
-    await sleep(600ms)
-    Window.focus("label")
-  }
-
   theory = dig.theory()
 
   <article class="label" aria-label="Museum label" tabindex="-1" id="label">

@@ -17,6 +17,8 @@ h1 { margin: 0.2rem 0; font-size: clamp(1.8rem, 5vw, 2.6rem); font-weight: 400 }
 cite { font: 1.05rem/1.2 var(--font-serif) }
 
 .miniature { width: 100%; margin-bottom: 0.5rem; transition: translate 0.15s }
+/* There may be hundreds, so the browser is spared those that are out of sight. */
+.surveys .miniature { aspect-ratio: 1; content-visibility: auto }
 a:hover .miniature { translate: 0 -4px }
 rect { fill: var(--asphalt); stroke: #f4f0e433; stroke-width: 2 }
 .sand { fill: var(--sand) }
@@ -25,6 +27,10 @@ rect { fill: var(--asphalt); stroke: #f4f0e433; stroke-width: 2 }
 .buried .miniature { border: 7px solid var(--soil); border-radius: 8px }
 .restored .miniature { border: 7px ridge var(--brass); box-shadow: 0 8px 14px -4px #0008 }
 .restored cite { font-style: italic; font-weight: 700 }
+.restored button { display: block; width: 100%; min-height: 2.6rem; margin-top: 0.3rem; text-align: center }
+
+.reading { display: grid; gap: 0.75rem; width: min(36rem, 100vw - 1.5rem); max-width: none; padding: 0.75rem; background: var(--paper) }
+.reading button { justify-self: start }
 
 .wing { padding-top: 2rem; border-top: 1px solid var(--rule) }
 h2 { font-size: 1.8rem; font-weight: 400 }

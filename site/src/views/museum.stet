@@ -1,15 +1,20 @@
 // The museum, which shows what has been restored and is also where a dig is chosen.
 import icons { Icon }
+import storage
+import widgets/dialog
 import ../collection
 import ../rules/bay { Bay }
 import ../rules/lot { Lot }
-import ../saving { Exhibit }
+import ../saving { Exhibit, Sheet, credited_hints, sheet_key }
 import ../story/dig { Dig, expedition, site_count }
 import ../story/sites { sites }
 import ../story/surveys { Depth }
 import ./art { Cone, PaintedSign }
+import ./label { Label }
 
 pub view Museum() {
+  var reading: Exhibit? = none
+
   <title>"The museum · Signs of the Road Age"</title>
   <main class="museum">
     <header>
@@ -28,17 +33,18 @@ pub view Museum() {
     <ul class="gallery sites">
       for i, dig in expedition key i {
         if collection.exhibit_of(dig) is some(exhibit) {
-          <Restored exhibit={exhibit}/>
+          <Restored exhibit={exhibit} on.read={@reading = exhibit}/>
         } else {
           <Buried dig={dig} lot={sites[i].lot()}/>
         }
       }
     </ul>
-    <Surveys/>
+    <Surveys on.read={@reading = value}/>
+    if @reading is some(exhibit) { <Reading exhibit={exhibit} on.close={@reading = none}/> }
   </main>
 }
 
-view Surveys() {
+view Surveys(on.read: Exhibit) {
   <header class="wing">
     <h2>"Open surveys"</h2>
     <p class="lead">
@@ -64,19 +70,38 @@ view Surveys() {
   </div>
   <ul class="gallery surveys">
     for i, exhibit in collection.exhibits.filter(exhibit => exhibit.dig is :survey(_, _)) key i {
-      <Restored exhibit={exhibit}/>
+      <Restored exhibit={exhibit} on.read={on.read(exhibit)}/>
     }
   </ul>
 }
 
-view Restored(exhibit: Exhibit) {
+view Restored(exhibit: Exhibit, on.read) {
   <li class="restored">
     <a href={exhibit.dig.address()}>
       <Miniature lot={exhibit.lot} cones={exhibit.cones}/>
       <span class="eyebrow">{exhibit.dig.caption()}</span>
       <cite>{exhibit.dig.theory().title}</cite>
     </a>
+    <button class="link" aria-label="Read the label for {exhibit.dig.name()}" on.click={on.read()}>
+      "Read the label"
+    </button>
   </li>
+}
+
+// Nothing is solved or read from storage until a label is asked for, as there may be hundreds.
+view Reading(exhibit: Exhibit, on.close) {
+  live puzzle = exhibit.puzzle()
+  live sheet = storage.slot(sheet_key(exhibit.lot), Sheet {})
+  live hints = credited_hints(collection.exhibits, exhibit.lot, @sheet.value)
+
+  <dialog.Dialog class="reading" aria-label="Label for {exhibit.dig.name()}" on.close={on.close()}>
+    // The focus begins here, so a label that's taller than the window opens at its top.
+    <button class="ghost" on.click={on.close()}>
+      <Icon name={icons.arrow_left}/>
+      "Back to the gallery"
+    </button>
+    <Label dig={exhibit.dig} puzzle={@puzzle} hints={@hints}/>
+  </dialog.Dialog>
 }
 
 view Buried(dig: Dig, lot: Lot) {

@@ -1,7 +1,7 @@
 import json
 import random
-import test_tabs { css, open_blank_tab, open_tab }
-import ../playing { solve_first_site }
+import test_tabs { BrowserTab, css, open_blank_tab, open_tab, wait }
+import ../playing { solve_by_hints, solve_first_site }
 import ../saving { sheet_key }
 
 with test_tabs
@@ -153,4 +153,39 @@ test "the museum leads to just the surveys that have notes, however they were re
       expect museum.count(css(".depths a[href='{dig.address()}']")) == Int(has_notes[i])
     }
   }
+}
+
+fn all_saved(tab: BrowserTab) -> List<Text?> {
+  tab.stored_keys(:local).map(key => tab.stored(:local, key))
+}
+
+test "a survey's label reads as it did at the dig, and reading it by keys changes nothing" {
+  set_time_limit(120s)
+  tab = open_tab("/surveys/topsoil/1")
+  solve_by_hints(tab)
+  at_the_dig = tab.texts(css(".label"))
+  tab.visit("/museum")
+  (saved, shown) = (all_saved(tab), tab.screen())
+
+  tab.press_in("Read the label for Lot 1", "enter")
+  expect tab.texts(css(".label")) == at_the_dig
+  tab.press("escape")
+  expect tab.is_focused("Read the label for Lot 1")
+  expect all_saved(tab) == saved and tab.screen() == shown
+}
+
+test "on a small phone, a tap opens a label at its top, and it fits" {
+  set_time_limit(120s)
+  tab = open_tab("/sites/1")
+  solve_by_hints(tab)
+  (width, height) = each((340, 600), (640, 320))
+  tab.resize(width, height)
+  tab.visit("/museum")
+  tab.tap("Read the label for The Lesser Forecourt")
+  wait(1s)
+  (frame, label) = (tab.bounding_box(css("dialog")), tab.bounding_box(css(".label")))
+  expect 0.0 <= frame.x <= F64(width) - frame.width and 0.0 <= frame.y <= label.y
+  expect not tab.overflows_horizontally(css("dialog"))
+  tab.tap("Back to the gallery")
+  expect tab.count(css(".label")) == 0
 }
