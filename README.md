@@ -44,8 +44,9 @@ and Ctrl+Z undoes. A hint first says where to look, then why, and then makes the
 
 Your notes are kept in the browser. Start over asks first, even on a solved lot, and clears nothing
 until you confirm it. "Keep my notes" has the focus, and it or Escape leaves the notes, the hint, Undo
-and Redo as they were. While it's asking, no key or press changes the lot, and a double press on the
-eraser never answers yes. One Undo takes back a Start over.
+and Redo as they were. While it's asking, no key or press changes the lot. The button that confirms
+is in the other half of the window from the eraser, so a double press can't reach it. One Undo takes
+back a Start over.
 
 A solved lot stays in the museum, where its label can be read whatever becomes of its notes. The dig
 shows the label only while it's solved. Its credit counts the hints up to the first time that the lot
@@ -55,8 +56,9 @@ then. The museum leads back to every unsolved survey that has notes, and to the 
 
 ## The rules it keeps
 
-The proofs are about site/src/rules and saving.stet. They stop where a value is put into words, drawn
-or stored, and they cover calls that return. Only finding a hint is also proved to end.
+The proofs are about site/src/rules and saving.stet, apart from the one on Start over. They stop where
+a value is put into words, drawn or stored, and they cover calls that return. Only finding a hint is
+also proved to end.
 
 ### Proved
 
@@ -106,8 +108,11 @@ crossed off.** That the page says "Nearly there" just then is only tested.
 sign's bay or the glossary. A saved sheet gives back just the notes that were put on it, and no sheet
 can put a cone on a sign or off the lot.
 
-**A hint adds one to a lot's credit until the lot is in the museum, and nothing after that.** Hanging
-a lot removes no exhibit, and changes no credit (saving.stet).
+**A hint adds one to a lot's credit until the lot is in the museum, and adds nothing once it's there.**
+Hanging a lot puts it there, removes no exhibit, and changes no credit (saving.stet).
+
+**Start over's clearing runs only after a question has been answered yes,** on any screen (app.stet).
+That rests on Stet's experimental model of a page.
 
 ### Checked as it runs
 
@@ -131,6 +136,8 @@ throws away any lot that it can't solve.
 - The path that a stroke takes.
 - That a lot is hung when it's first solved, that nothing else on the page changes its credit, and
   that the museum and the dig show the same label.
+- Start over's question: its words and focus, that nothing reaches the lot from behind it, and that
+  its yes is never where the eraser was. That's tried at eleven widths, from 200 to 1920.
 - Everything on the page: which values it gives the rules, what's drawn, the pointer, touch and keys,
   Undo, the browser's storage, two tabs, and what the museum lists.
 

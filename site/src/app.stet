@@ -1,14 +1,19 @@
 // The page's frame and its addresses.
 import icons { Icon }
 import router
+import widgets/dialog
 import widgets/tooltips
 import ./collection
+import ./session
 import ./story/dig { SiteNumber }
 import ./story/surveys { Depth, SurveyNumber }
 import ./views/art { Cone }
 import ./views/dig_screen { DigScreen }
 import ./views/help { Help }
 import ./views/museum { Museum }
+
+// No screen can clear a lot without asking.
+claim before session.game.start_over() { dialog.confirm returned true }
 
 view Frame(children: view()) {
   var is_help_open = false

@@ -49,4 +49,9 @@ pub fn solve_by_hints(tab: BrowserTab) {
   while tab.count(css(".label")) == 0 { tab.press("h") }
 }
 
-pub fn start_over(tab: BrowserTab) { tab.click("Start over") }
+pub fn confirm_button() -> Text { css("dialog button", text: "Start over") }
+
+pub fn start_over(tab: BrowserTab) {
+  tab.click("Start over")
+  tab.click(confirm_button())
+}

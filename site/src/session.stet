@@ -1,6 +1,7 @@
 // The state of one dig while it's being played.
 import storage
 import extra/undo { History }
+import widgets/dialog
 import ./collection
 import ./rules/bay { Bay }
 import ./rules/hint { Hint, find_hint }
@@ -113,7 +114,22 @@ pub helper game(dig: Dig) {
     }
   }
 
-  pub fn start_over() { take_step(Notes.blank(@lot)) }
+  pub action ask_to_start_over() {
+    skip if running
+
+    // A drag that's under way would go on behind the question.
+    end_stroke()
+    is_confirmed = await dialog.confirm(
+      "Start over?",
+      detail: "This clears your marks and your glossary on this lot.",
+      accept: "Start over",
+      decline: "Keep my notes",
+      is_destructive: true,
+    )
+    if is_confirmed { start_over() }
+  }
+
+  fn start_over() { take_step(Notes.blank(@lot)) }
 
   pub fn undo() {
     end_stroke()

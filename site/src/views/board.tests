@@ -1,5 +1,5 @@
 import test_tabs { BrowserTab, css, open_blank_tab, open_tab, wait }
-import ../playing { bays_with, click_bays, cross_off, drawn_lot }
+import ../playing { bays_with, click_bays, cross_off, drawn_lot, start_over }
 
 with test_tabs
 
@@ -87,7 +87,7 @@ test "starting over clears the ground and the glossary, and can be undone" {
   expect tab.is_disabled("Start over")
   click_bays(tab, "A2")
   cross_off(tab, "Spear", "adjacent")
-  tab.click("Start over")
+  start_over(tab)
   expect drawn_lot(tab) == untouched and tab.count(css(".settled")) == 0
   tab.click("Undo")
   expect bays_with(tab, "is-cone") == "A2" and tab.count(css(".settled")) == 1

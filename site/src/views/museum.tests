@@ -1,7 +1,7 @@
 import json
 import random
 import test_tabs { BrowserTab, css, open_blank_tab, open_tab, wait }
-import ../playing { solve_by_hints, solve_first_site }
+import ../playing { solve_by_hints, solve_first_site, start_over }
 import ../saving { sheet_key }
 
 with test_tabs
@@ -19,7 +19,7 @@ test "a solved site is hung once, and stays after starting over" {
   solve_first_site(tab)
   tab.click("Undo")
   tab.click("Redo")
-  tab.click("Start over")
+  start_over(tab)
   tab.visit("/museum")
   expect tab.is_visible("1 of 12 sites restored") and tab.texts(css(".tally")) == ["1"]
   expect tab.texts(css(".restored cite")) == ["Shrine of the Keepers of Custom"]
@@ -108,7 +108,7 @@ test "a lot that shows its label is in the museum once, whatever happened to the
       tab.reload()  // Until then, the page keeps the last list that it could read.
     }
     :full_storage => {
-      tab.click("Start over")
+      start_over(tab)
       tab.store(:local, "exhibits", none)
       tab.store(:local, key, solved, is_heard: false)
       tab.set_storage_full(true)
@@ -117,7 +117,7 @@ test "a lot that shows its label is in the museum once, whatever happened to the
       tab.reload()
     }
     :notes_from_elsewhere => {
-      tab.click("Start over")
+      start_over(tab)
       tab.store(:local, "exhibits", none)
       tab.store(:local, key, solved)
     }
@@ -147,7 +147,7 @@ test "the museum leads to just the surveys that have notes, however they were re
   for _ in 0..8 {
     chosen = rng.below(3)
     tab.visit(digs[chosen].address())
-    tab.click(if has_notes[chosen] { "Start over" } else { css(".key + .entry h3 + .meaning") })
+    if has_notes[chosen] { start_over(tab) } else { tab.click(css(".key + .entry h3 + .meaning")) }
     has_notes[chosen] = not has_notes[chosen]
     for i, dig in digs {
       expect museum.count(css(".depths a[href='{dig.address()}']")) == Int(has_notes[i])

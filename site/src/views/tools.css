@@ -17,6 +17,14 @@
   color: var(--blue-ink);
 }
 
+.tools :global(.confirm) { background: var(--paper) }
+.tools :global(.confirm h2) { margin-bottom: 1rem; font-size: 1.6rem; font-weight: 400 }
+
+/* Each answer keeps to its own half of the window, with room between them for the largest eraser. */
+.tools :global(.confirm-buttons) { display: flex; flex-wrap: nowrap; gap: 3rem; margin-bottom: 0 }
+.tools :global(.confirm-buttons button) { flex: 1 1 0; min-width: 0; height: auto; min-height: 2.6rem; padding-inline: 0.25rem; white-space: normal }
+.confirms-on-left :global(.confirm-buttons) { flex-direction: row-reverse }
+
 @media (width < 24rem) {
   .marks svg { display: none }
 }

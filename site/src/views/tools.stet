@@ -1,10 +1,21 @@
 // The row of buttons under the lot.
 import icons { Icon }
+import widgets/dialog
 import ../session
 import ./art { ChalkCross, Cone }
 
 pub view Tools(play: session.game) {
-  <div class="tools">
+  var is_eraser_on_right = false
+
+  // The button that confirms goes in the other half of the window, so that a second press on the
+  // eraser can't land on it, however slow that is and wherever the page has been scrolled to.
+  fn ask_to_start_over(press: PointerEvent) {
+    middle = press.client_x - press.x + press.width / 2.0
+    @is_eraser_on_right = middle > F64(Window.size().0) / 2.0
+    play.ask_to_start_over()
+  }
+
+  <div class="tools" class.confirms-on-left={@is_eraser_on_right}>
     if not play.is_solved {
       <div class="marks" role="group" aria-label="What a press marks">
         <button aria-pressed={play.tool == :cone} on.click={play.choose_tool(:cone)}>
@@ -40,12 +51,13 @@ pub view Tools(play: session.game) {
       aria-label="Start over"
       data-tip="Start over"
       disabled={play.is_blank}
-      on.click={play.start_over()}
+      on.click={ask_to_start_over(event)}
     >
       <Icon name={icons.eraser}/>
     </button>
     // This stays on a solved lot, or Start over would slide under the finger that was pressing it.
     <HintButton play={play}/>
+    <dialog.ConfirmDialog/>
   </div>
 }
 
