@@ -39,9 +39,11 @@ pub fn Sheet.count_hint(edit self, exhibits: [Exhibit], lot: Lot) {
 
 pub fn hang(edit exhibits: List<Exhibit>, dig: Dig, puzzle: Puzzle, sheet: Sheet) {
   claim exhibits.starts_with(old exhibits) and any exhibit in exhibits { exhibit.dig == dig }
+  claim (any exhibit in old exhibits { exhibit.dig == dig }) or is_exhibited(exhibits, puzzle.lot)
 
   // Hanging a lot changes neither its own credit nor another's.
-  claim credited_hints(exhibits, puzzle.lot, sheet) == credited_hints(old exhibits, puzzle.lot, sheet)
+  claim credited_hints(exhibits, puzzle.lot, sheet)
+    == credited_hints(old exhibits, puzzle.lot, sheet)
   claim every lot: Lot {
     every its_sheet: Sheet {
       lot == puzzle.lot
