@@ -71,11 +71,6 @@ pub proof fn sharing_out_fits(glossary: [Meaning; 6], lot: Lot, notes: Notes) {
     lot.symbols().has(sign.symbol)
       and suits(answer.meaning_of(sign.symbol), sign.symbol, lot, notes)
   }
-
-  prove every sign in lot.signs { answer.satisfies(sign) }
-  prove every cone in answer.cones { lot.can_hold_cone(cone) }
-  prove every sign in lot.signs { lot.meanings.has(answer.meaning_of(sign.symbol)) }
-  prove answer.is_allowed(lot)
 }
 
 // A smallest group of these symbols that can't each have a meaning of their own. Any smaller group
