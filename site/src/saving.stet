@@ -2,7 +2,9 @@
 import json { Json }
 import ./rules/bay { Bay }
 import ./rules/lot { Lot }
-import ./rules/notes { Fact, Notes, belong_on, is_given, is_opposed, is_possible, possible_facts }
+import ./rules/notes {
+  Fact, Notes, belong_on, is_given, is_opposed, is_possible, possible_facts, spare_absent_symbols,
+}
 import ./rules/puzzle { Puzzle }
 import ./story/dig { Dig }
 
@@ -69,7 +71,7 @@ pub fn noted_facts(lot: Lot, notes: Notes) -> List<Fact> {
 
 // Saved text can be edited by hand, so anything that doesn't belong on the lot is left out.
 pub fn Sheet.notes(self, lot: Lot) -> Notes {
-  claim belong_on(result, lot)
+  claim belong_on(result, lot) and spare_absent_symbols(result, lot)
   claim every fact: Fact {
     if result.has(fact) {
       is_given(fact, lot) or (is_possible(fact, lot) and @facts.has(fact))
