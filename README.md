@@ -39,8 +39,8 @@ together. It names the first symbol in the glossary that has no meaning left tha
 signs, or failing that, a smallest group that can't each have a suitable meaning of their own. If
 there's still no objection, it says "Nearly there". An objection costs no consultation.
 
-The arrow keys and Space work on the lot. C and B choose cones or bare ground, H asks for a hint,
-and Ctrl+Z undoes. A hint first says where to look, then why, and then makes the note.
+The arrow keys and Space work on the lot. C and B choose cones or bare ground, S supposes, H asks for
+a hint, and Ctrl+Z undoes. A hint first says where to look, then why, and then makes the note.
 
 Your notes are kept in the browser. Start over asks first, even on a solved lot, and clears nothing
 until you confirm it. "Keep my notes" has the focus, and it or Escape leaves the notes, the hint, Undo
@@ -53,6 +53,40 @@ shows the label only while it's solved. Its credit counts the hints up to the fi
 was solved, including any before a Start over, and never changes. A survey that repeats a site shares
 that credit too. An exhibit that was saved before credits were kept has the count that its lot had by
 then. The museum leads back to every unsolved survey that has notes, and to the newest at each depth.
+
+### Trying a supposition
+
+Suppose works on an unsolved lot that has no objection and no open trial. Your next press chooses the
+supposition and opens a trial. It's one unmarked bay, with the mark that the press would have made,
+or one meaning of a symbol that has several left, which pencils out its others. Other presses on the
+lot or the glossary do nothing. Suppose again, or Escape, cancels the choosing, and so does anything
+else that changes the notes, such as Undo or another tab.
+
+Your earlier notes are ink. In a trial, new marks and crossings are pencil. No press or drag changes
+the ink or the supposition, so a supposed meaning can't be crossed off. A drag passes over them, and
+one that begins on them does nothing, as on a sign. Objections, "Nearly there", fading and chalk go
+by ink and pencil together. Pencil never solves a lot, but the note says when keeping it would.
+
+| Ending | What it does |
+|-|-|
+| Discard | removes all pencil, with the supposition |
+| Keep | turns it all to ink |
+| Rule it out | discards it and inks the supposition's opposite, at no consultation |
+
+"Rule it out" has to be earned, and never sees the answer. Start from the ink and the supposition. A
+pencil note *follows* if its opposite, added to those and to the notes that already follow, would
+leave some sign that can't be right, or settle two symbols on one meaning. The order in which you
+made them doesn't matter. The button is on just when the ink, the supposition and the notes that
+follow draw an objection by themselves. If there's an objection only with other pencil notes, the note
+says that your argument has a gap, and every pencil note that doesn't follow is flagged "!". It takes
+your ink on trust, so wrong ink can rule out something true.
+
+Hint is off while you're choosing or in a trial. A hint that was showing is put aside, and afterwards
+returns at the same stage, free, if it still applies. Like any hint, it's lost in a reload.
+
+The supposition, each stroke or crossing, and each ending is one step of Undo. Undoing an ending
+reopens the trial as it was, with any hint that it had put aside. A trial is saved in pencil, shows
+in other tabs, and counts as notes for the museum and for Start over. Older saves load as ink.
 
 ## The rules it keeps
 
