@@ -6,6 +6,7 @@ import ./rules/notes {
   Fact, Notes, belong_on, is_given, is_opposed, is_possible, possible_facts, spare_absent_symbols,
 }
 import ./rules/puzzle { Puzzle }
+import ./rules/work { Supposition, Work }
 import ./story/dig { Dig }
 
 // It has its own copy of the lot and the cones, so the museum needn't solve each one again. Older
@@ -14,8 +15,11 @@ pub data Exhibit { dig: Dig, lot: Lot, cones: List<Bay>, hints: Size? = none }
 pub Exhibit is Json
 
 // The work that has been done on one lot. Its count of hints stops once the lot is in the museum.
-pub data Sheet { facts: List<Fact> = [], hints: Size = 0 }
+// `facts` is the ink, so an older save is all ink, and an older build can't mistake pencil for it.
+pub data Sheet { facts: List<Fact> = [], hints: Size = 0, trial: SavedTrial? = none }
 pub Sheet is Json
+
+pub data SavedTrial { supposition: Supposition, pencil: List<Fact> }
 
 // Solving a lot is much quicker than generating it, which is left for a save that's been edited.
 pub fn Exhibit.puzzle(self) -> Puzzle { Puzzle.solve(@lot, :two_signs) else @dig.puzzle() }
@@ -90,4 +94,34 @@ pub fn Sheet.notes(self, lot: Lot) -> Notes {
 pub proof fn notes_survive_a_sheet(lot: Lot, notes: Notes, fact: Fact) {
   require is_possible(fact, lot)
   claim Sheet { facts: noted_facts(lot, notes) }.notes(lot).has(fact) == notes.has(fact)
+}
+
+pub fn Sheet.holding(self, lot: Lot, work: Work) -> Sheet {
+  claim result.hints == @hints
+
+  pencil = possible_facts(lot).filter(fact => work.is_pencilled(fact))
+  trial = work.supposition.map(supposition => SavedTrial { supposition, pencil })
+  Sheet { ..self, facts: noted_facts(lot, work.ink), trial }
+}
+
+// A trial that couldn't have been begun on this ink is left out, with its pencil.
+pub fn Sheet.work(self, lot: Lot) -> Work {
+  claim result.ink == @notes(lot)
+
+  inked = Work(@notes(lot))
+  trial = @trial else return inked
+  begun = inked.supposing(lot, trial.supposition) else return inked
+  begun.revised(Sheet { facts: trial.pencil }.notes(lot))
+}
+
+// A trial comes back from a sheet too, with its ink still ink and its pencil still pencil.
+pub proof fn work_survives_a_sheet(lot: Lot, work: Work, sheet: Sheet, fact: Fact) {
+  require is_possible(fact, lot)
+  require if work.supposition is some(supposed) { is_possible(supposed.opposite(), lot) }
+  require belong_on(work.ink, lot)
+
+  spec loaded = sheet.holding(lot, work).work(lot)
+  claim loaded.supposition == work.supposition
+  claim loaded.ink.has(fact) == work.ink.has(fact)
+    and loaded.notes.has(fact) == work.notes.has(fact)
 }

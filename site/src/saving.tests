@@ -8,6 +8,32 @@ test "a saved cone on a sign, or off the lot, is left out" {
   expect sheet.notes(lot) == Notes.blank(lot).adding([:cone(at("B2"))])
 }
 
+test "a trial comes back from its JSON as it was" (scribbles: List<u8>) {
+  lot = lot_of("A1 . . / . . . / . . P1")
+  facts = possible_facts(lot)
+  inked = Work(Notes.blank(lot).adding([:cone(at("B1")), :crossed(:arrow, :line)]))
+  supposed = each(Supposition.cone(at("B2")), Supposition.means(:arrow, :distance))
+  begun = inked.supposing(lot, supposed) else panic("That can be supposed.")
+  work = begun.revised(begun.notes.adding(scribbles.map(n => facts[n % facts.size])))
+  expect json.decode<Sheet>(json.encode(Sheet {}.holding(lot, work))).work(lot) == work
+}
+
+test "a sheet from before there were trials is all ink" {
+  lot = lot_of("A1 . / . .")
+  text = `{"facts":[{"cone":{"column":1,"row":1}}],"hints":2}`
+  expect json.decode<Sheet>(text).work(lot) == Work(Notes.blank(lot).adding([:cone(at("B2"))]))
+}
+
+test "a saved trial can't put pencil over ink or a sign, or suppose what's inked" {
+  lot = lot_of("A1 . / . .")
+  inked = Sheet { facts: [:cone(at("B2"))] }
+  pencil: List<Fact> = [:bare(at("B2")), :cone(at("A1")), :cone(at("C1")), :bare(at("B1"))]
+  expect Sheet { ..inked, trial: SavedTrial { supposition: :cone(at("B1")), pencil } }.work(lot)
+    == inked.work(lot).supposing(lot, :cone(at("B1")))
+  expect Sheet { ..inked, trial: SavedTrial { supposition: :bare(at("B2")), pencil } }.work(lot)
+    == inked.work(lot)
+}
+
 test "each site keeps its own ground and glossary through a reload" with test_tabs {
   tab = open_tab("/sites/1")
   click_bays(tab, "A2")
