@@ -29,7 +29,7 @@ pub fn cross_off(tab: BrowserTab, symbol: Str, meaning: Str) {
   tab.click("Cross off {meaning} for the {symbol}")
 }
 
-pub fn note(tab: BrowserTab) -> Text { tab.texts(css(".notebook p")).join(" ") }
+pub fn note(tab: BrowserTab) -> Text { tab.texts(css(".notebook section p")).join(" ") }
 
 pub fn note_title(tab: BrowserTab) -> Text { tab.texts(css(".notebook h2")).join(" ") }
 
@@ -39,14 +39,44 @@ pub fn bays_with(tab: BrowserTab, class_name: Str) -> Text {
   names.filter(name => tab.count(css("#bay-{name}.{class_name}")) > 0).join(" ")
 }
 
-pub fn solve_first_site(tab: BrowserTab) {
+pub fn ink_first_glossary(tab: BrowserTab) {
   cross_off(tab, "Spear", "adjacent")
   cross_off(tab, "Ladle", "in line")
+}
+
+pub fn solve_first_site(tab: BrowserTab) {
+  ink_first_glossary(tab)
   click_bays(tab, "B2 D2 D3 A4 B4")
 }
 
 pub fn solve_by_hints(tab: BrowserTab) {
   while tab.count(css(".label")) == 0 { tab.press("h") }
+}
+
+pub fn suppose_bay(tab: BrowserTab, name: Str) {
+  tab.click("Suppose")
+  click_bays(tab, name)
+}
+
+pub fn suppose_meaning(tab: BrowserTab, symbol: Str, meaning: Str) {
+  tab.click("Suppose")
+  cross_off(tab, symbol, meaning)
+}
+
+pub fn supposition(tab: BrowserTab) -> Text { tab.texts(css(".supposition")).join(" ") }
+
+// Every mark and crossing, as a screen reader says it.
+pub fn spoken_notes(tab: BrowserTab) -> List<Text> {
+  bays = bays_with(tab, "bay:not(.is-unknown, .has-sign)")
+  var spoken = bays.words().list().map(name => tab.name_of(css("#bay-{name}")))
+  for row in 1..=tab.count(css(".entry")) {
+    for column in 1..=4 {
+      crossed = css(".entry:nth-of-type({row}) .meaning:nth-of-type({column})[aria-pressed=true]")
+      if tab.count(crossed) > 0 { spoken.push(tab.name_of(crossed).replace("Cross off ", "")) }
+    }
+  }
+
+  spoken
 }
 
 pub fn confirm_button() -> Text { css("dialog button", text: "Start over") }

@@ -9,20 +9,28 @@ import ./rules/lot { Meaning, Symbol }
 import ./rules/notes { Mark, Notes }
 import ./rules/standing { find_trouble }
 import ./rules/stroke { Stroke }
-import ./saving { Sheet, credited_hints, noted_facts, sheet_key }
+import ./rules/work { Supposition, Work }
+import ./saving { Sheet, credited_hints, sheet_key }
 import ./story/dig { Dig }
 
-data Checkpoint { notes: Notes, history: History<Notes>, hint: Hint? }
+data Checkpoint { work: Work, history: History<Work>, hint: Hint?, is_choosing: Bool }
 
 pub helper game(dig: Dig) {
   pub live puzzle = dig.puzzle()
   pub live lot = @puzzle.lot
   live sheet = storage.slot(sheet_key(@lot), Sheet {}, on.outside_change: forget_the_past())
-  pub live notes = @sheet.value.notes(@lot)
+  pub live work = @sheet.value.work(@lot)
+  pub live notes = @work.notes
+  pub live is_in_trial = @work.supposition is not none
   pub live credit = credited_hints(collection.exhibits, @lot, @sheet.value)
   pub live is_blank = @notes == Notes.blank(@lot)
-  pub live is_solved = @puzzle.is_solved_by(@notes)
+  pub live is_worth_keeping = @is_in_trial and @puzzle.is_solved_by(@notes)
+  pub live is_solved = not @is_in_trial and @puzzle.is_solved_by(@notes)
   pub live trouble = find_trouble(@lot, @notes)
+
+  // The next press will choose a supposition.
+  pub var is_choosing = false
+  pub live can_suppose = not @is_solved and not @is_in_trial and @trouble is none
 
   pub var tool = Mark.cone
   var stroke: Stroke? = none
@@ -30,14 +38,16 @@ pub helper game(dig: Dig) {
   // How things stood before the first of the fingers that are down.
   var before_press: Checkpoint? = none
 
-  var history = History<Notes>.new()
+  var history = History<Work>.new()
   pub live can_undo = @history.can_undo()
   pub live can_redo = @history.can_redo()
 
   pub var hint: Hint? = none
   var is_hint_explained = false
   pub live explained_hint: Hint? = if @is_hint_explained { @hint } else { none }
-  pub live can_hint = not @is_solved and @trouble is not some(:no_meaning(_))
+
+  pub live can_hint =
+    not (@is_solved or @is_choosing or @is_in_trial) and @trouble is not some(:no_meaning(_))
 
   // A lot can be solved with no move made here, as when a site and a survey have the same plan.
   task hang_in_museum {
@@ -56,11 +66,18 @@ pub helper game(dig: Dig) {
 
   pub fn begin_stroke(bay: Bay, mark: Mark) {
     stop_painting()
-    if @is_solved or not @lot.can_hold_cone(bay) { return }
-    before = @before_press.take() else Checkpoint { notes: @notes, history: @history, hint: @hint }
-    begun = Stroke(@notes, bay, mark)
-    take_step(begun.painted(@notes, @lot, bay))
-    @stroke = begun
+    if @is_solved or not @lot.can_hold_cone(bay) or @work.is_fixed(:cone(bay)) { return }
+    before = @before_press
+      else Checkpoint { work: @work, history: @history, hint: @hint, is_choosing: @is_choosing }
+    if @is_choosing {
+      supposed = if mark == :cone { Supposition.cone(bay) } else { Supposition.bare(bay) }
+      take_step(@work.supposing(@lot, supposed) else return)
+    } else {
+      begun = Stroke(@notes, bay, mark)
+      take_step(@work.revised(begun.painted(@notes, @lot, bay)))
+      @stroke = begun
+    }
+
     @before_press = before
   }
 
@@ -68,7 +85,7 @@ pub helper game(dig: Dig) {
   pub fn continue_stroke(bay: Bay) {
     current = @stroke else return
     if @is_solved or bay == current.at { return }
-    write(current.painted(@notes, @lot, bay))
+    write(@work.revised(current.painted(@notes, @lot, bay)))
     @stroke = Stroke { ..current, at: bay }
   }
 
@@ -84,8 +101,9 @@ pub helper game(dig: Dig) {
     stop_painting()
     before = @before_press.take() else return
     @history = before.history
-    write(before.notes)
+    write(before.work)
     @hint = before.hint
+    @is_choosing = before.is_choosing
   }
 
   pub fn toggle_mark(bay: Bay, mark: Mark) {
@@ -93,17 +111,33 @@ pub helper game(dig: Dig) {
     end_stroke()
   }
 
-  pub fn toggle_meaning(symbol: Symbol, meaning: Meaning) {
-    var changed = copy @notes
-    changed.set_allowed(symbol, meaning, not @notes.allows(symbol, meaning))
-    take_step(changed)
+  pub fn press_meaning(symbol: Symbol, meaning: Meaning) {
+    if @is_choosing {
+      take_step(@work.supposing(@lot, :means(symbol, meaning)) else return)
+    } else if not @work.is_fixed(:crossed(symbol, meaning)) {
+      var changed = copy @notes
+      changed.set_allowed(symbol, meaning, not @notes.allows(symbol, meaning))
+      take_step(@work.revised(changed))
+    }
   }
+
+  pub fn toggle_choosing() {
+    if not @can_suppose { return }
+    end_stroke()
+    @is_choosing = not @is_choosing
+  }
+
+  pub fn stop_choosing() { @is_choosing = false }
+
+  pub fn discard() { take_step(@work.discarded()) }
+
+  pub fn keep() { take_step(@work.kept()) }
 
   // The first request says where to look, the second says why, and the third makes the note.
   pub fn advance_hint() {
     if not @can_hint { return }
     if @explained_hint is some(explained) {
-      take_step(explained.applied_to(@notes))
+      take_step(Work(explained.applied_to(@notes)))
     } else if @hint is not none {
       @is_hint_explained = true
     } else {
@@ -129,35 +163,37 @@ pub helper game(dig: Dig) {
     if is_confirmed { start_over() }
   }
 
-  fn start_over() { take_step(Notes.blank(@lot)) }
+  fn start_over() { take_step(Work(Notes.blank(@lot))) }
 
   pub fn undo() {
     end_stroke()
-    var earlier = copy @notes
+    var earlier = copy @work
     if @history.undo(edit earlier) { write(earlier) }
   }
 
   pub fn redo() {
     end_stroke()
-    var later = copy @notes
+    var later = copy @work
     if @history.redo(edit later) { write(later) }
   }
 
-  fn take_step(changed: Notes) {
+  fn take_step(changed: Work) {
     end_stroke()
-    @history.record(@notes)
+    @history.record(@work)
     write(changed)
   }
 
-  fn write(changed: Notes) {
-    facts = noted_facts(@lot, changed)
-    @sheet.change(sheet => sheet.facts = copy facts)
-    if @hint is some(hint) and not (@can_hint and hint.still_applies(changed)) { @hint = none }
+  fn write(changed: Work) {
+    stop_choosing()
+    this_lot = @lot
+    @sheet.change(sheet => sheet = sheet.holding(this_lot, changed))
+    if @hint is some(hint) and not (@can_hint and hint.still_applies(changed.ink)) { @hint = none }
   }
 
   // Once another tab has changed the notes, an Undo here would erase its work.
   fn forget_the_past() {
     end_stroke()
+    stop_choosing()
     @history.clear()
     @hint = none
   }

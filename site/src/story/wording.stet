@@ -1,6 +1,7 @@
 // Phrases that the glossary, the hints and the labels share.
 import ../rules/lot { Meaning, Sign }
 import ../rules/standing { Trouble }
+import ../rules/work { Supposition }
 
 pub table definition(meaning: Meaning) -> Str {
   :adjacent => "Cones in the eight bays around it"
@@ -18,6 +19,14 @@ pub fn describe_trouble(trouble: Trouble) -> Text {
       "With these marks, no one meaning that you’ve left suits every sign of the {symbol.title}."
     :crowded(group) => "With these marks, too few of the meanings that you’ve left suit "
       + "{listed(group.map(symbol => "the {symbol.title}"), "and")} for each to have its own."
+  }
+}
+
+pub fn describe_supposition(supposed: Supposition) -> Text {
+  match supposed {
+    :cone(bay) => "Supposing a cone on {bay.name()}."
+    :bare(bay) => "Supposing that {bay.name()} is bare."
+    :means(symbol, meaning) => "Supposing that the {symbol.title} means {quoted(meaning)}."
   }
 }
 

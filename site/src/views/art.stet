@@ -19,6 +19,20 @@ pub view ChalkCross() {
   <path class="chalk-cross" d="M39 38q12 11 22 24M62 39q-13 10-23 22"/>
 }
 
+// Pencil has shapes of its own, in outline, so that it isn't told from ink by color alone.
+pub view PencilCone() {
+  <g class="cone sketch">
+    <path d="M45 17q5-3 10 0l15 54q-20 9-40 0zM31 68h-5L16 79v4h68v-4L74 68h-5"/>
+    <path class="hatching" d="M42 38l14-9M39 50l19-12M36 62l25-15M41 68l22-13M54 70l12-7"/>
+  </g>
+}
+
+pub view PencilCross() {
+  <g class="chalk-cross sketch">
+    <path d="M35 28l15 15l15-15l7 7l-15 15l15 15l-7 7l-15-15l-15 15l-7-7l15-15l-15-15z"/>
+  </g>
+}
+
 pub view PaintedSign(sign: Sign) {
   <g class="paint paint-{sign.symbol.name}">
     <g transform="translate(5 23) scale(0.54)"><Glyph symbol={sign.symbol}/></g>

@@ -28,6 +28,23 @@
   color: #2a1d08;
 }
 .is-cone { background-color: #c2470a66 }
+
+/* Pencil is drawn on a scrap of tracing paper, and the supposition has a frame and a badge. */
+.bay:not(.in-ink) { border: 1px dashed #55524b; background: url(/grit.svg), #ece6d6; color: #3d3b37 }
+.bay:not(.in-ink):focus-visible { outline-color: #14608f }
+.in-supposition { --badge: "?"; box-shadow: inset 0 0 0 3px #3d3b37 }
+.bay::after {
+  content: var(--badge, none);
+  position: absolute;
+  inset: 0 auto auto 0;
+  width: 1.15em;
+  border-bottom-right-radius: 0.4em;
+  background: var(--badge-color, #3d3b37);
+  color: #fff;
+  font: 700 clamp(0.75rem, 2vw, 1.1rem)/1.25 var(--font-road);
+  text-align: center;
+}
+
 .has-sign { cursor: help }
 .spent svg { opacity: 0.45 }
 .broken { background-color: #8f1414; box-shadow: inset 0 0 0 3px #ff6b5e }

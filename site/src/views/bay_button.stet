@@ -5,7 +5,8 @@ import ../rules/notes { Mark }
 import ../rules/reading { is_broken }
 import ../rules/standing { is_spent }
 import ../session
-import ./art { ChalkCross, Cone, PaintedSign }
+import ./art { ChalkCross, Cone, PaintedSign, PencilCone, PencilCross }
+import ./medium { medium_of }
 
 pub view BayButton(play: session.game, bay: Bay, ...button) {
   sign = play.lot.sign_at(bay)
@@ -17,11 +18,12 @@ pub view BayButton(play: session.game, bay: Bay, ...button) {
   }
   hint = play.explained_hint
   drawn = if mark == :unknown { hint?.supposed().mark(bay) else mark } else { mark }
+  medium = medium_of(if mark == :cone { :cone(bay) } else { :bare(bay) }, play.work)
 
   <button
     type="button"
     id="bay-{bay.name()}"
-    class="plain bay is-{mark.name}"
+    class="plain bay is-{mark.name} in-{medium.name}"
     class.has-sign={sign is not none}
     class.broken={sign is some(painted) and is_broken(play.notes, painted)}
     class.spent={sign is some(painted) and is_spent(play.notes, painted) and not play.is_solved}
@@ -32,12 +34,14 @@ pub view BayButton(play: session.game, bay: Bay, ...button) {
     class.supposed={drawn != mark}
     style.--column={bay.column}
     style.--row={bay.row}
-    aria-label="{bay.name()}, {describe(sign, mark)}"
+    aria-label="{bay.name()}, {describe(sign, mark)}{medium.aside}"
     ...
   >
     <svg viewBox="0 0 100 100" aria-hidden="true">
       if sign is some(painted) {
         <PaintedSign sign={painted}/>
+      } else if medium != :ink {
+        if mark == :cone { <PencilCone/> } else { <PencilCross/> }
       } else if drawn == :cone {
         <Cone/>
       } else if drawn == :bare and not play.is_solved {

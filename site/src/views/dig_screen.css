@@ -9,7 +9,7 @@
 }
 
 header { grid-area: header }
-.ground { grid-area: ground }
+.ground { grid-area: ground; container-type: inline-size }
 .desk { grid-area: desk }
 .ground, .desk { display: flex; flex-direction: column; gap: 0.75rem }
 
@@ -32,7 +32,7 @@ h1 { margin: 0.1rem 0 0.3rem; font-size: clamp(1.6rem, 3vw, 2.1rem); font-weight
     grid-template:
       "ground header" auto
       "ground desk" 1fr
-      / minmax(27rem, min(42rem, 100dvh - 10rem)) minmax(28rem, 35rem);
+      / minmax(27rem, min(42rem, 100dvh - 12.5rem)) minmax(28rem, 35rem);
     padding: 1.25rem 1.5rem 1rem;
   }
 }

@@ -18,6 +18,7 @@ pub view DigScreen(dig: Dig) {
     match command {
       :cone_tool => @play.choose_tool(:cone)
       :bare_tool => @play.choose_tool(:bare)
+      :suppose => if not key.repeat { @play.toggle_choosing() }
       // A key that's held down would give the whole lot away.
       :hint => if not key.repeat { @play.advance_hint() }
       :undo => @play.undo()
@@ -39,6 +40,7 @@ pub view DigScreen(dig: Dig) {
     tabindex="-1"
     class="dig"
     on.keydown={if @listener.press(event, commands) is some(command) { run(command, event) }}
+    on.keydown.escape={@play.stop_choosing()}
   >
     <header>
       <p class="eyebrow">{dig.caption()}</p>

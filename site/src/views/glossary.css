@@ -39,7 +39,7 @@ h3 { display: flex; align-items: center; gap: 0.5rem; font-size: 1rem; font-weig
 .meaning:hover { border-color: var(--muted-foreground) }
 .meaning[aria-pressed="true"] { border-color: transparent; background: none; color: var(--muted-foreground) }
 
-/* A meaning is struck out in red pencil, and the last one left is ringed in blue. */
+/* A meaning is struck out in red ink, and the last one left is ringed in blue. */
 .meaning::after {
   content: "";
   position: absolute;
@@ -54,6 +54,22 @@ h3 { display: flex; align-items: center; gap: 0.5rem; font-size: 1rem; font-weig
   border: 2px solid var(--blue-ink);
   border-radius: 52% 46% 55% 45% / 58% 50% 50% 44%;
   color: var(--blue-ink);
+}
+
+/* Pencil is dashed, and strikes the other way. */
+.meaning[aria-pressed="true"]:not(.in-ink) { border: 1px dashed var(--muted-foreground) }
+.meaning:not(.in-ink)::after { border-top: 2px dashed var(--foreground); rotate: 9deg }
+.meaning.settled.tentative { border: 2px dashed var(--foreground); color: var(--foreground) }
+.is-supposed { --badge: "?" }
+.meaning::before {
+  content: var(--badge, none);
+  position: absolute;
+  inset: -0.3rem auto auto -0.15rem;
+  width: 1rem;
+  border-radius: 50%;
+  background: var(--badge-color, var(--foreground));
+  color: var(--paper);
+  font: 700 0.75rem/1rem var(--font-road);
 }
 .meaning.hinted { background: color-mix(in srgb, var(--blue-ink) 18%, transparent); box-shadow: 0 0 0 2px var(--blue-ink) }
 

@@ -4,6 +4,7 @@ import ../session
 import ../story/wording { definition }
 import ./art { Tile }
 import ./example { Example }
+import ./medium { medium_of }
 
 pub view Glossary(play: session.game) {
   <section class="glossary" aria-label="Glossary" style.--meanings={play.lot.meanings.size}>
@@ -27,16 +28,20 @@ view Entry(play: session.game, symbol: Symbol) {
   <div class="entry" role="group" aria-label="The {symbol.title}">
     <h3><Tile symbol={symbol}/><span>{symbol.title}</span></h3>
     for meaning in play.lot.meanings {
+      medium = medium_of(:crossed(symbol, meaning), play.work)
+      is_supposed = play.work.supposition == :means(symbol, meaning)
       <button
         type="button"
-        class="plain meaning"
+        class="plain meaning in-{medium.name}"
+        class.is-supposed={is_supposed}
         class.settled={play.notes.settled(symbol) == meaning}
+        class.tentative={play.work.ink.settled(symbol) != meaning}
         class.hinted={
           play.explained_hint is some(hint) and hint.facts.has(:crossed(symbol, meaning))
         }
-        aria-label="Cross off {meaning.title} for the {symbol.title}"
+        aria-label="Cross off {meaning.title} for the {symbol.title}{if is_supposed { ", supposed" } else { medium.aside }}"
         aria-pressed={not play.notes.allows(symbol, meaning)}
-        on.click={play.toggle_meaning(symbol, meaning)}
+        on.click={play.press_meaning(symbol, meaning)}
       >
         {meaning.title}
       </button>

@@ -9,13 +9,25 @@ section {
 }
 p { margin-top: 0.15rem; font: 1.05rem/1.35 var(--font-serif) }
 
+/* The supposition is a tab on top of the note. */
+.supposition {
+  margin: 0;
+  padding: 0.2rem 0.9rem;
+  border-radius: 3px 3px 0 0;
+  background: var(--foreground);
+  color: var(--paper);
+  font-style: italic;
+}
+.supposition + section { border-radius: 0 0 3px 3px }
+
 .objection { --ink: var(--red-ink); border-style: solid; background: var(--paper) }
 .consultation { --ink: var(--blue-ink); border-style: solid; background: var(--paper) }
 
-/* In one column the note goes right under the Hint button. It has room to spare, so that the
+/* In one column the note goes right under the tools. It has room to spare, so that the
    glossary below seldom moves. */
 @media (width < 61rem) {
-  .notebook { order: -1 }
-  section { min-height: 7.2rem; padding-block: 0.4rem }
+  .notebook { order: -1; display: flex; flex-direction: column; min-height: 8.6rem }
+  section { flex: 1; padding-block: 0.4rem }
+  .supposition + section :global(.professor) { display: none }
   p { font-size: 0.98rem; line-height: 1.25 }
 }

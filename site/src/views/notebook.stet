@@ -2,21 +2,33 @@
 import ../rules/standing { is_ground_marked }
 import ../session
 import ../story/explaining { explain, nudge }
-import ../story/wording { describe_trouble }
+import ../story/wording { describe_supposition, describe_trouble }
 import ./art { Professor }
 
 pub view Notebook(play: session.game, advice: Str) {
   <div class="notebook" role="status">
-    if play.explained_hint is some(hint) {
+    if play.work.supposition is some(supposed) {
+      <p class="supposition">{describe_supposition(supposed)}</p>
+    }
+    if play.is_choosing {
+      <Note title="Suppose what?">
+        "Press an unmarked bay, or one meaning of a symbol that has several left. To cancel, press "
+        "Suppose again."
+      </Note>
+    } else if play.explained_hint is some(hint) {
       <Note title="The Professor explains" class="consultation">{explain(hint)}</Note>
     } else if play.hint is some(hint) {
       <Note title="The Professor coughs" class="consultation">{nudge(hint)}</Note>
     } else if play.trouble is some(trouble) {
       <Note title="Objection" class="objection">{describe_trouble(trouble)}</Note>
+    } else if play.is_worth_keeping {
+      <Note title="Worth keeping">"Keeping this would solve the lot."</Note>
     } else if is_ground_marked(play.lot, play.notes) {
       <Note title="Nearly there">
         "Every bay is marked. Now leave each symbol with just one meaning."
       </Note>
+    } else if play.is_in_trial {
+      <Note title="In pencil">"Pencil in what follows, and see whether a sign objects."</Note>
     } else {
       <Note title="Field note">{advice}</Note>
     }

@@ -1,5 +1,17 @@
-.tools { display: flex; align-items: center; justify-content: end; flex-wrap: wrap; gap: 0.15rem }
-.marks { display: flex; margin-right: auto }
+/* A trial's endings have a place kept for them, so nothing moves when they come or go. */
+.tools {
+  display: grid;
+  grid-template:
+    "marks aids" minmax(2.75rem, auto)
+    "history endings" minmax(2.75rem, auto)
+    / 1fr minmax(0, 15rem);
+  align-items: center;
+  gap: 0.35rem;
+}
+.marks { grid-area: marks; display: flex }
+.history { grid-area: history; display: flex }
+.aids { grid-area: aids }
+.endings { grid-area: endings }
 
 .marks button { gap: 0.3rem; min-height: 2.6rem; padding-inline: clamp(0.4rem, 2vw, 1rem); border: 1px solid var(--foreground); background: var(--paper) }
 .marks button:first-child { border-radius: 5px 0 0 5px }
@@ -7,15 +19,12 @@
 .marks button[aria-pressed="true"] { background: var(--foreground); color: var(--paper) }
 .marks svg { width: 1.4rem; height: 1.4rem }
 
-.hint {
-  width: clamp(5.4rem, 22vw, 7rem);
-  min-height: 2.6rem;
-  margin-left: 0.2rem;
-  padding-inline: 0;
-  border: 1px solid var(--blue-ink);
-  background: var(--paper);
-  color: var(--blue-ink);
-}
+.aids, .endings { display: flex; gap: 0.25rem }
+.aids button, .endings button { min-height: 2.6rem; padding-inline: 0.2rem; border: 1px solid var(--foreground); background: var(--paper) }
+.aids button { flex: 1 1 0; gap: 0.3rem; min-width: 0 }
+.endings button { flex: auto }
+.aids .hint { border-color: var(--blue-ink); color: var(--blue-ink) }
+.aids button[aria-pressed="true"] { background: var(--foreground); color: var(--paper) }
 
 .tools :global(.confirm) { background: var(--paper) }
 .tools :global(.confirm h2) { margin-bottom: 1rem; font-size: 1.6rem; font-weight: 400 }
@@ -25,6 +34,14 @@
 .tools :global(.confirm-buttons button) { flex: 1 1 0; min-width: 0; height: auto; min-height: 2.6rem; padding-inline: 0.25rem; white-space: normal }
 .confirms-on-left :global(.confirm-buttons) { flex-direction: row-reverse }
 
+@container (width >= 36rem) {
+  .tools { grid-template: "marks history aids" auto ". . endings" minmax(2.75rem, auto) / 1fr auto 15rem }
+}
+
 @media (width < 24rem) {
   .marks svg { display: none }
+}
+
+@media (width < 20rem) {
+  .tools { grid-template: "marks" "aids" "history" "endings" minmax(2.75rem, auto) / minmax(0, 1fr) }
 }

@@ -1,4 +1,4 @@
-// The row of buttons under the lot.
+// The buttons under the lot.
 import icons { Icon }
 import widgets/dialog
 import ../session
@@ -28,35 +28,48 @@ pub view Tools(play: session.game) {
         </button>
       </div>
     }
-    <button
-      class="ghost icon"
-      aria-label="Undo"
-      data-tip="Undo"
-      disabled={not play.can_undo}
-      on.click={play.undo()}
-    >
-      <Icon name={icons.undo_2}/>
-    </button>
-    <button
-      class="ghost icon"
-      aria-label="Redo"
-      data-tip="Redo"
-      disabled={not play.can_redo}
-      on.click={play.redo()}
-    >
-      <Icon name={icons.redo_2}/>
-    </button>
-    <button
-      class="ghost icon"
-      aria-label="Start over"
-      data-tip="Start over"
-      disabled={play.is_blank}
-      on.click={ask_to_start_over(event)}
-    >
-      <Icon name={icons.eraser}/>
-    </button>
-    // This stays on a solved lot, or Start over would slide under the finger that was pressing it.
-    <HintButton play={play}/>
+    <div class="history">
+      <button
+        class="ghost icon"
+        aria-label="Undo"
+        data-tip="Undo"
+        disabled={not play.can_undo}
+        on.click={play.undo()}
+      >
+        <Icon name={icons.undo_2}/>
+      </button>
+      <button
+        class="ghost icon"
+        aria-label="Redo"
+        data-tip="Redo"
+        disabled={not play.can_redo}
+        on.click={play.redo()}
+      >
+        <Icon name={icons.redo_2}/>
+      </button>
+      <button
+        class="ghost icon"
+        aria-label="Start over"
+        data-tip="Start over"
+        disabled={play.is_blank}
+        on.click={ask_to_start_over(event)}
+      >
+        <Icon name={icons.eraser}/>
+      </button>
+    </div>
+    // These stay on a solved lot, or Start over would slide under the finger that was pressing one.
+    <div class="aids">
+      <button
+        aria-pressed={play.is_choosing}
+        disabled={not play.can_suppose}
+        on.click={play.toggle_choosing()}
+      >
+        <Icon name={icons.pencil}/>
+        "Suppose"
+      </button>
+      <HintButton play={play}/>
+    </div>
+    if play.is_in_trial { <Endings play={play}/> }
     <dialog.ConfirmDialog/>
   </div>
 }
@@ -72,4 +85,11 @@ view HintButton(play: session.game) {
       "Mark it"
     }
   </button>
+}
+
+view Endings(play: session.game) {
+  <div class="endings" role="group" aria-label="End the trial">
+    <button on.click={play.discard()}>"Discard"</button>
+    <button on.click={play.keep()}>"Keep"</button>
+  </div>
 }

@@ -1,0 +1,227 @@
+// Trials, as they're played on the page.
+import test_tabs { BrowserTab, css, open_blank_tab, open_tab, wait }
+import ./playing {
+  bays_with, click_bays, cross_off, drawn_lot, ink_first_glossary, note, note_title,
+  solve_first_site, spoken_notes, start_over, suppose_bay, suppose_meaning, supposition,
+}
+
+with test_tabs
+
+fn drag(tab: BrowserTab, from: Str, to: Str) {
+  tab.point_at(css("#bay-{from}"), 20.0, 20.0)
+  tab.pointer_down()
+  tab.point_at(css("#bay-{to}"), 20.0, 20.0)
+  tab.pointer_up()
+}
+
+test "pencil goes around the ink and the supposition, survives a reload, and is discarded" {
+  set_time_limit(120s)
+  tab = open_tab("/sites/1")
+  click_bays(tab, "B2")
+  cross_off(tab, "Spear", "adjacent")
+  suppose_bay(tab, "D2")
+  tab.click("Bare")
+  drag(tab, "A2", "D2")
+  for _ in 0..2 {
+    click_bays(tab, "B2 D2")
+    cross_off(tab, "Spear", "adjacent")
+    expect spoken_notes(tab) == [
+      "A2, bare, in pencil",
+      "B2, cone",
+      "C2, bare, in pencil",
+      "D2, cone, in pencil, by supposition",
+      "adjacent for the Spear",
+    ]
+    expect drawn_lot(tab) == ". . A0 . / x ^ x ^ / . P3 P4 . / . . . A4"
+    expect tab.count(css(".sketch")) == 3 and supposition(tab) == "Supposing a cone on D2."
+    tab.reload()
+  }
+
+  tab.click("Discard")
+  expect spoken_notes(tab) == ["B2, cone", "adjacent for the Spear"] and supposition(tab) == ""
+}
+
+test "pencil solves nothing until it's kept, and Undo reopens the trial" {
+  set_time_limit(120s)
+  tab = open_tab("/sites/1")
+  ink_first_glossary(tab)
+  suppose_bay(tab, "B2")
+  click_bays(tab, "D2 D3 A4 B4")
+  expect tab.count(css(".label, .tally")) == 0 and note(tab) == "Keeping this would solve the lot."
+  trial = spoken_notes(tab)
+  tab.click("Keep")
+  expect tab.texts(css(".credit")) == ["Restored by the visitor, unaided."]
+  tab.click("Undo")
+  expect spoken_notes(tab) == trial and supposition(tab) == "Supposing a cone on B2."
+  expect tab.count(css(".label")) == 0 and tab.texts(css(".tally")) == ["1"]
+}
+
+test "choosing takes one unmarked bay, with the mark that it would have got, and nothing else" {
+  set_time_limit(120s)
+  tab = open_tab("/sites/1")
+  click_bays(tab, "B2")
+  cross_off(tab, "Spear", "adjacent")
+  tab.press("s")
+  choosing = tab.screen()
+  click_bays(tab, "B2 C1")
+  drag(tab, "B2", "D2")
+  for meaning in ["adjacent", "in line"] { cross_off(tab, "Spear", meaning) }
+  expect tab.screen() == choosing and note_title(tab) == "Suppose what?"
+
+  if each(true, false) {
+    tab.right_click(css("#bay-A2"))
+  } else {
+    tab.press("b")
+    drag(tab, "A2", "A4")
+  }
+
+  expect drawn_lot(tab) == ". . A0 . / x ^ . . / . P3 P4 . / . . . A4"
+  expect supposition(tab) == "Supposing that A2 is bare." and tab.is_disabled("Suppose")
+}
+
+test "Suppose again, Escape, Undo or another tab's note cancels the choosing" {
+  set_time_limit(120s)
+  (other, tab) = (open_tab("/sites/1"), open_tab("/sites/1"))
+  click_bays(tab, "B2")
+  tab.click("Suppose")
+  expect tab.attribute("Suppose", "aria-pressed") == "true"
+  way = each("s", "escape", "ctrl+z", "button", "other tab")
+  match way {
+    "button" => tab.click("Suppose")
+    "other tab" => click_bays(other, "D3")
+    else => tab.press(way)
+  }
+
+  click_bays(tab, "D2")
+  expect tab.is_visible("D2, cone") and supposition(tab) == ""
+}
+
+test "Suppose is off while there's an objection, and on a solved lot" {
+  set_time_limit(120s)
+  tab = open_tab("/sites/1")
+  click_bays(tab, "B1")
+  tab.press("s")
+  expect tab.is_disabled("Suppose") and note_title(tab) == "Objection"
+  click_bays(tab, "B1")
+  solve_first_site(tab)
+  expect tab.is_disabled("Suppose")
+}
+
+test "each change is one step, and a press on what's fixed is none" {
+  set_time_limit(120s)
+  tab = open_tab("/sites/1")
+  click_bays(tab, "B2")
+  var states = [spoken_notes(tab)].list()
+  for step in 0..5 {
+    match step {
+      0 => suppose_meaning(tab, "Spear", "in line")
+      1 => drag(tab, "A2", "A4")
+      2 => click_bays(tab, "A3")
+      3 => cross_off(tab, "Ladle", "in line")
+      else => tab.click("Discard")
+    }
+
+    states.push(spoken_notes(tab))
+    if step == 4 { break }
+    drag(tab, "B2", "A2")
+    tab.click("Cross off in line for the Spear, supposed")
+    tab.click("Cross off adjacent for the Spear, in pencil, by supposition")
+  }
+
+  expect states.map(state => state.size) == [1, 2, 5, 4, 5, 1]
+  for state in reverse states[..5] {
+    tab.press("ctrl+z")
+    expect spoken_notes(tab) == state
+  }
+
+  for state in states[1..] {
+    tab.press("ctrl+shift+z")
+    expect spoken_notes(tab) == state
+  }
+}
+
+test "fading, chalk and Nearly there go by ink and pencil together" {
+  set_time_limit(120s)
+  tab = open_tab("/sites/1")
+  click_bays(tab, "B2 D2 D3")
+  suppose_meaning(tab, "Spear", "in line")
+  click_bays(tab, "A4 B4")
+  tab.click("Bare")
+  click_bays(tab, "A1 B1 D1 A2 C2 A3 C4")
+  expect note_title(tab) == "Nearly there" and bays_with(tab, "spent") == "C1 D4"
+  tab.hover(css("#bay-C1"))
+  expect tab.count(css(".chalk .across")) == 1 and tab.count(css(".chalk .around")) == 0
+}
+
+test "two tabs share a trial, and either can end it" {
+  set_time_limit(120s)
+  (first, second) = (open_tab("/sites/1"), open_tab("/sites/1"))
+  suppose_bay(first, "B2")
+  click_bays(second, "D2 B2")
+  cross_off(first, "Spear", "adjacent")
+  expect supposition(second) == "Supposing a cone on B2."
+  expect spoken_notes(second) == [
+    "B2, cone, in pencil, by supposition",
+    "D2, cone, in pencil",
+    "adjacent for the Spear, in pencil",
+  ]
+  second.click("Keep")
+  expect spoken_notes(first) == ["B2, cone", "D2, cone", "adjacent for the Spear"]
+}
+
+test "on a phone, a trial leaves the lot still, counts as notes, and is cleared by Start over" {
+  set_time_limit(120s)
+  tab = open_blank_tab()
+  tab.add_touch_screen()
+  tab.resize(390, 800)
+  tab.visit("/surveys/bedrock/7")
+  (blank, place) = (drawn_lot(tab), tab.bounding_box(css(".lot")))
+  bay = bays_with(tab, "is-unknown")[..2]
+  tab.tap("Suppose")
+  tab.tap(css("#bay-{bay}"))
+  expect tab.bounding_box(css(".lot")) == place
+
+  tab.visit("/museum")
+  tab.click("Go back to Lot 7")
+  expect supposition(tab) == "Supposing a cone on {bay}."
+  start_over(tab)
+  expect drawn_lot(tab) == blank and supposition(tab) == "" and not tab.is_visible("Discard")
+  tab.click("Undo")
+  expect spoken_notes(tab) == ["{bay}, cone, in pencil, by supposition"]
+    and tab.is_visible("Discard")
+}
+
+test "a pinch supposes nothing, and the choosing goes on" {
+  set_time_limit(120s)
+  tab = open_blank_tab()
+  tab.add_touch_screen()
+  tab.visit("/sites/1")
+  tab.tap("Suppose")
+  choosing = tab.screen()
+  tab.finger_down(css("#bay-A2"), 10.0, 10.0)
+  tab.finger_down(css("#bay-B2"), 10.0, 10.0, finger: 2)
+  tab.finger_move(css("#bay-B2"), 300.0, 10.0, finger: 2)
+  tab.finger_up()
+  tab.finger_up(finger: 2)
+  expect tab.screen() == choosing
+}
+
+test "a trial can be played by keys alone, and the shortcuts work after it" {
+  set_time_limit(120s)
+  tab = open_tab("/sites/1")
+  tab.focus(css("#bay-A1"))
+  tab.key_down("s")
+  tab.key_repeat("s")
+  tab.key_up("s")
+  for key in "down space right enter".words() { tab.press(key) }
+  expect spoken_notes(tab) == ["A2, cone, in pencil, by supposition", "B2, cone, in pencil"]
+  ending = each("Discard", "Keep")
+  for _ in 0..8 {
+    if not tab.is_focused(ending) { tab.press("tab") }
+  }
+
+  tab.press("enter")
+  expect supposition(tab) == ""
+  tab.press("ctrl+z")
+  expect supposition(tab) == "Supposing a cone on A2."
+}
