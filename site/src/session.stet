@@ -3,6 +3,7 @@ import storage
 import extra/undo { History }
 import widgets/dialog
 import ./collection
+import ./rules/argument { judge, ruled_out }
 import ./rules/bay { Bay }
 import ./rules/hint { Hint, find_hint }
 import ./rules/lot { Meaning, Symbol }
@@ -27,6 +28,7 @@ pub helper game(dig: Dig) {
   pub live is_worth_keeping = @is_in_trial and @puzzle.is_solved_by(@notes)
   pub live is_solved = not @is_in_trial and @puzzle.is_solved_by(@notes)
   pub live trouble = find_trouble(@lot, @notes)
+  pub live verdict = judge(@lot, @work)
 
   // The next press will choose a supposition.
   pub var is_choosing = false
@@ -132,6 +134,8 @@ pub helper game(dig: Dig) {
   pub fn discard() { take_step(@work.discarded()) }
 
   pub fn keep() { take_step(@work.kept()) }
+
+  pub fn rule_out() { take_step(ruled_out(@lot, @work) else return) }
 
   // The first request says where to look, the second says why, and the third makes the note.
   pub fn advance_hint() {

@@ -213,9 +213,9 @@ test "a trial can be played by keys alone, and the shortcuts work after it" {
   tab.key_down("s")
   tab.key_repeat("s")
   tab.key_up("s")
-  for key in "down space right enter".words() { tab.press(key) }
-  expect spoken_notes(tab) == ["A2, cone, in pencil, by supposition", "B2, cone, in pencil"]
-  ending = each("Discard", "Keep")
+  for key in "right enter down left space".words() { tab.press(key) }
+  expect spoken_notes(tab) == ["B1, cone, in pencil, by supposition", "A2, cone, in pencil"]
+  ending = each("Discard", "Keep", "Rule it out")
   for _ in 0..8 {
     if not tab.is_focused(ending) { tab.press("tab") }
   }
@@ -223,5 +223,92 @@ test "a trial can be played by keys alone, and the shortcuts work after it" {
   tab.press("enter")
   expect supposition(tab) == ""
   tab.press("ctrl+z")
-  expect supposition(tab) == "Supposing a cone on A2."
+  expect supposition(tab) == "Supposing a cone on B1."
+}
+
+test "a meaning is ruled out once a note that follows from it draws an objection" {
+  set_time_limit(120s)
+  tab = open_tab("/sites/9")
+  suppose_meaning(tab, "Owl", "distance")
+  others = ["adjacent", "in line", "clusters"].map(
+    meaning => "{meaning} for the Owl, in pencil, by supposition"
+  )
+  expect spoken_notes(tab) == others
+    and supposition(tab) == "Supposing that the Owl means “distance”."
+  expect note_title(tab) == "In pencil" and tab.is_disabled("Rule it out")
+  click_bays(tab, "C2")
+  expect note(tab)
+    == "With these marks, no meaning that you’ve left suits the Owl 2 at C3. "
+      + "You’ve shown enough to rule it out."
+  tab.click("Rule it out")
+  expect spoken_notes(tab) == ["distance for the Owl"]
+  tab.click("Undo")
+  expect spoken_notes(tab) == ["C2, cone, in pencil"] + others
+  tab.click("Redo")
+  expect spoken_notes(tab) == ["distance for the Owl"] and supposition(tab) == ""
+}
+
+test "the notes that don't follow are picked out until the gap is closed" {
+  set_time_limit(120s)
+  tab = open_tab("/sites/1")
+  ink_first_glossary(tab)
+  suppose_bay(tab, "A2")
+  click_bays(tab, "B2 A4")
+  expect bays_with(tab, "in-gap") == ""
+  click_bays(tab, "B4")
+  expect note(tab)
+    == "With these marks, no meaning that you’ve left suits the Ladle 3 at B3. "
+      + "But your argument has a gap: what’s flagged “!” doesn’t follow yet."
+  expect bays_with(tab, "in-gap") == "B2 A4 B4"
+  tab.click("Bare")
+  click_bays(tab, "C2 C4")
+  expect bays_with(tab, "in-gap") == "A4" and tab.is_visible("A4, cone, in pencil, doesn’t follow")
+  expect tab.is_disabled("Rule it out")
+  click_bays(tab, "D1")
+  expect tab.is_enabled("Rule it out")
+  tab.right_click(css("#bay-A3"))
+  expect tab.is_visible("A3, cone, in pencil") and bays_with(tab, "in-gap") == ""
+  tab.click("Rule it out")
+  expect spoken_notes(tab) == ["A2, bare", "adjacent for the Spear", "in line for the Ladle"]
+
+  // That cost no consultation.
+  tab.click("Cone")
+  click_bays(tab, "B2 D2 D3 A4 B4")
+  expect tab.texts(css(".credit")) == ["Restored by the visitor, unaided."]
+}
+
+test "an argument with a gap can be kept, objection and all" {
+  set_time_limit(120s)
+  tab = open_tab("/sites/9")
+  suppose_meaning(tab, "Owl", "adjacent")
+  click_bays(tab, "A2 C2 D2")
+  objection = "With these marks, no meaning that you’ve left suits the Owl 1 at C1."
+  expect note(tab).starts_with(objection) and tab.is_disabled("Rule it out")
+  expect bays_with(tab, "in-gap") == "C2 D2" and tab.count(css(".in-gap")) == 2
+  tab.click("Keep")
+  expect spoken_notes(tab) == [
+    "A2, cone", "C2, cone", "D2, cone",
+    "in line for the Owl", "clusters for the Owl", "distance for the Owl",
+  ]
+  expect note(tab) == objection and tab.is_disabled("Suppose")
+}
+
+test "crossing off a symbol's last meaning in pencil is a gap, and not an argument" {
+  set_time_limit(120s)
+  tab = open_tab("/sites/1")
+  cross_off(tab, "Spear", "adjacent")
+  suppose_bay(tab, "B2")
+  cross_off(tab, "Spear", "in line")
+  expect tab.name_of(css(".in-gap")) == "Cross off in line for the Spear, in pencil, doesn’t follow"
+  expect tab.is_disabled("Rule it out")
+}
+
+test "ruling out takes wrong ink on trust, since it never sees the answer" {
+  set_time_limit(120s)
+  tab = open_tab("/sites/1")
+  ink_first_glossary(tab)
+  click_bays(tab, "A2 A3 A4")
+  suppose_bay(tab, "B2")
+  tab.click("Rule it out")
+  expect tab.is_visible("B2, bare")
 }

@@ -29,10 +29,12 @@
 }
 .is-cone { background-color: #c2470a66 }
 
-/* Pencil is drawn on a scrap of tracing paper, and the supposition has a frame and a badge. */
+/* Pencil is drawn on a scrap of tracing paper. The supposition has a frame and a badge, and so does
+   a note that doesn't follow. */
 .bay:not(.in-ink) { border: 1px dashed #55524b; background: url(/grit.svg), #ece6d6; color: #3d3b37 }
 .bay:not(.in-ink):focus-visible { outline-color: #14608f }
 .in-supposition { --badge: "?"; box-shadow: inset 0 0 0 3px #3d3b37 }
+.in-gap { --badge: "!"; --badge-color: #b3261e; box-shadow: inset 0 0 0 3px #b3261e }
 .bay::after {
   content: var(--badge, none);
   position: absolute;

@@ -18,7 +18,7 @@ pub view BayButton(play: session.game, bay: Bay, ...button) {
   }
   hint = play.explained_hint
   drawn = if mark == :unknown { hint?.supposed().mark(bay) else mark } else { mark }
-  medium = medium_of(if mark == :cone { :cone(bay) } else { :bare(bay) }, play.work)
+  medium = medium_of(if mark == :cone { :cone(bay) } else { :bare(bay) }, play.work, play.verdict)
 
   <button
     type="button"

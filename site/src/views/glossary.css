@@ -61,6 +61,7 @@ h3 { display: flex; align-items: center; gap: 0.5rem; font-size: 1rem; font-weig
 .meaning:not(.in-ink)::after { border-top: 2px dashed var(--foreground); rotate: 9deg }
 .meaning.settled.tentative { border: 2px dashed var(--foreground); color: var(--foreground) }
 .is-supposed { --badge: "?" }
+.in-gap { --badge: "!"; --badge-color: var(--red-ink); box-shadow: 0 0 0 2px var(--red-ink) }
 .meaning::before {
   content: var(--badge, none);
   position: absolute;

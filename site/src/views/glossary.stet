@@ -28,7 +28,7 @@ view Entry(play: session.game, symbol: Symbol) {
   <div class="entry" role="group" aria-label="The {symbol.title}">
     <h3><Tile symbol={symbol}/><span>{symbol.title}</span></h3>
     for meaning in play.lot.meanings {
-      medium = medium_of(:crossed(symbol, meaning), play.work)
+      medium = medium_of(:crossed(symbol, meaning), play.work, play.verdict)
       is_supposed = play.work.supposition == :means(symbol, meaning)
       <button
         type="button"

@@ -20,7 +20,14 @@ pub view Notebook(play: session.game, advice: Str) {
     } else if play.hint is some(hint) {
       <Note title="The Professor coughs" class="consultation">{nudge(hint)}</Note>
     } else if play.trouble is some(trouble) {
-      <Note title="Objection" class="objection">{describe_trouble(trouble)}</Note>
+      <Note title="Objection" class="objection">
+        {describe_trouble(trouble)}
+        match play.verdict {
+          :refuted => " You’ve shown enough to rule it out."
+          :gap(_) => " But your argument has a gap: what’s flagged “!” doesn’t follow yet."
+          :no_objection => {}
+        }
+      </Note>
     } else if play.is_worth_keeping {
       <Note title="Worth keeping">"Keeping this would solve the lot."</Note>
     } else if is_ground_marked(play.lot, play.notes) {

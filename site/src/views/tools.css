@@ -13,6 +13,8 @@
 .aids { grid-area: aids }
 .endings { grid-area: endings }
 
+:is(.marks, .aids, .endings) button { font-size: 0.875rem }
+
 .marks button { gap: 0.3rem; min-height: 2.6rem; padding-inline: clamp(0.4rem, 2vw, 1rem); border: 1px solid var(--foreground); background: var(--paper) }
 .marks button:first-child { border-radius: 5px 0 0 5px }
 .marks button:last-child { border-radius: 0 5px 5px 0 }
@@ -23,6 +25,7 @@
 .aids button, .endings button { min-height: 2.6rem; padding-inline: 0.2rem; border: 1px solid var(--foreground); background: var(--paper) }
 .aids button { flex: 1 1 0; gap: 0.3rem; min-width: 0 }
 .endings button { flex: auto }
+.endings .rule-out:enabled { border-color: var(--primary); background: var(--primary); color: var(--primary-foreground) }
 .aids .hint { border-color: var(--blue-ink); color: var(--blue-ink) }
 .aids button[aria-pressed="true"] { background: var(--foreground); color: var(--paper) }
 

@@ -91,5 +91,8 @@ view Endings(play: session.game) {
   <div class="endings" role="group" aria-label="End the trial">
     <button on.click={play.discard()}>"Discard"</button>
     <button on.click={play.keep()}>"Keep"</button>
+    <button class="rule-out" disabled={play.verdict is not :refuted} on.click={play.rule_out()}>
+      "Rule it out"
+    </button>
   </div>
 }
