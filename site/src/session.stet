@@ -14,7 +14,17 @@ import ./rules/work { Supposition, Work }
 import ./saving { Sheet, credited_hints, sheet_key }
 import ./story/dig { Dig }
 
-data Checkpoint { work: Work, history: History<Work>, hint: Hint?, is_choosing: Bool }
+data Consultation { hint: Hint, is_explained: Bool = false }
+
+// A trial that's reopened gets back the hint that it had put aside.
+data Version { work: Work, put_aside: Consultation? }
+
+data Checkpoint {
+  work: Work,
+  history: History<Version>,
+  consultation: Consultation?,
+  is_choosing: Bool,
+}
 
 pub helper game(dig: Dig) {
   pub live puzzle = dig.puzzle()
@@ -40,13 +50,14 @@ pub helper game(dig: Dig) {
   // How things stood before the first of the fingers that are down.
   var before_press: Checkpoint? = none
 
-  var history = History<Work>.new()
+  var history = History<Version>.new()
   pub live can_undo = @history.can_undo()
   pub live can_redo = @history.can_redo()
 
-  pub var hint: Hint? = none
-  var is_hint_explained = false
-  pub live explained_hint: Hint? = if @is_hint_explained { @hint } else { none }
+  // While hints are off for a supposition, this is kept out of sight.
+  var consultation: Consultation? = none
+  pub live hint: Hint? = if @can_hint { @consultation?.hint } else { none }
+  pub live explained_hint: Hint? = if @consultation?.is_explained == true { @hint } else { none }
 
   pub live can_hint =
     not (@is_solved or @is_choosing or @is_in_trial) and @trouble is not some(:no_meaning(_))
@@ -69,8 +80,13 @@ pub helper game(dig: Dig) {
   pub fn begin_stroke(bay: Bay, mark: Mark) {
     stop_painting()
     if @is_solved or not @lot.can_hold_cone(bay) or @work.is_fixed(:cone(bay)) { return }
-    before = @before_press
-      else Checkpoint { work: @work, history: @history, hint: @hint, is_choosing: @is_choosing }
+    before = @before_press else Checkpoint {
+      work: @work,
+      history: @history,
+      consultation: @consultation,
+      is_choosing: @is_choosing,
+    }
+
     if @is_choosing {
       supposed = if mark == :cone { Supposition.cone(bay) } else { Supposition.bare(bay) }
       take_step(@work.supposing(@lot, supposed) else return)
@@ -104,7 +120,7 @@ pub helper game(dig: Dig) {
     before = @before_press.take() else return
     @history = before.history
     write(before.work)
-    @hint = before.hint
+    @consultation = before.consultation
     @is_choosing = before.is_choosing
   }
 
@@ -142,11 +158,10 @@ pub helper game(dig: Dig) {
     if not @can_hint { return }
     if @explained_hint is some(explained) {
       take_step(Work(explained.applied_to(@notes)))
-    } else if @hint is not none {
-      @is_hint_explained = true
+    } else if @hint is some(hint) {
+      @consultation = Consultation { hint, is_explained: true }
     } else {
-      @hint = find_hint(@lot, @notes)
-      @is_hint_explained = false
+      @consultation = find_hint(@lot, @notes).map(hint => Consultation { hint })
       (exhibits, this_lot) = (collection.exhibits, @lot)
       @sheet.change(sheet => sheet.count_hint(exhibits, this_lot))
     }
@@ -171,19 +186,28 @@ pub helper game(dig: Dig) {
 
   pub fn undo() {
     end_stroke()
-    var earlier = copy @work
-    if @history.undo(edit earlier) { write(earlier) }
+    var earlier = version()
+    if @history.undo(edit earlier) { return_to(earlier) }
   }
 
   pub fn redo() {
     end_stroke()
-    var later = copy @work
-    if @history.redo(edit later) { write(later) }
+    var later = version()
+    if @history.redo(edit later) { return_to(later) }
+  }
+
+  fn version() -> Version {
+    Version { work: @work, put_aside: if @is_in_trial { @consultation } else { none } }
+  }
+
+  fn return_to(other: Version) {
+    if @consultation is none { @consultation = other.put_aside }
+    write(other.work)
   }
 
   fn take_step(changed: Work) {
     end_stroke()
-    @history.record(@work)
+    @history.record(version())
     write(changed)
   }
 
@@ -191,7 +215,8 @@ pub helper game(dig: Dig) {
     stop_choosing()
     this_lot = @lot
     @sheet.change(sheet => sheet = sheet.holding(this_lot, changed))
-    if @hint is some(hint) and not (@can_hint and hint.still_applies(changed.ink)) { @hint = none }
+    if @is_in_trial { return }
+    if not (@hint is some(hint) and hint.still_applies(changed.ink)) { @consultation = none }
   }
 
   // Once another tab has changed the notes, an Undo here would erase its work.
@@ -199,6 +224,6 @@ pub helper game(dig: Dig) {
     end_stroke()
     stop_choosing()
     @history.clear()
-    @hint = none
+    @consultation = none
   }
 }

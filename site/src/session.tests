@@ -312,3 +312,55 @@ test "ruling out takes wrong ink on trust, since it never sees the answer" {
   tab.click("Rule it out")
   expect tab.is_visible("B2, bare")
 }
+
+test "a hint is put aside for a trial, counts nothing in it, and returns at its stage" {
+  set_time_limit(120s)
+  tab = open_tab("/sites/1")
+  stage = each("Explain", "Mark it")
+  while not tab.is_visible(stage) { tab.press("h") }
+  before = tab.screen()
+  tab.click("Suppose")
+  tab.press("h")
+  expect tab.is_disabled("Hint") and tab.count(css(".consultation, .cited, .hinted")) == 0
+  tab.press("escape")
+  expect tab.screen() == before
+
+  suppose_bay(tab, "A1")
+  for _ in 0..3 { tab.press("h") }
+  expect tab.is_disabled("Hint") and tab.count(css(".consultation, .cited, .hinted")) == 0
+  expect spoken_notes(tab) == ["A1, cone, in pencil, by supposition"]
+  tab.click("Discard")
+  expect tab.is_enabled(stage) and bays_with(tab, "cited") == "D4"
+  solve_first_site(tab)
+  expect tab.texts(css(".credit")) == ["Restored by the visitor, after 1 consultation."]
+}
+
+test "a hint outlasts pencil that follows it, unless that's kept" {
+  set_time_limit(120s)
+  tab = open_tab("/sites/1")
+  tab.click("Hint")
+  suppose_meaning(tab, "Spear", "in line")
+  cross_off(tab, "Ladle", "in line")
+  cross_off(tab, "Ladle", "adjacent")
+  tab.click("Undo")
+  tab.click("Keep")
+  expect tab.is_enabled("Hint") and note_title(tab) == "Field note"
+  tab.click("Undo")
+  tab.click("Discard")
+  expect tab.is_enabled("Explain") and note(tab) == "Try each meaning on the Spear 4 at D4."
+}
+
+test "a hint that rests on a trial's ending doesn't outlast that ending" {
+  set_time_limit(120s)
+  tab = open_tab("/sites/1")
+  suppose_meaning(tab, "Spear", "adjacent")
+  tab.click("Rule it out")
+  tab.click("Hint")
+  tab.click("Undo")
+  expect tab.is_disabled("Hint")
+  tab.click("Redo")
+  expect tab.is_enabled("Explain")
+  tab.click("Undo")
+  tab.click("Discard")
+  expect tab.is_enabled("Hint")
+}
