@@ -1,5 +1,5 @@
 import test_tabs { css, open_tab }
-import ./playing { click_bays, drawn_lot }
+import ./playing { click_bays, drawn_lot, note }
 
 with test_tabs
 
@@ -38,6 +38,15 @@ test "the instructions open over the dig, and keys don't reach through them" {
   expect not tab.is_visible("Instructions to junior scholars") and tab.is_visible("Hint")
   tab.press("h")
   expect tab.is_visible("Explain")
+}
+
+test "the advice points to Suppose where it's needed, and the instructions explain it" {
+  tab = open_tab(each("/sites/9", "/surveys/bedrock/7"))
+  expect note(tab).contains("Press Suppose")
+  tab.click("How to play")
+  for button in ["Suppose", "Discard", "Keep", "Rule it out"] {
+    expect tab.has_text(css(".help"), button)
+  }
 }
 
 test "the largest lot and the museum fit each layout at its narrowest" {

@@ -1,5 +1,4 @@
 import random
-import ./bay { Bay }
 import ./generator { Recipe, generate }
 import ./helpers { at, bays, fillings, lot_of }
 import ./lot { Meaning, Sign }

@@ -185,8 +185,8 @@ pub const sites: List<Site> = [
       D2 A1 .  .  .
       B1 .  .  .  A2
       """,
-    advice: "From here on, one sign is not always enough. Suppose something, follow what a sign "
-      + "demands, and see if another objects.",
+    advice: "From here on, one sign is not always enough. Press Suppose to try something in "
+      + "pencil, follow what a sign demands, and see if another objects.",
     theory: Theory {
       inscription: "STUDENT DRIVER",
       title: "Court of the Backward Dance",

@@ -21,7 +21,7 @@ pub fn Depth.recipe(self) -> Recipe {
 
 pub table survey_advice(effort: Effort) -> Str {
   :one_sign  => "One sign at a time is enough here. Begin with zeros, large numbers and cramped corners."
-  :two_signs => "At this depth you’ll have to suppose something, and weigh one sign against another."
+  :two_signs => "At this depth you’ll have to weigh one sign against another. Press Suppose to try something in pencil."
 }
 
 pub fn survey_theory(number: SurveyNumber) -> Theory {

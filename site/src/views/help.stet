@@ -31,8 +31,19 @@ pub view Help(on.close) {
       "off."
     </p>
     <p>
+      "To try an idea, press Suppose and then an unmarked bay or a meaning. Escape cancels that. "
+      "Your earlier notes are ink, and stay as they are, while new ones go down in pencil. Discard "
+      "removes the pencil, and Keep turns it to ink."
+    </p>
+    <p>
+      "Rule it out inks the supposition’s opposite, once notes that follow from it draw an objection. "
+      "A note follows if its opposite would break a sign or give two symbols one meaning, going by "
+      "your ink, the supposition and the other notes that follow. If your argument has a gap, the "
+      "notes that don’t follow are flagged “!”."
+    </p>
+    <p>
       "The Professor gives hints, but hasn’t seen the answer, and won’t build on any note of yours "
-      "that can’t yet be proved."
+      "that can’t yet be proved. There are none during a trial."
     </p>
     <details><summary>"Shortcuts"</summary><shortcuts.Sheet commands={commands}/></details>
     <button class="primary" on.click={on.close()}>"Back to work"</button>
