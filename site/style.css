@@ -23,6 +23,11 @@
 
 body { min-height: 100dvh; background: url(/grit.svg), var(--background) }
 
+/* In a short window a longer note may bring a scroll bar, which would push the lot aside. */
+@media (width >= 61rem) and (height < 48rem) {
+  html:has(.dig) { scrollbar-gutter: stable }
+}
+
 h2, h3 { margin: 0; font-family: var(--font-serif) }
 
 .eyebrow {

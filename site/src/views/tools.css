@@ -24,7 +24,7 @@
 .aids, .endings { display: flex; gap: 0.25rem }
 .aids button, .endings button { min-height: 2.6rem; padding-inline: 0.2rem; border: 1px solid var(--foreground); background: var(--paper) }
 .aids button { flex: 1 1 0; gap: 0.3rem; min-width: 0 }
-.endings button { flex: auto }
+.endings button { flex: auto; line-height: 1.1; white-space: normal }
 .endings .rule-out:enabled { border-color: var(--primary); background: var(--primary); color: var(--primary-foreground) }
 .aids .hint { border-color: var(--blue-ink); color: var(--blue-ink) }
 .aids button[aria-pressed="true"] { background: var(--foreground); color: var(--paper) }
@@ -42,7 +42,7 @@
 }
 
 @media (width < 24rem) {
-  .marks svg { display: none }
+  .marks svg, .aids :global(svg) { display: none }
 }
 
 @media (width < 20rem) {

@@ -1,5 +1,7 @@
 import test_tabs { BoundingBox, BrowserTab, css, open_blank_tab, open_tab, wait }
-import ../playing { bays_with, click_bays, confirm_button, solve_by_hints, start_over }
+import ../playing {
+  bays_with, click_bays, confirm_button, note, solve_by_hints, start_over, suppose_bay, supposition,
+}
 
 with test_tabs
 
@@ -122,4 +124,79 @@ test "leaving the dig drops the question, and clears nothing" {
   tab.back()
   tab.forward()
   expect tab.count(css("dialog")) == 0 and tab.texts(css(".settled")) == ["in line"]
+}
+
+fn open_touch_screen(address: Str, width: Int) -> BrowserTab {
+  tab = open_blank_tab()
+  tab.add_touch_screen()
+  tab.resize(width, 800)
+  tab.visit(address)
+  tab
+}
+
+test "on a phone, the largest lot, the tools, the endings and a long note are in view together" {
+  set_time_limit(120s)
+  tab = open_touch_screen("/sites/12", 390)
+  suppose_bay(tab, "A1")
+  click_bays(tab, "A2 B2 C2 D2")
+  expect note(tab).contains("has a gap") and tab.count(css(".endings button")) == 3
+  for box in tab.bounding_boxes(css(".trench, .tools button, .notebook")) {
+    expect 0.0 <= box.x <= 390.0 - box.width and 0.0 <= box.y <= 800.0 - box.height
+  }
+
+  // The longest objection, which names four symbols, takes two more lines.
+  words = tab.bounding_box(css(".notebook section > div"))
+  expect words.y + words.height + 48.0 <= 800.0
+}
+
+test "with touch, Hint shares a row, and no tool overlaps another or spills its words" {
+  set_time_limit(120s)
+  tab = open_touch_screen("/sites/1", 390)
+  suppose_bay(tab, "B1")
+  for width in [320, 340, 360, 384, 390, 430, 600, 976, 1280] {
+    tab.resize(width, 800)
+    expect tab.bounding_box("Hint").y == tab.bounding_box("Cone").y
+    boxes = tab.bounding_boxes(css(".tools button"))
+    for i, box in boxes {
+      expect box.x + box.width <= F64(width) and not boxes[..i].any(other => other.overlaps(box))
+    }
+
+    for name in ["Suppose", "Discard", "Keep", "Rule it out"] {
+      expect not tab.overflows_horizontally(name)
+    }
+  }
+}
+
+test "neither the lot nor a tool moves as a trial begins and ends, wherever it's scrolled to" {
+  set_time_limit(120s)
+  tab = open_tab("/sites/12")
+  (width, scroll) = each((390, 0.0), (390, 200.0), (390, 2000.0), (1280, 0.0))
+  tab.resize(width, 800)
+  tab.scroll_by(css("html"), 0.0, scroll)
+  wait(1s)
+  fixtures = css(".lot, .marks, .history, .aids")
+  places = tab.bounding_boxes(fixtures)
+  for ending in ["Discard", "Rule it out", "Keep"] {
+    tab.click("Suppose")
+    expect tab.bounding_boxes(fixtures) == places
+
+    // A test's own click would scroll the glossary into view.
+    tab.fire_event("Cross off distance for the Serpent", "click")
+    expect tab.bounding_boxes(fixtures) == places
+    tab.click(ending)
+    expect tab.bounding_boxes(fixtures) == places
+    for _ in 0..2 { tab.press("ctrl+z") }
+  }
+}
+
+test "the shortcuts work when the button that had the focus has been turned off" {
+  set_time_limit(120s)
+  tab = open_tab("/sites/1")
+  suppose_bay(tab, "B1")
+  tab.click("Discard")
+  tab.focus("Suppose")
+  tab.press("ctrl+z")
+  expect tab.is_disabled("Suppose")
+  tab.press("ctrl+shift+z")
+  expect supposition(tab) == ""
 }
