@@ -1,7 +1,7 @@
 // What's kept in the browser between visits.
 import json { Json }
 import ./rules/bay { Bay }
-import ./rules/lot { Lot }
+import ./rules/lot { Lot, Meaning }
 import ./rules/notes {
   Fact, Notes, belong_on, is_given, is_opposed, is_possible, possible_facts, spare_absent_symbols,
 }
@@ -124,4 +124,34 @@ pub proof fn work_survives_a_sheet(lot: Lot, work: Work, sheet: Sheet, fact: Fac
   claim loaded.supposition == work.supposition
   claim loaded.ink.has(fact) == work.ink.has(fact)
     and loaded.notes.has(fact) == work.notes.has(fact)
+
+  saved = sheet.holding(lot, work)
+  ink = saved.notes(lot)
+  prove every other: Fact {
+    if is_possible(other, lot) { ink.has(other) == work.ink.has(other) }
+  } by {
+    notes_survive_a_sheet(lot, work.ink, other)
+  }
+
+  supposed = work.supposition else return
+  prove match supposed {
+    :cone(bay) | :bare(bay) => not ink.has(:cone(bay)) and not ink.has(:bare(bay))
+    :means(symbol, _) => every meaning: Meaning {
+      ink.has(:crossed(symbol, meaning)) == work.ink.has(:crossed(symbol, meaning))
+    }
+  }
+
+  prove Work(ink).supposing(lot, supposed) is some(begun)
+    and begun.notes.has(fact) == work.premises().has(fact)
+  prove if work.is_fixed(fact) { work.notes.has(fact) == work.premises().has(fact) }
+  prove every bay: Bay {
+    if fact.bay() == bay {
+      ink.has(:cone(bay)) == work.ink.has(:cone(bay))
+        and ink.has(:bare(bay)) == work.ink.has(:bare(bay))
+    }
+  }
+
+  prove Work(ink).supposing(lot, supposed)?.is_fixed(fact) == work.is_fixed(fact)
+  trial = saved.trial else return
+  prove Sheet { facts: trial.pencil }.notes(lot).has(fact) == work.is_pencilled(fact)
 }

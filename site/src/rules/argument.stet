@@ -1,12 +1,16 @@
 // Whether a trial's pencil notes make an argument against its supposition. This never sees the
 // answer.
 import ./answer { Answer }
-import ./lot { Lot }
-import ./notes { Fact, Notes, agree, include, is_possible, is_true, possible_facts }
-import ./reading { is_broken }
+import ./lot { Lot, Meaning, Symbol }
+import ./notes {
+  Fact, Notes, agree, include, includes_by_facts, is_possible, is_true, possible_facts,
+}
+import ./reading { breaks, is_broken, stays_broken }
 import ./reasons { suppose_opposite }
 import ./standing { find_trouble }
 import ./work { Work }
+
+part proofs/argument
 
 // If a supposition is refuted, it can be ruled out. A gap has the pencil notes that don't follow.
 pub type Verdict = no_objection | gap(List<Fact>) | refuted
@@ -56,17 +60,11 @@ pub fn ruled_out(lot: Lot, work: Work) -> Work? {
 
 // The ink, the supposition and the pencil notes that follow.
 fn following(lot: Lot, work: Work) -> Notes {
-  claim include(result, work.premises()) and include(work.notes, result)
-
   // It leaves out no note that follows, and any notes that leave none out have all of these. So
   // none gets in by a circular argument, and there's no order to matter.
-  claim leaves_none_out(result, lot, work)
+  claim is_complete(result, lot, work)
   claim every other: Notes {
-    if include(other, work.premises())
-        and include(work.notes, other)
-        and leaves_none_out(other, lot, work) {
-      include(other, result)
-    }
+    if is_complete(other, lot, work) { include(other, result) }
   }
 
   claim every answer: Answer {
@@ -76,14 +74,18 @@ fn following(lot: Lot, work: Work) -> Notes {
   noted = possible_facts(lot).filter(fact => work.notes.has(fact))
   var known = work.premises()
   loop {
+    invariant is_founded(known, lot, work)
+
     found = noted.filter(fact => not known.has(fact) and follows(fact, lot, known))
     if found.is_empty() { return known }
+    proof stays_founded(known, found, lot, work)
     known = known.adding(found)
   }
 }
 
-spec fn leaves_none_out(known: Notes, lot: Lot, work: Work) -> Bool {
-  every fact: Fact {
+// These are the ink, the supposition and some of the pencil, and no other pencil follows from them.
+spec fn is_complete(known: Notes, lot: Lot, work: Work) -> Bool {
+  include(known, work.premises()) and include(work.notes, known) and every fact: Fact {
     if is_noted(fact, lot, work) and follows(fact, lot, known) { known.has(fact) }
   }
 }
@@ -94,6 +96,16 @@ spec fn is_noted(fact: Fact, lot: Lot, work: Work) -> Bool {
 
 // Unlike an objection, this doesn't weigh signs together, even if the opposite marks the last bay.
 fn follows(fact: Fact, lot: Lot, known: Notes) -> Bool {
+  spec supposed = suppose_opposite(known, fact)
+  claim result == any sign in lot.signs {
+    meaning = supposed.settled(sign.symbol)
+    breaks(supposed, sign) or any other in lot.signs {
+      other.symbol != sign.symbol
+        and meaning is not none
+        and supposed.settled(other.symbol) == meaning
+    }
+  }
+
   claim every answer: Answer {
     if result and answer.fits(lot) and agree(known, answer) { is_true(fact, answer) }
   }

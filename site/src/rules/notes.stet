@@ -71,6 +71,25 @@ pub spec fn include(later: Notes, earlier: Notes) -> Bool {
     }
 }
 
+pub proof fn includes_by_facts(later: Notes, earlier: Notes) {
+  require every fact: Fact {
+    if earlier.has(fact) { later.has(fact) }
+  }
+
+  claim include(later, earlier)
+
+  prove every bay: Bay {
+    (if earlier.has(:cone(bay)) { later.has(:cone(bay)) })
+      and if earlier.has(:bare(bay)) { later.has(:bare(bay)) }
+  }
+
+  prove every symbol: Symbol {
+    every meaning: Meaning {
+      if earlier.has(:crossed(symbol, meaning)) { later.has(:crossed(symbol, meaning)) }
+    }
+  }
+}
+
 pub spec fn is_fully_marked(notes: Notes) -> Bool {
   every bay: Bay { notes.mark(bay) != :unknown }
 }

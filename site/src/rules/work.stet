@@ -3,7 +3,7 @@
 import ./answer { Answer }
 import ./bay { Bay, field }
 import ./lot { Lot, Meaning, Symbol }
-import ./notes { Fact, Notes, include, is_possible, is_true, possible_facts }
+import ./notes { Fact, Notes, include, includes_by_facts, is_possible, is_true, possible_facts }
 import ./reasons { suppose_opposite }
 
 pub type Supposition = cone(Bay) | bare(Bay) | means(Symbol, Meaning)
@@ -101,18 +101,38 @@ pub fn Work.revised(self, wanted: Notes) -> Work {
   if @supposition is none { return Work(wanted) }
 
   var notes = wanted
-  for bay in field {
+  for i, bay in field {
+    invariant every fact: Fact {
+      is_done = fact.bay() is some(done) and field[..i].has(done)
+      notes.has(fact)
+        == if is_done and @is_fixed(fact) { @notes.has(fact) } else { wanted.has(fact) }
+    }
+
     if @is_fixed(:cone(bay)) { notes.set_mark(bay, @notes.mark(bay)) }
   }
 
   for symbol in Symbol.all {
-    for meaning in Meaning.all {
+    for j, meaning in Meaning.all {
+      invariant every fact: Fact {
+        is_done = if fact is :crossed(about, crossed) {
+          Int(about) < Int(symbol) or (about == symbol and Int(crossed) < j)
+        }
+
+        notes.has(fact)
+          == if is_done and @is_fixed(fact) { @notes.has(fact) } else { wanted.has(fact) }
+      }
+
       if @is_fixed(:crossed(symbol, meaning)) {
         notes.set_allowed(symbol, meaning, @notes.allows(symbol, meaning))
       }
     }
   }
 
+  prove every fact: Fact {
+    if @premises().has(fact) { @is_fixed(fact) and @notes.has(fact) }
+  }
+
+  proof includes_by_facts(notes, @premises())
   Work { ..self, notes }
 }
 
