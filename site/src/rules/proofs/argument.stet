@@ -34,13 +34,7 @@ proof fn adds_within(notes: Notes, facts: List<Fact>, bound: Notes) {
   require include(bound, notes) and every fact in facts { bound.has(fact) }
   claim include(notes.adding(facts), notes) and include(bound, notes.adding(facts))
 
-  more = notes.adding(facts)
-  prove every fact: Fact {
-    (if notes.has(fact) { more.has(fact) }) and if more.has(fact) { bound.has(fact) }
-  }
-
-  includes_by_facts(more, notes)
-  includes_by_facts(bound, more)
+  includes_by_facts(notes.adding(facts), notes)
 }
 
 // Two symbols that shared a meaning either still do, or one has none left and its signs break.
