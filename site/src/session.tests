@@ -1,4 +1,5 @@
 // Trials, as they're played on the page.
+import random
 import test_tabs { BrowserTab, css, open_blank_tab, open_tab, wait }
 import ./playing {
   bays_with, click_bays, cross_off, drawn_lot, ink_first_glossary, note, note_title,
@@ -363,4 +364,35 @@ test "a hint that rests on a trial's ending doesn't outlast that ending" {
   tab.click("Undo")
   tab.click("Discard")
   expect tab.is_enabled("Hint")
+}
+
+test "whatever two tabs press in a trial, the ink stays, and Discard leaves just that" {
+  set_time_limit(120s)
+  var rng = random.new(each(1, 2))
+  tabs = [open_tab("/sites/1"), open_tab("/sites/1")]
+  click_bays(tabs[0], "B2")
+  tabs[0].right_click(css("#bay-C2"))
+  cross_off(tabs[0], "Spear", "adjacent")
+  ink = spoken_notes(tabs[0])
+  suppose_bay(tabs[1], "A2")
+  bays = ["A1", "A2", "B2", "C2", "D2", "A4"]
+  for step in 1..=30 {
+    tab = tabs[rng.below(2)]
+    (from, to) = (bays[rng.below(6)], bays[rng.below(6)])
+    match rng.below(5) {
+      0 => tab.right_click(css("#bay-{from}"))
+      1 => tab.click(css(".entry:nth-of-type({1 + rng.below(2)}) .meaning:first-of-type"))
+      2 => tab.press(["b", "c", "h", "s"][rng.below(4)])
+      else => drag(tab, from, to)
+    }
+
+    if step % 10 == 0 {
+      tab.reload()
+      expect spoken_notes(tab).filter(spoken => not spoken.contains("in pencil")) == ink
+      expect tab.is_visible("A2, cone, in pencil, by supposition")
+    }
+  }
+
+  tabs[0].click("Discard")
+  for tab in tabs { expect spoken_notes(tab) == ink }
 }
