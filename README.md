@@ -82,7 +82,8 @@ says that your argument has a gap, and every pencil note that doesn't follow is 
 your ink on trust, so wrong ink can rule out something true.
 
 Hint is off while you're choosing or in a trial. A hint that was showing is put aside, and afterwards
-returns at the same stage, free, if it still applies. Like any hint, it's lost in a reload.
+returns at the same stage, free, if it still applies. Like any hint, it goes in a reload, or when
+another tab changes the lot.
 
 The supposition, each stroke or crossing, and each ending is one step of Undo. Undoing an ending
 reopens the trial as it was, with any hint that it had put aside. A trial is saved in pencil, shows
@@ -142,6 +143,19 @@ crossed off.** That the page says "Nearly there" just then is only tested.
 sign's bay or the glossary. A saved sheet gives back just the notes that were put on it, and no sheet
 can put a cone on a sign or off the lot.
 
+**A trial never changes your ink, and Discard leaves exactly the notes that you had before it.** A
+trial opens just on an unmarked bay, or on one of a symbol's several meanings. Pencil can then change
+any note but the ink and the supposition, and Keep inks just what's there (work.stet). A saved sheet
+gives back the same ink, supposition and pencil. That the page's presses go through these rules is
+only tested.
+
+**If your ink is right, "Rule it out" never inks anything false,** whatever you've pencilled. It inks
+the supposition's opposite and nothing else, and the code is never given the answer. It's allowed just
+when the ink, the supposition and the notes that follow draw an objection. Those notes are the fewest
+that leave out none that follows, so their order can't matter, and no two can hold each other up. A
+gap is found just when there's an objection only with other pencil, and it lists just that pencil
+(argument.stet). That the button and the flags show this is only tested.
+
 **A hint adds one to a lot's credit until the lot is in the museum, and adds nothing once it's there.**
 Hanging a lot puts it there, removes no exhibit, and changes no credit (saving.stet).
 
@@ -168,6 +182,9 @@ throws away any lot that it can't solve.
   from blank and from scribbled notes, and compared with what they've proved. That includes saying
   which meanings a sign has ruled out on the way.
 - The path that a stroke takes.
+- When Suppose works, the choosing, that pencil solves no lot, and that a hint is put aside and returns.
+- That the lot and the tools stay still through a trial, and that site 12 fits 390 by 800 with its
+  endings and note.
 - That a lot is hung when it's first solved, that nothing else on the page changes its credit, and
   that the museum and the dig show the same label.
 - Start over's question: its words and focus, that nothing reaches the lot from behind it, and that
@@ -179,7 +196,7 @@ throws away any lot that it can't solve.
 
 | In site/src | |
 |-|-|
-| rules/ | The puzzle, the reasoner, the generator and hints. It has no vars or views. |
+| rules/ | The puzzle, the reasoner, the generator, hints and trials. It has no vars or views. |
 | rules/proofs/ | Lemmas, which are never run |
 | story/ | The sites, the surveys, and the words of hints and labels |
 | session.stet, collection.stet, saving.stet | The state of a dig and of the museum, and what's saved |
