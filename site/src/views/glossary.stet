@@ -30,6 +30,7 @@ view Entry(play: session.game, symbol: Symbol) {
     for meaning in play.lot.meanings {
       medium = medium_of(:crossed(symbol, meaning), play.work, play.verdict)
       is_supposed = play.work.supposition == :means(symbol, meaning)
+      aside = if is_supposed { ", supposed" } else { medium.aside }
       <button
         type="button"
         class="plain meaning in-{medium.name}"
@@ -39,7 +40,7 @@ view Entry(play: session.game, symbol: Symbol) {
         class.hinted={
           play.explained_hint is some(hint) and hint.facts.has(:crossed(symbol, meaning))
         }
-        aria-label="Cross off {meaning.title} for the {symbol.title}{if is_supposed { ", supposed" } else { medium.aside }}"
+        aria-label="Cross off {meaning.title} for the {symbol.title}{aside}"
         aria-pressed={not play.notes.allows(symbol, meaning)}
         on.click={play.press_meaning(symbol, meaning)}
       >

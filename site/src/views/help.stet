@@ -36,10 +36,10 @@ pub view Help(on.close) {
       "removes the pencil, and Keep turns it to ink."
     </p>
     <p>
-      "Rule it out inks the supposition’s opposite, once notes that follow from it draw an objection. "
-      "A note follows if its opposite would break a sign or give two symbols one meaning, going by "
-      "your ink, the supposition and the other notes that follow. If your argument has a gap, the "
-      "notes that don’t follow are flagged “!”."
+      "Rule it out inks the supposition’s opposite, once notes that follow from it draw an "
+      "objection. A note follows if its opposite would break a sign or give two symbols one "
+      "meaning, going by your ink, the supposition and the other notes that follow. If your "
+      "argument has a gap, the notes that don’t follow are flagged “!”."
     </p>
     <p>
       "The Professor gives hints, but hasn’t seen the answer, and won’t build on any note of yours "
