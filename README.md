@@ -6,7 +6,8 @@ symbol counts. A solved lot goes into the museum, with a solemn and mistaken lab
 
 There are twelve sites that grow harder, and 99,999 generated surveys at each of three depths. A
 survey's address always gives the same lot, so it can be sent to a friend. A survey may repeat a
-site, and then the two share their notes: topsoil 4035 is site 5, and bedrock 11216 is site 12.
+site, and then the two share their notes: topsoil 4035 is site 5, and bedrock 11216 is site 12. In a
+narrow window a survey's introduction is at the foot of the page, to leave room for the note.
 
 It's written in Stet, whose pages are experimental. It has been tried only in Chromium.
 
@@ -53,6 +54,23 @@ shows the label only while it's solved. Its credit counts the hints up to the fi
 was solved, including any before a Start over, and never changes. A survey that repeats a site shares
 that credit too. An exhibit that was saved before credits were kept has the count that its lot had by
 then. The museum leads back to every unsolved survey that has notes, and to the newest at each depth.
+
+### A hint that settles a symbol
+
+When a hint settles what a symbol means, it also crosses that meaning off for every other symbol that
+still has it, and carries on from any symbol that this settles. A hint that begins "No two symbols
+share a meaning" deals with all the other symbols at once, and carries on likewise. It goes only by
+what can be proved, so it doesn't carry on from a symbol that's settled only with the help of a guess.
+
+It's still one hint, one consultation and one step of Undo. The first press speaks only of its
+argument. The explanation gives that, and then each symbol that's settled, with its meaning and any
+symbols that lose it, in the order that they follow. The glossary highlights the crossings that are
+still to be made, and the third press makes those and no others. If that would leave a symbol with no
+meaning, the explanation says so, and the meanings that haven't been disproved come back.
+
+If you make some of the crossings by hand, the hint stays until the rest are made. Should that leave
+a symbol with no meaning, it waits out of sight until you bring one back. A correction goes if you rub
+out the mistake before making any. Your own presses, Keep and "Rule it out" cross off nothing extra.
 
 ### Trying a supposition
 
