@@ -154,5 +154,5 @@ test "a credit outlasts the damage of its lot's sheet" {
   solve_by_hints(tab)
   tab.store(:local, "sheet:..A0./..../.P3P4./...A4", "rubble")
   tab.visit("/museum")
-  expect credit_read(tab, first_name) == "Restored by the visitor, after 5 consultations."
+  expect credit_read(tab, first_name) == "Restored by the visitor, after 4 consultations."
 }

@@ -68,11 +68,18 @@ pub fn supposition(tab: BrowserTab) -> Text { tab.texts(css(".supposition")).joi
 // Every mark and crossing, as a screen reader says it.
 pub fn spoken_notes(tab: BrowserTab) -> List<Text> {
   bays = bays_with(tab, "bay:not(.is-unknown, .has-sign)")
-  var spoken = bays.words().list().map(name => tab.name_of(css("#bay-{name}")))
+  spoken = bays.words().list().map(name => tab.name_of(css("#bay-{name}")))
+  spoken + meanings_with(tab, "[aria-pressed=true]")
+}
+
+pub fn highlighted(tab: BrowserTab) -> List<Text> { meanings_with(tab, ".hinted") }
+
+fn meanings_with(tab: BrowserTab, selector: Str) -> List<Text> {
+  var spoken = List<Text>()
   for row in 1..=tab.count(css(".entry")) {
     for column in 1..=4 {
-      crossed = css(".entry:nth-of-type({row}) .meaning:nth-of-type({column})[aria-pressed=true]")
-      if tab.count(crossed) > 0 { spoken.push(tab.name_of(crossed).replace("Cross off ", "")) }
+      meaning = css(".entry:nth-of-type({row}) .meaning:nth-of-type({column}){selector}")
+      if tab.count(meaning) > 0 { spoken.push(tab.name_of(meaning).replace("Cross off ", "")) }
     }
   }
 

@@ -1,6 +1,6 @@
 // A hint never sees the answer, and it doesn't take the player's word either, since a mark may be a
 // guess. It starts from a blank sheet, proves as many of the player's own notes as it can, and then
-// goes one step further.
+// goes one step further. If that settles a symbol, it carries on through the glossary.
 import ./answer { Answer }
 import ./bay { Bay }
 import ./inquiry { Inquiry, Step }
@@ -13,6 +13,7 @@ import ./reading { truth_breaks_nothing }
 import ./reasons {
   Reason, argues_truly, has_no_reason, holds_up, is_dead_end, justifies, suppose_opposite, supposes,
 }
+import ./settling { Sequel, carry_on }
 
 pub type Hint {
   // The part of the player's notes that could be proved.
@@ -21,6 +22,10 @@ pub type Hint {
   pub readonly facts: List<Fact>,
   // Whether the player has noted the opposite of the facts.
   pub readonly is_correction: Bool,
+  // What follows from the facts, since no two symbols share a meaning.
+  pub readonly sequel: Sequel,
+  // The symbols that the sequel would leave with no meaning, in the notes as they were.
+  pub readonly mistaken: List<Symbol>,
 }
   // It has one fact, or else several marks that one sign forces. Its words rely on that.
   claim not @facts.is_empty()
@@ -105,19 +110,25 @@ pub fn find_hint(lot: Lot, notes: Notes) -> Hint? {
   is_correction = steps.any(step => notes.denies(step.fact))
   pressing = steps.filter(step => notes.denies(step.fact) == is_correction)
   easiest = try pressing.min_by(step => difficulty(step, basis.notes))
-  Hint { basis, reason: easiest.reason, facts: facts_with(easiest, pressing), is_correction }
+  facts = facts_with(easiest, pressing)
+  sequel = carry_on(lot, basis.notes.adding(facts), symbols_in(easiest), notes)
+  mistaken = left_with_nothing(notes.adding(facts), sequel.crossings())
+  Hint { basis, reason: easiest.reason, facts, is_correction, sequel, mistaken }
 }
+
+// Every note that following it makes.
+pub fn Hint.all_facts(self) -> List<Fact> { @facts + @sequel.crossings() }
 
 pub fn Hint.applied_to(self, notes: Notes) -> Notes {
   // It makes the hint's notes, and no others.
   claim every answer: Answer {
     if answer.fits(@basis.lot) {
-      every fact in @facts { result.has(fact) }
+      every fact in @all_facts() { result.has(fact) }
     }
   }
 
   claim every fact: Fact {
-    if result.has(fact) { notes.has(fact) or @facts.has(fact) }
+    if result.has(fact) { notes.has(fact) or @all_facts().has(fact) }
   }
 
   // It takes back only the opposite mark, or the crossings of a symbol that it has proved wrong.
@@ -126,16 +137,18 @@ pub fn Hint.applied_to(self, notes: Notes) -> Notes {
       is_opposed(fact, @facts)
         or (fact is :crossed(symbol, _)
           and not @basis.notes.has(fact)
-          and loses_every_meaning(symbol, notes, @facts))
+          and loses_every_meaning(symbol, notes, @all_facts()))
     }
   }
 
   // Such a symbol gets its true meaning back.
   claim every answer: Answer {
-    if answer.fits(@basis.lot)
-        and @facts[0] is :crossed(symbol, _)
-        and loses_every_meaning(symbol, notes, @facts) {
-      result.allows(symbol, answer.meaning_of(symbol))
+    every fact in @all_facts() {
+      if answer.fits(@basis.lot)
+          and fact is :crossed(symbol, _)
+          and loses_every_meaning(symbol, notes, @all_facts()) {
+        result.allows(symbol, answer.meaning_of(symbol))
+      }
     }
   }
 
@@ -144,17 +157,26 @@ pub fn Hint.applied_to(self, notes: Notes) -> Notes {
     if answer.fits(@basis.lot) and agree(notes, answer) { agree(result, answer) }
   }
 
-  var after = notes.adding(@facts)
+  facts = @all_facts()
+  proved = @basis.notes.adding(facts + @sequel.confirmed)
+  var after = notes.adding(facts)
 
   // If a symbol has lost its last meaning, the true one was crossed off by mistake. So all those
   // that haven't been disproved come back.
-  if @facts is [:crossed(symbol, disproved)] and after.meanings_left(symbol).is_empty() {
-    for meaning in @basis.notes.meanings_left(symbol) {
-      after.set_allowed(symbol, meaning, meaning != disproved)
-    }
+  for symbol in left_with_nothing(notes, facts) {
+    for meaning in proved.meanings_left(symbol) { after.set_allowed(symbol, meaning, true) }
   }
 
   after
+}
+
+// The symbols whose last meaning these facts cross off.
+fn left_with_nothing(notes: Notes, facts: [Fact]) -> List<Symbol> {
+  after = notes.adding(facts)
+  Symbol.all.filter(symbol => {
+    after.meanings_left(symbol).is_empty()
+      and Meaning.all.any(meaning => facts.has(:crossed(symbol, meaning)))
+  })
 }
 
 spec fn loses_every_meaning(symbol: Symbol, notes: Notes, facts: [Fact]) -> Bool {
@@ -224,6 +246,12 @@ fn difficulty(step: Step, known: Notes) -> Int {
     :sign(_) => 3
     :pair(_, forced, _) => 4 + forced.size
   }
+}
+
+// The symbols whose meanings a step is about.
+fn symbols_in(step: Step) -> List<Symbol> {
+  :crossed(symbol, _) = step.fact else return []
+  if step.reason is :taken(owner) { [owner, symbol] } else { [symbol] }
 }
 
 // All the marks that one sign forces make a single hint.

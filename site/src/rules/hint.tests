@@ -42,6 +42,15 @@ test "correcting a symbol's last meaning brings back the one that was wrongly cr
   expect hint.applied_to(notes).meanings_left(:arrow) == [:adjacent]
 }
 
+test "a later crossing that takes a symbol's last meaning brings the true one back too" {
+  lot = small_lot()
+  notes = Notes.blank(lot).adding([:crossed(:parking, :distance)])
+  hint = hint_after(lot, [:crossed(:parking, :distance)])
+  expect hint.all_facts() == [:crossed(:arrow, :distance), :crossed(:parking, :adjacent)]
+  expect not hint.is_correction and hint.mistaken == [:parking]
+  expect hint.applied_to(notes).meanings_left(:parking) == [:distance]
+}
+
 test "hints lead to the answer from any notes that leave each symbol a meaning" (
   seed: u8,
   scribbles: List<u8>,
@@ -58,6 +67,7 @@ test "hints lead to the answer from any notes that leave each symbol a meaning" 
   while find_hint(puzzle.lot, notes) is some(hint) {
     expect not hint.facts.is_empty()
     notes = hint.applied_to(notes)
+    expect puzzle.lot.symbols().all(symbol => not notes.meanings_left(symbol).is_empty())
   }
 
   expect puzzle.is_solved_by(notes)

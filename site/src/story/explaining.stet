@@ -2,11 +2,12 @@
 // notes or the answer.
 import ../rules/bay { field }
 import ../rules/hint { Hint }
-import ../rules/lot { Meaning, Sign }
+import ../rules/lot { Meaning, Sign, Symbol }
 import ../rules/notes { Fact, Mark, Notes }
 import ../rules/reading { could_mean, marks_around, marks_in_line }
 import ../rules/reasons { suppose_opposite }
-import ./wording { listed, quoted, sign_name }
+import ../rules/settling { Settling }
+import ./wording { listed, quoted, sign_name, symbol_names }
 
 // Says where to look, without saying what's to be found.
 pub fn nudge(hint: Hint) -> Text {
@@ -28,7 +29,34 @@ pub fn explain(hint: Hint) -> Text {
     :pair(first, forced, second) => supposition(known, hint.facts[0], first, forced, second)
   }
 
-  "{argument} So {state(hint.facts)}."
+  var sentences: List<Text> = ["{argument} So {state(hint.facts)}."]
+  var opening = "Now"
+  for settling in hint.sequel.settlings {
+    // The argument has already said what this symbol means.
+    if hint.reason == :taken(settling.symbol) {
+      sentences.push(nor(settling.losers))
+    } else {
+      sentences.push("{opening} {settle(settling)}.")
+      opening = "Then"
+    }
+  }
+
+  if not hint.mistaken.is_empty() {
+    sentences.push(
+      "Your notes left {symbol_names(hint.mistaken)} nothing else, so what isn’t disproved comes back."
+    )
+  }
+
+  sentences.join(" ")
+}
+
+fn nor(losers: [Symbol]) -> Text {
+  "Nor {if losers.size == 1 { "does" } else { "do" }} {symbol_names(losers)}."
+}
+
+fn settle(settling: Settling) -> Text {
+  loss = if settling.losers.is_empty() { "" } else { ", so {symbol_names(settling.losers)} can’t" }
+  "the {settling.symbol.title} means {quoted(settling.meaning)}{loss}"
 }
 
 // Why a meaning can't give a sign's number.

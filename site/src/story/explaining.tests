@@ -27,7 +27,19 @@ fn hints_from(puzzle: Puzzle, take notes: Notes) -> List<Hint> {
 
 fn walkthrough(number: SiteNumber) -> List<Text> { hints_for(:site(number)).map(explain) }
 
+// The next hint on site 9, for a player who has made only what the first six argue.
+fn hint_with_owl_settled() -> Hint {
+  lot = Dig.site(9).puzzle().lot
+  facts = hints_for(:site(9))[..6].flat_map(hint => hint.facts)
+  find_hint(lot, Notes.blank(lot).adding(facts)) else panic("There's no hint.")
+}
+
 test "hints alone finish every site" { expect not walkthrough(each(1..=12)).is_empty() }
+
+test "a player who only follows hints never pays to hear that no two share a meaning" {
+  dig = each(expedition + Depth.all.map(depth => Dig.survey(depth, 7)))
+  expect hints_for(dig).all(hint => hint.reason is not :taken(_))
+}
 
 // Each of these was checked by hand against the site's plan.
 test "each kind of reason is put truly" {
@@ -43,22 +55,25 @@ test "each kind of reason is put truly" {
   expect lines[4]
     == "So far, the Owl could mean “adjacent” or “in line”. "
       + "Whichever it is, the Owl 2 at A1 needs the same thing. So A2 has a cone."
-  expect lines[6]
+  expect lines[5].ends_with(
+    "So the Owl doesn’t mean “in line”. Now the Owl means “adjacent”, so the Spear can’t."
+  )
+  expect explain(hint_with_owl_settled())
     == "The Owl means “adjacent”, and no two symbols share a meaning. "
       + "So the Spear doesn’t mean “adjacent”."
-  expect lines[7]
+  expect lines[6]
     == "The Owl means “adjacent”: the Owl 2 at A1 has only just enough room around it. "
       + "So B2 has a cone."
-  expect lines[8]
+  expect lines[7]
     == "The Owl means “adjacent”: the Owl 1 at C1 already has 1 cone around it. "
       + "So C2 and D2 are bare."
-  expect lines[10]
+  expect lines[9]
     == "You’ve already found 2 cones in line with the Spear 1 at B1. "
       + "So the Spear doesn’t mean “in line”."
-  expect lines[17]
+  expect lines[15]
     == "The Jewel means “distance”: the nearest cone to the Jewel 3 at E1 is 3 steps "
       + "away, and just one such bay is free. So E4 has a cone, and E3 is bare."
-  expect lines[18]
+  expect lines[16]
     == "The Spear means “clusters”: the Spear 2 at E5 can’t have exactly 2 clusters "
       + "any other way. So D5 has a cone, and D4 is bare."
 }
@@ -190,6 +205,50 @@ fn expect_no_silent_step(hint: Hint) {
   }
 }
 
+// Reads what comes after the argument, and crosses off just what it names. Each symbol that it
+// calls settled has to be, by then.
+fn expect_named_crossings(hint: Hint, before: Notes) {
+  var named = copy hint.facts, known = hint.basis.notes.adding(hint.facts + hint.sequel.confirmed)
+  ending = explain(hint).cut_text(". So ").1 else ""
+  sentences = ending.split_text(". ").list()
+  var meaning = meanings_in(sentences[0]).first()
+  for sentence in sentences[1..] {
+    if sentence.starts_with("Your notes") { continue }
+    var losers = sentence
+    if not sentence.starts_with("Nor ") {
+      (settled, rest) = sentence.cut_text(", so ")
+      meaning = meanings_in(settled).first()
+      expect symbols_in(settled).map(symbol => known.settled(symbol)) == [meaning]
+      losers = rest else ""
+    }
+
+    for loser in symbols_in(losers) {
+      crossing = Fact.crossed(loser, meaning else panic("No meaning was named."))
+      expect not before.has(crossing)
+      named.push(crossing)
+      known.add(crossing)
+    }
+  }
+
+  after = hint.applied_to(before)
+  expect named == hint.all_facts()
+  for fact in possible_facts(hint.basis.lot) {
+    expect (after.has(fact) and not before.has(fact)) == named.has(fact)
+  }
+}
+
+fn symbols_in(words: Str) -> List<Symbol> {
+  Symbol.all.filter(symbol => words.contains(symbol.title))
+}
+
+fn expect_true_hints(puzzle: Puzzle, take notes: Notes) {
+  for hint in hints_from(puzzle, notes) {
+    expect_true_words(hint)
+    expect_named_crossings(hint, notes)
+    notes = hint.applied_to(notes)
+  }
+}
+
 fn expect_true_words(hint: Hint) {
   expect_no_silent_step(hint)
   (words, known) = (explain(hint), hint.basis.notes)
@@ -221,7 +280,8 @@ fn expect_true_words(hint: Hint) {
 
 test "the words of every hint read back as just what it has proved" {
   dig = each(expedition + Depth.all.map(depth => Dig.survey(depth, 1)))
-  for hint in hints_for(dig) { expect_true_words(hint) }
+  puzzle = dig.puzzle()
+  expect_true_hints(puzzle, Notes.blank(puzzle.lot))
 }
 
 test "so do the words of the hints that lead from any scribbles to the answer" (
@@ -237,7 +297,7 @@ test "so do the words of the hints that lead from any scribbles to the answer" (
     if fact.bay() is not none or not notes.denies(fact) { notes.add(fact) }
   }
 
-  for hint in hints_from(puzzle, notes) { expect_true_words(hint) }
+  expect_true_hints(puzzle, notes)
 }
 
 test "a nudge names what the hint cites, and gives nothing away" {
@@ -245,7 +305,8 @@ test "a nudge names what the hint cites, and gives nothing away" {
   expect nudge(hints[0]) == "Try each meaning on the Owl 2 at A1."
   expect nudge(hints[3]) == "Weigh the Owl 1 at C1 against the Owl 2 at C3."
   expect nudge(hints[4]) == "See what the Owl 2 at A1 says about the ground."
-  expect nudge(hints[6]) == "No two symbols share a meaning, and you know what the Owl means."
+  expect nudge(hint_with_owl_settled())
+    == "No two symbols share a meaning, and you know what the Owl means."
 }
 
 fn correction_of(number: SiteNumber, mistake: Fact) -> Text {

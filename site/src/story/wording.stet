@@ -1,5 +1,5 @@
 // Phrases that the glossary, the hints and the labels share.
-import ../rules/lot { Meaning, Sign }
+import ../rules/lot { Meaning, Sign, Symbol }
 import ../rules/standing { Trouble }
 import ../rules/work { Supposition }
 
@@ -18,7 +18,7 @@ pub fn describe_trouble(trouble: Trouble) -> Text {
     :unsuited(symbol) =>
       "With these marks, no one meaning that you’ve left suits every sign of the {symbol.title}."
     :crowded(group) => "With these marks, too few of the meanings that you’ve left suit "
-      + "{listed(group.map(symbol => "the {symbol.title}"), "and")} for each to have its own."
+      + "{symbol_names(group)} for each to have its own."
   }
 }
 
@@ -32,6 +32,10 @@ pub fn describe_supposition(supposed: Supposition) -> Text {
 
 pub fn sign_name(sign: Sign) -> Text {
   "the {sign.symbol.title} {sign.number} at {sign.bay.name()}"
+}
+
+pub fn symbol_names(symbols: [Symbol]) -> Text {
+  listed(symbols.map(symbol => "the {symbol.title}"), "and")
 }
 
 pub fn quoted(meaning: Meaning) -> Text { "“{meaning.title}”" }

@@ -164,7 +164,7 @@ test "pinching to zoom doesn't move a cone" {
 test "wherever a pinch begins, it leaves the notes, the hint, Undo and Redo as they were" {
   set_time_limit(120s)
   tab = open_phone()
-  for key in "h h h h h h h h h h h h ctrl+z h".words() { tab.press(key) }
+  for key in "h h h h h h h h h ctrl+z h".words() { tab.press(key) }
   before = tab.screen()
   expect tab.is_enabled("Redo") and tab.is_visible("Explain") and tab.is_visible("A1, bare")
 

@@ -52,7 +52,7 @@ test "an exhibit is swept clean, and can't be touched, but can be undone" {
 test "the label counts each hint once, through all of its stages" {
   tab = open_tab("/")
   for _ in 0..20 { tab.press("h") }
-  expect tab.texts(css(".credit")) == ["Restored by the visitor, after 5 consultations."]
+  expect tab.texts(css(".credit")) == ["Restored by the visitor, after 4 consultations."]
 }
 
 test "the right ground with the wrong glossary earns no label" {
@@ -92,7 +92,7 @@ test "a label translates clusters and distances too" {
 test "on a phone, one press too many on the hint button leaves a solved lot alone" {
   tab = open_tab("/")
   tab.resize(390, 800)
-  for _ in 0..14 { tab.press("h") }
+  for _ in 0..11 { tab.press("h") }
   tab.point_at("Mark it", 70.0, 34.0)
   for _ in 0..2 {
     tab.pointer_down()

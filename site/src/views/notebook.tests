@@ -1,5 +1,8 @@
 import test_tabs { BrowserTab, css, open_tab }
-import ../playing { bays_with, click_bays, cross_off, drawn_lot, note, note_title }
+import ../playing {
+  bays_with, click_bays, cross_off, drawn_lot, highlighted, note, note_title, solve_by_hints,
+  spoken_notes, suppose_meaning,
+}
 
 with test_tabs
 
@@ -11,11 +14,12 @@ test "a hint says where to look, then why, and then makes the note" {
   tab.click("Explain")
   expect note(tab)
     == "There’s room for only 2 cones around the Spear 4 at D4. "
-      + "So the Spear doesn’t mean “adjacent”."
-  expect tab.name_of(css(".hinted")) == "Cross off adjacent for the Spear"
+      + "So the Spear doesn’t mean “adjacent”. "
+      + "Now the Spear means “in line”, so the Ladle can’t. Then the Ladle means “adjacent”."
+  expect highlighted(tab) == ["adjacent for the Spear", "in line for the Ladle"]
   expect tab.count(css(".chalk .around")) == 1 and tab.count(css(".chalk .across")) == 0
   tab.click("Mark it")
-  expect tab.texts(css(".settled")) == ["in line"]
+  expect tab.texts(css(".settled")) == ["in line", "adjacent"]
   expect note(tab).starts_with("Start with the Spear")
 }
 
@@ -33,7 +37,7 @@ test "a hint doesn't lean on a meaning that was only guessed, even rightly" {
 
 test "a hint stays while it's being followed, and goes when its grounds are taken back" {
   tab = open_tab("/")
-  for _ in 0..8 { tab.press("h") }
+  for _ in 0..5 { tab.press("h") }
   expect bays_with(tab, "hinted") == "A1 B1 D1 C2 C4"
   tab.right_click(css("#bay-B1"))
   expect bays_with(tab, "hinted") == "A1 D1 C2 C4"
@@ -81,7 +85,8 @@ test "a correction is dropped once the mistake is rubbed out" {
 
 test "a hint cites, chalks and sketches no more than its words say" {
   tab = open_tab("/")
-  for _ in 0..5 { tab.press("h") }
+  cross_off(tab, "Spear", "adjacent")
+  for _ in 0..2 { tab.press("h") }
   expect note(tab).contains("no two symbols share a meaning")
   expect tab.count(css(".cited, .chalk, .supposed")) == 0
 
@@ -126,7 +131,7 @@ test "any key that asks for a hint takes it one stage, however long it's held" {
   for stage in ["Explain", "Mark it", "Hint"] {
     hold(tab, key)
     expect tab.texts(css("button.hint")) == [stage]
-    expect tab.count(css(".meaning[aria-pressed=true]")) == Int(stage == "Hint")
+    expect tab.count(css(".meaning[aria-pressed=true]")) == 2 * Int(stage == "Hint")
   }
 }
 
@@ -164,4 +169,116 @@ test "the right ground is nearly there until a true meaning is crossed off" {
   expect note_title(tab) == "Nearly there"
   cross_off(tab, "Ladle", "adjacent")
   expect note(tab) == "With these marks, no meaning that you’ve left suits the Ladle 4 at C3."
+}
+
+fn press_hint(tab: BrowserTab, times: Int) {
+  for _ in 0..times { tab.press("h") }
+}
+
+test "a hint's crossings are one step of Undo, and one consultation" {
+  set_time_limit(120s)
+  tab = open_tab("/sites/1")
+  press_hint(tab, 3)
+  both = spoken_notes(tab)
+  expect both == ["adjacent for the Spear", "in line for the Ladle"]
+  tab.click("Undo")
+  expect spoken_notes(tab).is_empty() and tab.is_disabled("Undo")
+  tab.click("Redo")
+  expect spoken_notes(tab) == both
+  solve_by_hints(tab)
+  expect tab.texts(css(".credit")) == ["Restored by the visitor, after 4 consultations."]
+}
+
+test "a hint carries on only once it has settled a symbol" {
+  set_time_limit(120s)
+  tab = open_tab("/sites/3")
+  press_hint(tab, 3)
+  expect spoken_notes(tab) == ["adjacent for the Jewel"]
+  press_hint(tab, 1)
+  expect note(tab) == "Try each meaning on the Jewel 0 at A3." and highlighted(tab).is_empty()
+  press_hint(tab, 1)
+  expect highlighted(tab)
+    == ["in line for the Ladle", "in line for the Owl", "distance for the Jewel"]
+  press_hint(tab, 1)
+  expect spoken_notes(tab) == [
+    "in line for the Ladle", "in line for the Owl",
+    "adjacent for the Jewel", "distance for the Jewel",
+  ]
+  press_hint(tab, 1)
+  expect note(tab) == "See what the Jewel 0 at A3 says about the ground."
+  solve_by_hints(tab)
+  expect tab.has_text(css(".credit"), "in 9 consultations")
+}
+
+test "a hint carries on through each symbol that it settles, in order" {
+  set_time_limit(120s)
+  tab = open_tab("/sites/12")
+  press_hint(tab, 6 * 3 + 2)
+  expect note(tab).starts_with("Suppose that the Ladle means “distance”.")
+  expect note(tab).ends_with(
+    "So the Ladle doesn’t mean “distance”. "
+      + "Now the Ladle means “in line”, so the Throne, the Owl and the Serpent can’t. "
+      + "Then the Throne means “distance”, so the Owl can’t."
+  )
+  (before, crossings) = (spoken_notes(tab), highlighted(tab))
+  expect crossings == [
+    "distance for the Ladle", "in line for the Throne", "in line for the Owl",
+    "distance for the Owl", "in line for the Serpent",
+  ]
+  press_hint(tab, 1)
+  expect spoken_notes(tab).sorted() == (before + crossings).sorted()
+  solve_by_hints(tab)
+  expect tab.has_text(css(".credit"), "in 29 consultations")
+}
+
+test "one hint takes a meaning from all the symbols that still have it, and names just those" {
+  set_time_limit(120s)
+  tab = open_tab("/sites/3")
+  for meaning in ["adjacent", "distance"] { cross_off(tab, "Jewel", meaning) }
+  expect spoken_notes(tab) == ["adjacent for the Jewel", "distance for the Jewel"]
+  is_owl_done = each(false, true)
+  if is_owl_done { cross_off(tab, "Owl", "in line") }
+  press_hint(tab, 1)
+  expect note(tab) == "No two symbols share a meaning, and you know what the Jewel means."
+  press_hint(tab, 1)
+  expect note(tab)
+    == "The Jewel means “in line”, and no two symbols share a meaning. "
+      + "So the Ladle doesn’t mean “in line”."
+      + if is_owl_done { "" } else { " Nor does the Owl." }
+  press_hint(tab, 1)
+  expect spoken_notes(tab) == [
+    "in line for the Ladle", "in line for the Owl",
+    "adjacent for the Jewel", "distance for the Jewel",
+  ]
+}
+
+test "a hint doesn't carry on from a symbol that a guess helps to settle" {
+  // The Owl does mean adjacent, but that can't be shown yet.
+  tab = open_tab("/sites/3")
+  cross_off(tab, "Owl", "distance")
+  press_hint(tab, 5)
+  expect note(tab).ends_with("Now the Jewel means “in line”, so the Ladle and the Owl can’t.")
+  expect not highlighted(tab).has("adjacent for the Ladle")
+}
+
+test "a hint says so when a later crossing shows up a mistake, and mends it" {
+  tab = open_tab("/sites/3")
+  for meaning in ["adjacent", "distance"] { cross_off(tab, "Owl", meaning) }
+  press_hint(tab, 4)
+  expect note(tab) == "Try each meaning on the Jewel 0 at A3."
+  press_hint(tab, 1)
+  expect note(tab).ends_with(
+    "so the Ladle and the Owl can’t. "
+      + "Your notes left the Owl nothing else, so what isn’t disproved comes back."
+  )
+  press_hint(tab, 1)
+  expect spoken_notes(tab).filter(spoken => spoken.ends_with("Owl")) == ["in line for the Owl"]
+}
+
+test "neither Rule it out nor Keep crosses off anything extra" {
+  tab = open_tab("/sites/1")
+  (meaning, ending) = each(("adjacent", "Rule it out"), ("in line", "Keep"))
+  suppose_meaning(tab, "Spear", meaning)
+  tab.click(ending)
+  expect spoken_notes(tab) == ["adjacent for the Spear"]
 }

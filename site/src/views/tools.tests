@@ -123,7 +123,7 @@ test "leaving the dig drops the question, and clears nothing" {
   tab.click("Start over")
   tab.back()
   tab.forward()
-  expect tab.count(css("dialog")) == 0 and tab.texts(css(".settled")) == ["in line"]
+  expect tab.count(css("dialog")) == 0 and tab.texts(css(".settled")) == ["in line", "adjacent"]
 }
 
 fn open_touch_screen(address: Str, width: Int) -> BrowserTab {
