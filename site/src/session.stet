@@ -54,7 +54,7 @@ pub helper game(dig: Dig) {
   pub live can_undo = @history.can_undo()
   pub live can_redo = @history.can_redo()
 
-  // While hints are off for a supposition, this is kept out of sight.
+  // While hints are off, this is kept out of sight.
   var consultation: Consultation? = none
   pub live hint: Hint? = if @can_hint { @consultation?.hint } else { none }
   pub live explained_hint: Hint? = if @consultation?.is_explained == true { @hint } else { none }
@@ -216,7 +216,11 @@ pub helper game(dig: Dig) {
     this_lot = @lot
     @sheet.change(sheet => sheet = sheet.holding(this_lot, changed))
     if @is_in_trial { return }
-    if not (@hint is some(hint) and hint.still_applies(changed.ink)) { @consultation = none }
+    asked = @consultation?.hint else return
+
+    // Making a hint's crossing by hand can leave a symbol with no meaning for a moment.
+    is_kept = (@can_hint or asked.is_begun(changed.ink)) and asked.still_applies(changed.ink)
+    if not is_kept { @consultation = none }
   }
 
   // Once another tab has changed the notes, an Undo here would erase its work.

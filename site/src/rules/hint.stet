@@ -24,8 +24,6 @@ pub type Hint {
   pub readonly is_correction: Bool,
   // What follows from the facts, since no two symbols share a meaning.
   pub readonly sequel: Sequel,
-  // The symbols that the sequel would leave with no meaning, in the notes as they were.
-  pub readonly mistaken: List<Symbol>,
 }
   // It has one fact, or else several marks that one sign forces. Its words rely on that.
   claim not @facts.is_empty()
@@ -112,8 +110,7 @@ pub fn find_hint(lot: Lot, notes: Notes) -> Hint? {
   easiest = try pressing.min_by(step => difficulty(step, basis.notes))
   facts = facts_with(easiest, pressing)
   sequel = carry_on(lot, basis.notes.adding(facts), symbols_in(easiest), notes)
-  mistaken = left_with_nothing(notes.adding(facts), sequel.crossings())
-  Hint { basis, reason: easiest.reason, facts, is_correction, sequel, mistaken }
+  Hint { basis, reason: easiest.reason, facts, is_correction, sequel }
 }
 
 // Every note that following it makes.
@@ -170,6 +167,11 @@ pub fn Hint.applied_to(self, notes: Notes) -> Notes {
   after
 }
 
+// The symbols that the sequel shows to have had their true meaning crossed off.
+pub fn Hint.mistaken(self, notes: Notes) -> List<Symbol> {
+  left_with_nothing(notes.adding(@facts), @sequel.crossings())
+}
+
 // The symbols whose last meaning these facts cross off.
 fn left_with_nothing(notes: Notes, facts: [Fact]) -> List<Symbol> {
   after = notes.adding(facts)
@@ -194,12 +196,28 @@ pub fn Hint.still_applies(self, notes: Notes) -> Bool {
 
   // Once it has been followed, it makes way for the next.
   claim if result {
-    any fact in @facts { not notes.has(fact) }
+    any fact in @all_facts() { not notes.has(fact) }
   }
 
-  is_needed =
-    @facts.any(fact => if @is_correction { notes.denies(fact) } else { not notes.has(fact) })
-  is_needed and @basis.steps.all(step => notes.has(step.fact))
+  is_needed = if @is_correction and not @is_begun(notes) {
+    @finds_mistake(notes)
+  } else {
+    @all_facts().any(fact => not notes.has(fact))
+  }
+
+  is_needed
+    and @basis.steps.all(step => notes.has(step.fact))
+    and @sequel.confirmed.all(fact => notes.has(fact))
+}
+
+// The player has made one of its crossings by hand.
+pub fn Hint.is_begun(self, notes: Notes) -> Bool {
+  @all_facts().any(fact => fact is :crossed(_, _) and notes.has(fact))
+}
+
+// It's a correction, and the mistake hasn't been rubbed out.
+pub fn Hint.finds_mistake(self, notes: Notes) -> Bool {
+  @is_correction and @facts.any(fact => notes.denies(fact))
 }
 
 pub fn Hint.cites(self, bay: Bay) -> Bool {

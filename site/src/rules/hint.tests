@@ -47,7 +47,7 @@ test "a later crossing that takes a symbol's last meaning brings the true one ba
   notes = Notes.blank(lot).adding([:crossed(:parking, :distance)])
   hint = hint_after(lot, [:crossed(:parking, :distance)])
   expect hint.all_facts() == [:crossed(:arrow, :distance), :crossed(:parking, :adjacent)]
-  expect not hint.is_correction and hint.mistaken == [:parking]
+  expect not hint.is_correction and hint.mistaken(notes) == [:parking]
   expect hint.applied_to(notes).meanings_left(:parking) == [:distance]
 }
 

@@ -1,5 +1,5 @@
-// Puts a hint into words. They're drawn from what the hint has proved, and never from the player's
-// notes or the answer.
+// Puts a hint into words. Its argument is drawn from what the hint has proved, and never from the
+// player's notes or the answer.
 import ../rules/bay { field }
 import ../rules/hint { Hint }
 import ../rules/lot { Meaning, Sign, Symbol }
@@ -10,8 +10,8 @@ import ../rules/settling { Settling }
 import ./wording { listed, quoted, sign_name, symbol_names }
 
 // Says where to look, without saying what's to be found.
-pub fn nudge(hint: Hint) -> Text {
-  opening = if hint.is_correction { "One of your notes can’t be right. " } else { "" }
+pub fn nudge(hint: Hint, notes: Notes) -> Text {
+  opening = if hint.finds_mistake(notes) { "One of your notes can’t be right. " } else { "" }
   opening + match hint.reason {
     :taken(owner) => "No two symbols share a meaning, and you know what the {owner.title} means."
     :sign(sign) if hint.facts[0].bay() is none => "Try each meaning on {sign_name(sign)}."
@@ -41,13 +41,14 @@ pub fn explain(hint: Hint) -> Text {
     }
   }
 
-  if not hint.mistaken.is_empty() {
-    sentences.push(
-      "Your notes left {symbol_names(hint.mistaken)} nothing else, so what isn’t disproved comes back."
-    )
-  }
-
   sentences.join(" ")
+}
+
+// A mistake that only the sequel shows up gets no mention in the nudge.
+pub fn warning(hint: Hint, notes: Notes) -> Text? {
+  mistaken = hint.mistaken(notes)
+  if mistaken.is_empty() { return none }
+  "Your notes leave {symbol_names(mistaken)} nothing else, so what isn’t disproved comes back."
 }
 
 fn nor(losers: [Symbol]) -> Text {

@@ -213,7 +213,6 @@ fn expect_named_crossings(hint: Hint, before: Notes) {
   sentences = ending.split_text(". ").list()
   var meaning = meanings_in(sentences[0]).first()
   for sentence in sentences[1..] {
-    if sentence.starts_with("Your notes") { continue }
     var losers = sentence
     if not sentence.starts_with("Nor ") {
       (settled, rest) = sentence.cut_text(", so ")
@@ -300,12 +299,14 @@ test "so do the words of the hints that lead from any scribbles to the answer" (
   expect_true_hints(puzzle, notes)
 }
 
+fn first_nudge(hint: Hint) -> Text { nudge(hint, hint.basis.notes) }
+
 test "a nudge names what the hint cites, and gives nothing away" {
   hints = hints_for(:site(9))
-  expect nudge(hints[0]) == "Try each meaning on the Owl 2 at A1."
-  expect nudge(hints[3]) == "Weigh the Owl 1 at C1 against the Owl 2 at C3."
-  expect nudge(hints[4]) == "See what the Owl 2 at A1 says about the ground."
-  expect nudge(hint_with_owl_settled())
+  expect first_nudge(hints[0]) == "Try each meaning on the Owl 2 at A1."
+  expect first_nudge(hints[3]) == "Weigh the Owl 1 at C1 against the Owl 2 at C3."
+  expect first_nudge(hints[4]) == "See what the Owl 2 at A1 says about the ground."
+  expect first_nudge(hint_with_owl_settled())
     == "No two symbols share a meaning, and you know what the Owl means."
 }
 

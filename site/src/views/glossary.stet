@@ -38,7 +38,9 @@ view Entry(play: session.game, symbol: Symbol) {
         class.settled={play.notes.settled(symbol) == meaning}
         class.tentative={play.work.ink.settled(symbol) != meaning}
         class.hinted={
-          play.explained_hint is some(hint) and hint.all_facts().has(:crossed(symbol, meaning))
+          play.explained_hint is some(hint)
+            and hint.all_facts().has(:crossed(symbol, meaning))
+            and play.notes.allows(symbol, meaning)
         }
         aria-label="Cross off {meaning.title} for the {symbol.title}{aside}"
         aria-pressed={not play.notes.allows(symbol, meaning)}

@@ -1,7 +1,7 @@
 // The note beside the lot, which says whatever matters most just now.
 import ../rules/standing { is_ground_marked }
 import ../session
-import ../story/explaining { explain, nudge }
+import ../story/explaining { explain, nudge, warning }
 import ../story/wording { describe_supposition, describe_trouble }
 import ./art { Professor }
 
@@ -16,9 +16,12 @@ pub view Notebook(play: session.game, advice: Str) {
         "Suppose again."
       </Note>
     } else if play.explained_hint is some(hint) {
-      <Note title="The Professor explains" class="consultation">{explain(hint)}</Note>
+      <Note title="The Professor explains" class="consultation">
+        {explain(hint)}
+        if warning(hint, play.notes) is some(words) { " {words}" }
+      </Note>
     } else if play.hint is some(hint) {
-      <Note title="The Professor coughs" class="consultation">{nudge(hint)}</Note>
+      <Note title="The Professor coughs" class="consultation">{nudge(hint, play.notes)}</Note>
     } else if play.trouble is some(trouble) {
       <Note title="Objection" class="objection">
         {describe_trouble(trouble)}

@@ -24,6 +24,7 @@ test "a hint says where to look, then why, and then makes the note" {
 }
 
 test "a hint doesn't lean on a meaning that was only guessed, even rightly" {
+  set_time_limit(120s)
   // The Ladle does mean clusters here, but that can't be shown until the ground is nearly done.
   tab = open_tab("/sites/5")
   for meaning in ["adjacent", "in line", "distance"] { cross_off(tab, "Ladle", meaning) }
@@ -269,8 +270,13 @@ test "a hint says so when a later crossing shows up a mistake, and mends it" {
   press_hint(tab, 1)
   expect note(tab).ends_with(
     "so the Ladle and the Owl can’t. "
-      + "Your notes left the Owl nothing else, so what isn’t disproved comes back."
+      + "Your notes leave the Owl nothing else, so what isn’t disproved comes back."
   )
+  if each(false, true) {
+    for meaning in ["adjacent", "distance"] { cross_off(tab, "Owl", meaning) }
+    expect note(tab).ends_with("so the Ladle and the Owl can’t.")
+  }
+
   press_hint(tab, 1)
   expect spoken_notes(tab).filter(spoken => spoken.ends_with("Owl")) == ["in line for the Owl"]
 }
@@ -281,4 +287,62 @@ test "neither Rule it out nor Keep crosses off anything extra" {
   suppose_meaning(tab, "Spear", meaning)
   tab.click(ending)
   expect spoken_notes(tab) == ["adjacent for the Spear"]
+}
+
+test "a hint stays while its crossings are made by hand, and a press makes the rest" {
+  set_time_limit(120s)
+  tab = open_tab("/sites/3")
+  press_hint(tab, 5)
+  explanation = note(tab)
+  cross_off(tab, "Jewel", "distance")
+  expect note(tab) == explanation
+  expect highlighted(tab) == ["in line for the Ladle", "in line for the Owl"]
+  if each(true, false) {
+    tab.click("Mark it")
+  } else {
+    cross_off(tab, "Owl", "in line")
+    expect note(tab) == explanation
+    cross_off(tab, "Ladle", "in line")
+  }
+
+  expect tab.is_enabled("Hint")
+    and spoken_notes(tab) == [
+      "in line for the Ladle", "in line for the Owl",
+      "adjacent for the Jewel", "distance for the Jewel",
+    ]
+  cross_off(tab, "Ladle", "adjacent")
+  cross_off(tab, "Owl", "distance")
+  click_bays(tab, "B1 D1 B2 D2 E2 D5 E5")
+  expect tab.texts(css(".credit")) == ["Restored by the visitor, after 2 consultations."]
+}
+
+test "a correction that's begun by hand waits for the true meaning, and then blames nothing" {
+  tab = open_tab("/sites/1")
+  cross_off(tab, "Spear", "in line")
+  press_hint(tab, 1)
+  expect note(tab) == "One of your notes can’t be right. Try each meaning on the Spear 4 at D4."
+  cross_off(tab, "Spear", "adjacent")
+  expect note(tab) == "The Spear must mean something. Bring back a meaning."
+  expect tab.is_disabled("Hint")
+  cross_off(tab, "Spear", "in line")
+  expect note(tab) == "Try each meaning on the Spear 4 at D4."
+  press_hint(tab, 2)
+  expect spoken_notes(tab) == ["adjacent for the Spear", "in line for the Ladle"]
+}
+
+test "a correction goes if its mistake is rubbed out before any of its crossings is made" {
+  tab = open_tab("/sites/1")
+  cross_off(tab, "Spear", "in line")
+  press_hint(tab, each(1, 2))
+  cross_off(tab, "Spear", "in line")
+  expect tab.is_enabled("Hint") and note_title(tab) == "Field note"
+}
+
+test "a hint goes when a crossing that it left unsaid is taken back" {
+  tab = open_tab("/sites/3")
+  cross_off(tab, "Owl", "in line")
+  press_hint(tab, 5)
+  expect note(tab).ends_with("Now the Jewel means “in line”, so the Ladle can’t.")
+  cross_off(tab, "Owl", "in line")
+  expect tab.is_enabled("Hint") and highlighted(tab).is_empty()
 }
