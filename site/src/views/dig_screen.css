@@ -27,6 +27,16 @@ h1 { margin: 0.1rem 0 0.3rem; font-size: clamp(1.6rem, 3vw, 2.1rem); font-weight
   .familiar { display: none }
 }
 
+/* In one column a survey's introduction goes last and its heading takes one line, so that the
+   note is in view with the lot. */
+@media (width < 61rem) {
+  .survey { padding-top: 0.5rem }
+  .survey header { display: contents }
+  .survey .heading { grid-area: header; display: flex; flex-wrap: wrap; align-items: baseline; column-gap: 0.75rem }
+  .survey h1 { margin: 0 }
+  .survey .brief { grid-row: 4 }
+}
+
 @media (min-width: 61rem) {
   .dig {
     grid-template:

@@ -39,12 +39,15 @@ pub view DigScreen(dig: Dig) {
     id="dig"
     tabindex="-1"
     class="dig"
+    class.survey={dig is :survey(_, _)}
     on.keydown={if @listener.press(event, commands) is some(command) { run(command, event) }}
     on.keydown.escape={@play.stop_choosing()}
   >
     <header>
-      <p class="eyebrow">{dig.caption()}</p>
-      <h1>{dig.name()}</h1>
+      <div class="heading">
+        <p class="eyebrow">{dig.caption()}</p>
+        <h1>{dig.name()}</h1>
+      </div>
       <p class="brief" class.familiar={dig is :site(number) and number > 1}>
         "Nine thousand years from now, scholars have unearthed a parking lot. Where did the sacred "
         "cones stand? Each sign counts something, but nobody remembers what."

@@ -8,6 +8,7 @@ section {
   border-radius: 3px;
 }
 p { margin-top: 0.15rem; font: 1.05rem/1.35 var(--font-serif) }
+.long p { font-size: 0.95rem; line-height: 1.25 }
 
 /* The supposition is a tab on top of the note. */
 .supposition {
@@ -30,4 +31,10 @@ p { margin-top: 0.15rem; font: 1.05rem/1.35 var(--font-serif) }
   section { flex: 1; padding-block: 0.4rem }
   .supposition + section :global(.professor) { display: none }
   p { font-size: 0.98rem; line-height: 1.25 }
+}
+
+@media (width < 34rem) {
+  .long { padding-inline: 0.6rem }
+  .long :global(.professor) { display: none }
+  .long p { font-size: 0.875rem; line-height: 1.2 }
 }

@@ -5,6 +5,9 @@ import ../story/explaining { explain, nudge, warning }
 import ../story/wording { describe_supposition, describe_trouble }
 import ./art { Professor }
 
+// In characters. A longer explanation is set tighter, so that it stays in view.
+const roomy_length = 240
+
 pub view Notebook(play: session.game, advice: Str) {
   <div class="notebook" role="status">
     if play.work.supposition is some(supposed) {
@@ -16,9 +19,9 @@ pub view Notebook(play: session.game, advice: Str) {
         "Suppose again."
       </Note>
     } else if play.explained_hint is some(hint) {
-      <Note title="The Professor explains" class="consultation">
-        {explain(hint)}
-        if warning(hint, play.notes) is some(words) { " {words}" }
+      words = explain(hint) + (warning(hint, play.notes).map(text => " {text}") else "")
+      <Note title="The Professor explains" class="consultation" class.long={words.char_count() > roomy_length}>
+        {words}
       </Note>
     } else if play.hint is some(hint) {
       <Note title="The Professor coughs" class="consultation">{nudge(hint, play.notes)}</Note>

@@ -134,19 +134,46 @@ fn open_touch_screen(address: Str, width: Int) -> BrowserTab {
   tab
 }
 
+fn expect_in_view(tab: BrowserTab) {
+  for box in tab.bounding_boxes(css(".trench, .tools button, .notebook")) {
+    expect 0.0 <= box.x <= 390.0 - box.width and 0.0 <= box.y <= 800.0 - box.height
+  }
+}
+
 test "on a phone, the largest lot, the tools, the endings and a long note are in view together" {
   set_time_limit(120s)
   tab = open_touch_screen("/sites/12", 390)
   suppose_bay(tab, "A1")
   click_bays(tab, "A2 B2 C2 D2")
   expect note(tab).contains("has a gap") and tab.count(css(".endings button")) == 3
-  for box in tab.bounding_boxes(css(".trench, .tools button, .notebook")) {
-    expect 0.0 <= box.x <= 390.0 - box.width and 0.0 <= box.y <= 800.0 - box.height
-  }
+  expect_in_view(tab)
 
   // The longest objection, which names four symbols, takes two more lines.
   words = tab.bounding_box(css(".notebook section > div"))
   expect words.y + words.height + 48.0 <= 800.0
+}
+
+test "so they are on a survey, whose introduction is further down" {
+  set_time_limit(120s)
+  tab = open_touch_screen("/surveys/bedrock/7", 390)
+  top = tab.bounding_box(css(".masthead"))
+  suppose_bay(tab, "A1")
+  click_bays(tab, "B4 A3")
+  expect note(tab).contains("has a gap") and tab.count(css(".endings button")) == 3
+  expect tab.bounding_box(css(".masthead")) == top
+  expect_in_view(tab)
+  expect tab.is_visible(css(".brief")) and tab.has_text(css(".brief"), "Nine thousand years")
+}
+
+// Bedrock 45 has the longest explanation in the first 120 surveys at that depth.
+test "on a phone, an explanation that carries on is in view with the lot and the tools" {
+  set_time_limit(120s)
+  (address, earlier) = each(("/sites/12", 6), ("/surveys/bedrock/45", 5))
+  tab = open_touch_screen(address, 390)
+  tab.focus(css("#bay-A1"))
+  for _ in 0..earlier * 3 + 2 { tab.press("h") }
+  expect note(tab).contains("can’t. Then the ")
+  expect_in_view(tab)
 }
 
 test "with touch, Hint shares a row, and no tool overlaps another or spills its words" {
