@@ -43,7 +43,8 @@ pub view Help(on.close) {
     </p>
     <p>
       "The Professor gives hints, but hasn’t seen the answer, and won’t build on any note of yours "
-      "that can’t yet be proved. There are none during a trial."
+      "that can’t yet be proved. A hint that settles a symbol also crosses its meaning off for the "
+      "others, and carries on from there. There are no hints during a trial."
     </p>
     <details><summary>"Shortcuts"</summary><shortcuts.Sheet commands={commands}/></details>
     <button class="primary" on.click={on.close()}>"Back to work"</button>
