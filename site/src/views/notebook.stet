@@ -20,7 +20,11 @@ pub view Notebook(play: session.game, advice: Str) {
       </Note>
     } else if play.explained_hint is some(hint) {
       words = explain(hint) + (warning(hint, play.notes).map(text => " {text}") else "")
-      <Note title="The Professor explains" class="consultation" class.long={words.char_count() > roomy_length}>
+      <Note
+        title="The Professor explains"
+        class="consultation"
+        class.long={words.char_count() > roomy_length}
+      >
         {words}
       </Note>
     } else if play.hint is some(hint) {

@@ -25,6 +25,7 @@ test "a hint says where to look, then why, and then makes the note" {
 
 test "a hint doesn't lean on a meaning that was only guessed, even rightly" {
   set_time_limit(120s)
+
   // The Ladle does mean clusters here, but that can't be shown until the ground is nearly done.
   tab = open_tab("/sites/5")
   for meaning in ["adjacent", "in line", "distance"] { cross_off(tab, "Ladle", meaning) }
