@@ -13,7 +13,7 @@ import ./reading { truth_breaks_nothing }
 import ./reasons {
   Reason, argues_truly, has_no_reason, holds_up, is_dead_end, justifies, suppose_opposite, supposes,
 }
-import ./settling { Sequel, carry_on }
+import ./settling { Sequel, carry_on, has_no_rival, is_named }
 
 pub type Hint {
   // The part of the player's notes that could be proved.
@@ -38,6 +38,22 @@ pub type Hint {
       every fact in @facts { is_true(fact, answer) }
     }
   }
+  // So is all that it goes on to say, which needs no other sign.
+  claim every answer: Answer {
+    if answer.is_allowed(@basis.lot)
+        and agree(@basis.notes, answer)
+        and (every fact in @facts { is_true(fact, answer) }) {
+      agree(@sequel.proved, answer) and every settling in @sequel.settlings {
+        answer.meaning_of(settling.symbol) == settling.meaning
+      }
+    }
+  }
+  claim every fact: Fact {
+    if is_named(fact, @sequel.settlings)
+        or (fact is :crossed(_, _) and (@facts.has(fact) or @basis.notes.has(fact))) {
+      @sequel.proved.has(fact)
+    }
+  }
 
 pub fn find_hint(lot: Lot, notes: Notes) -> Hint? {
   // It rests only on what the player has already noted, and the basis has a proof of all of that.
@@ -58,10 +74,31 @@ pub fn find_hint(lot: Lot, notes: Notes) -> Hint? {
     }
   }
 
+  // It goes on to name just those crossings that follow and that the player hasn't made.
+  claim every fact: Fact {
+    if result is some(hint) and not hint.facts.has(fact) {
+      is_named(fact, hint.sequel.settlings)
+        == (hint.sequel.proved.has(fact) and not notes.has(fact) and not hint.basis.notes.has(fact))
+    }
+  }
+
+  // It leaves no other symbol with the meaning of one that it settles, or that it begins from.
+  claim every symbol in lot.symbols() {
+    if result is some(hint)
+        and (hint.basis.notes.settled(symbol) is none or hint.reason == :taken(symbol)) {
+      has_no_rival(symbol, lot, hint.sequel.proved)
+    }
+  }
+
+  // A hint about the ground goes no further.
+  claim if result is some(hint) and hint.facts[0].bay() is not none {
+    hint.sequel.settlings.is_empty()
+  }
+
   // However wrong the notes are, it never leads the player away from the answer.
   claim every answer: Answer {
     if result is some(hint) and answer.fits(lot) {
-      every fact in hint.facts { is_true(fact, answer) }
+      every fact in hint.all_facts() { is_true(fact, answer) }
     }
   }
 
@@ -109,12 +146,29 @@ pub fn find_hint(lot: Lot, notes: Notes) -> Hint? {
   pressing = steps.filter(step => notes.denies(step.fact) == is_correction)
   easiest = try pressing.min_by(step => difficulty(step, basis.notes))
   facts = facts_with(easiest, pressing)
-  sequel = carry_on(lot, basis.notes.adding(facts), symbols_in(easiest), notes)
+  prove every fact in facts {
+    argues_truly(easiest.reason, fact, basis.notes)
+      and holds_up(easiest.reason, fact, lot, basis.notes)
+  }
+
+  prove every fact in facts {
+    not notes.has(fact)
+      and notes.denies(fact) == is_correction
+      and justifies(easiest.reason, fact, lot, basis.notes)
+  }
+
+  sequel = sequel_of(easiest, facts, lot, basis.notes, notes)
   Hint { basis, reason: easiest.reason, facts, is_correction, sequel }
 }
 
 // Every note that following it makes.
-pub fn Hint.all_facts(self) -> List<Fact> { @facts + @sequel.crossings() }
+pub fn Hint.all_facts(self) -> List<Fact> {
+  claim every fact: Fact {
+    result.has(fact) == (@facts.has(fact) or is_named(fact, @sequel.settlings))
+  }
+
+  @facts + @sequel.crossings()
+}
 
 pub fn Hint.applied_to(self, notes: Notes) -> Notes {
   // It makes the hint's notes, and no others.
@@ -134,6 +188,7 @@ pub fn Hint.applied_to(self, notes: Notes) -> Notes {
       is_opposed(fact, @facts)
         or (fact is :crossed(symbol, _)
           and not @basis.notes.has(fact)
+          and not @sequel.proved.has(fact)
           and loses_every_meaning(symbol, notes, @all_facts()))
     }
   }
@@ -155,12 +210,25 @@ pub fn Hint.applied_to(self, notes: Notes) -> Notes {
   }
 
   facts = @all_facts()
-  proved = @basis.notes.adding(facts + @sequel.confirmed)
-  var after = notes.adding(facts)
 
   // If a symbol has lost its last meaning, the true one was crossed off by mistake. So all those
   // that haven't been disproved come back.
-  for symbol in left_with_nothing(notes, facts) {
+  restoring(notes.adding(facts), left_with_nothing(notes, facts), @sequel.proved)
+}
+
+// Gives these symbols back every meaning that the proved notes allow them.
+fn restoring(notes: Notes, symbols: [Symbol], proved: Notes) -> Notes {
+  claim every bay: Bay { result.mark(bay) == notes.mark(bay) }
+  claim every symbol: Symbol {
+    every meaning: Meaning {
+      result.allows(symbol, meaning)
+        == (notes.allows(symbol, meaning)
+          or (symbols.has(symbol) and proved.allows(symbol, meaning)))
+    }
+  }
+
+  var after = notes
+  for symbol in symbols {
     for meaning in proved.meanings_left(symbol) { after.set_allowed(symbol, meaning, true) }
   }
 
@@ -174,6 +242,12 @@ pub fn Hint.mistaken(self, notes: Notes) -> List<Symbol> {
 
 // The symbols whose last meaning these facts cross off.
 fn left_with_nothing(notes: Notes, facts: [Fact]) -> List<Symbol> {
+  claim every symbol: Symbol {
+    result.has(symbol)
+      == (loses_every_meaning(symbol, notes, facts)
+        and any meaning: Meaning { facts.has(:crossed(symbol, meaning)) })
+  }
+
   after = notes.adding(facts)
   Symbol.all.filter(symbol => {
     after.meanings_left(symbol).is_empty()
@@ -194,20 +268,39 @@ pub fn Hint.still_applies(self, notes: Notes) -> Bool {
     if result and @basis.notes.has(fact) { notes.has(fact) or is_given(fact, @basis.lot) }
   }
 
+  claim every fact: Fact {
+    if result and is_possible(fact, @basis.lot) and @sequel.proved.has(fact) {
+      notes.has(fact) or @all_facts().has(fact)
+    }
+  }
+
+  // Making some of its crossings by hand doesn't end it, while there are more to make.
+  claim if (every step in @basis.steps { notes.has(step.fact) })
+      and (every fact: Fact {
+        if @sequel.proved.has(fact) { notes.has(fact) or @all_facts().has(fact) }
+      })
+      and (any made in @all_facts() { made is :crossed(_, _) and notes.has(made) }) {
+    result == any fact in @all_facts() { not notes.has(fact) }
+  }
+
   // Once it has been followed, it makes way for the next.
   claim if result {
     any fact in @all_facts() { not notes.has(fact) }
   }
 
+  facts = @all_facts()
   is_needed = if @is_correction and not @is_begun(notes) {
     @finds_mistake(notes)
   } else {
-    @all_facts().any(fact => not notes.has(fact))
+    facts.any(fact => not notes.has(fact))
   }
 
+  // The sequel also rests on any crossing that it left unsaid, since the player had made it.
+  unsaid =
+    possible_facts(@basis.lot).filter(fact => @sequel.proved.has(fact) and not facts.has(fact))
   is_needed
     and @basis.steps.all(step => notes.has(step.fact))
-    and @sequel.confirmed.all(fact => notes.has(fact))
+    and unsaid.all(fact => notes.has(fact))
 }
 
 // The player has made one of its crossings by hand.
@@ -266,10 +359,56 @@ fn difficulty(step: Step, known: Notes) -> Int {
   }
 }
 
-// The symbols whose meanings a step is about.
-fn symbols_in(step: Step) -> List<Symbol> {
-  :crossed(symbol, _) = step.fact else return []
-  if step.reason is :taken(owner) { [owner, symbol] } else { [symbol] }
+// What follows once a step's facts are known.
+fn sequel_of(lead: Step, facts: [Fact], lot: Lot, known: Notes, notes: Notes) -> Sequel {
+  proved require facts.has(lead.fact) and argues_truly(lead.reason, lead.fact, known)
+  proved require facts.size == 1 or every fact in facts { fact.bay() is not none }
+  claim every answer: Answer {
+    if answer.is_allowed(lot)
+        and agree(known, answer)
+        and (every fact in facts { is_true(fact, answer) }) {
+      agree(result.proved, answer) and every settling in result.settlings {
+        answer.meaning_of(settling.symbol) == settling.meaning
+      }
+    }
+  }
+
+  claim every fact: Fact {
+    if is_named(fact, result.settlings)
+        or (fact is :crossed(_, _) and (facts.has(fact) or known.has(fact))) {
+      result.proved.has(fact)
+    }
+  }
+
+  claim every fact: Fact {
+    if not facts.has(fact) {
+      is_named(fact, result.settlings)
+        == (result.proved.has(fact) and not notes.has(fact) and not known.has(fact))
+    }
+  }
+
+  claim every symbol in lot.symbols() {
+    if known.settled(symbol) is none or lead.reason == :taken(symbol) {
+      has_no_rival(symbol, lot, result.proved)
+    }
+  }
+
+  claim if facts[0].bay() is not none { result.settlings.is_empty() }
+
+  var first = List<Symbol>()
+  if lead.reason is :taken(owner) { first.push(owner) }
+  if lead.fact is :crossed(symbol, _) { first.push(symbol) }
+  argued = known.adding(facts)
+  prove every symbol: Symbol {
+    first.has(symbol) or argued.settled(symbol) == known.settled(symbol)
+  } by {
+    prove every meaning: Meaning {
+      first.has(symbol)
+        or argued.has(:crossed(symbol, meaning)) == known.has(:crossed(symbol, meaning))
+    }
+  }
+
+  carry_on(lot, argued, first, notes)
 }
 
 // All the marks that one sign forces make a single hint.

@@ -39,7 +39,7 @@ test "nothing follows from a symbol that only a guess settles" {
 test "a crossing that's made already isn't named, but what follows from it is" {
   sequel = from_spear("a al lcd cd", noted: "a l lcd cd")
   expect told(sequel) == ["Ladle line -Throne"]
-  expect sequel.confirmed == [:crossed(:parking, :adjacent)]
+  expect sequel.proved.has(:crossed(:parking, :adjacent))
 }
 
 test "a symbol that was settled before is no part of it" {
@@ -85,7 +85,7 @@ test "it crosses off what a slow model does, from every glossary that could be r
       notes = notes.adding(settling.crossings())
     }
 
-    expect notes == slowly(lot, known, Symbol.all[first])
+    expect notes == slowly(lot, known, Symbol.all[first]) and notes == sequel.proved
     for symbol in lot.symbols() {
       is_newly_settled = known.settled(symbol) != notes.settled(symbol)
       expect not is_newly_settled or sequel.settlings.count(one => one.symbol == symbol) == 1

@@ -208,7 +208,9 @@ fn expect_no_silent_step(hint: Hint) {
 // Reads what comes after the argument, and crosses off just what it names. Each symbol that it
 // calls settled has to be, by then.
 fn expect_named_crossings(hint: Hint, before: Notes) {
-  var named = copy hint.facts, known = hint.basis.notes.adding(hint.facts + hint.sequel.confirmed)
+  made =
+    possible_facts(hint.basis.lot).filter(fact => before.has(fact) and hint.sequel.proved.has(fact))
+  var named = copy hint.facts, known = hint.basis.notes.adding(hint.facts + made)
   ending = explain(hint).cut_text(". So ").1 else ""
   sentences = ending.split_text(". ").list()
   var meaning = meanings_in(sentences[0]).first()
