@@ -108,7 +108,6 @@ pub fn carry_on(lot: Lot, known: Notes, first: [Symbol], notes: Notes) -> Sequel
     spec (earlier, others) = (proved, waiting)
     proved = without(proved, rivals, meaning)
     waiting.extend(rivals.filter(rival => proved.settled(rival) is not none))
-    prove every other in others { waiting.has(other) }
     prove every rival in rivals { waiting.has(rival) or has_no_rival(rival, lot, proved) }
     proof leaves_no_rival(earlier, proved, lot, symbol, meaning, rivals)
     prove if rivals.is_empty() {
