@@ -41,7 +41,7 @@ signs, or failing that, a smallest group that can't each have a suitable meaning
 there's still no objection, it says "Nearly there". An objection costs no consultation.
 
 The arrow keys and Space work on the lot. C and B choose cones or bare ground, S supposes, H asks for
-a hint, and Ctrl+Z undoes. A hint first says where to look, then why, and then makes the note.
+a hint, and Ctrl+Z undoes. A hint first says where to look, then why, and then makes the notes.
 
 Your notes are kept in the browser. Start over asks first, even on a solved lot, and clears nothing
 until you confirm it. "Keep my notes" has the focus, and it or Escape leaves the notes, the hint, Undo
@@ -134,15 +134,22 @@ never given the answer. For any puzzle and any notes (hint.stet and inquiry.stet
   can't yet be proved is never built on, even if it's right.
 - It adds at least one fact. What it adds is new, follows from those notes and the signs that it
   cites, and is true of the answer, however wrong the player's notes are.
+- Each symbol that it goes on to call settled has that meaning, by those notes and its argument alone.
+  It names just the crossings that it has proved and that the player hasn't made, and leaves no other
+  symbol with the meaning of one that it settles. A hint about the ground goes no further
+  (settling.stet).
 - The marks that a two-sign hint gives follow from those notes, its supposition and the first sign,
   and are enough to break the second. No other hint has marks to sketch.
-- It's a correction just when the player had noted the opposite as they asked. A mistake is pointed
-  out only once it can be proved from those notes. It comes first if it takes another symbol's
-  meaning, breaks a sign, or makes one sign force marks that break another. Two signs can prove more
-  than that, and such a mistake waits.
-- It goes once it has been followed, or a note that it rests on is taken back.
-- Following it makes its notes and no others. It takes back only an opposite mark, or crossings of a
-  symbol that would have no meaning left, and that symbol gets its true meaning back.
+- It's a correction just when the player had noted the opposite of its argument as they asked. A
+  mistake is pointed out only once it can be proved from those notes. It comes first if it takes
+  another symbol's meaning, breaks a sign, or makes one sign force marks that break another. Two signs
+  can prove more than that, and such a mistake waits.
+- It goes once it has been followed, or a note that it rests on is taken back. That includes a
+  crossing that it left unsaid because the player had made it. Otherwise, once one of its crossings is
+  made by hand, it still applies until all are.
+- Following it makes the notes that it argues or names, and no others. It takes back only an opposite
+  mark, or crossings that it hasn't proved of a symbol that would have no meaning left, and that symbol
+  gets its true meaning back.
 
 **Hints never run out.** On any puzzle, whatever the player has noted, there's a hint unless the lot
 is solved or a symbol has had every meaning crossed off. Finding it always ends, and can't panic
@@ -198,11 +205,16 @@ throws away any lot that it can't solve.
   with trying every way to fill in a 3 by 3 lot.
 - The words of hints, objections, definitions and labels. The hints of every site are also read back,
   from blank and from scribbled notes, and compared with what they've proved. That includes saying
-  which meanings a sign has ruled out on the way.
+  which meanings a sign has ruled out on the way, and naming each crossing that's then made.
+- That a hint names every symbol that it settles, in order, and starts from no other. That's also
+  compared with a slow model, on every glossary of four symbols that could be right. Its warning of a
+  mistake that only a later crossing shows up is only tested too.
+- That a hint is one consultation and one step of Undo, and that nothing else crosses off extra.
 - The path that a stroke takes.
 - When Suppose works, the choosing, that pencil solves no lot, and that a hint is put aside and returns.
-- That the lot and the tools stay still through a trial, and that site 12 fits 390 by 800 with its
-  endings and note.
+- That the lot and the tools stay still through a trial, and that site 12 and a survey fit 390 by 800
+  with their endings and note. That's also tried with a long explanation on each, which is set in
+  smaller type.
 - That a lot is hung when it's first solved, that nothing else on the page changes its credit, and
   that the museum and the dig show the same label.
 - Start over's question: its words and focus, that nothing reaches the lot from behind it, and that
