@@ -109,9 +109,9 @@ in other tabs, and counts as notes for the museum and for Start over. Older save
 
 ## The rules it keeps
 
-The proofs are about site/src/rules and saving.stet, apart from the one on Start over. They stop where
-a value is put into words, drawn or stored, and they cover calls that return. Only finding a hint is
-also proved to end.
+The proofs are about the rules, in site/src/rules and saving.stet, apart from the one on Start over.
+That the page uses those rules as it should, and all that it says, draws and stores, is only tested.
+A proof says that an answer is right if one comes. Only finding a hint is also proved to finish.
 
 ### Proved
 
@@ -129,31 +129,35 @@ and leave each symbol only that meaning (puzzle.stet).
 **Hints never rely on a meaning that the player couldn't yet prove.** The code that finds a hint is
 never given the answer. For any puzzle and any notes (hint.stet and inquiry.stet):
 
-- A hint rests only on notes that the player has made, and that have an argument behind them. That
-  argument starts from a blank lot, and each of its steps reads at most two signs. So a guess that
-  can't yet be proved is never built on, even if it's right.
-- It adds at least one fact. What it adds is new, follows from those notes and the signs that it
-  cites, and is true of the answer, however wrong the player's notes are.
-- Each symbol that it goes on to call settled has that meaning, by those notes and its argument alone.
-  It names just the crossings that it has proved and that the player hasn't made, and leaves no other
-  symbol with the meaning of one that it settles. A hint about the ground goes no further
+- A hint builds only on notes of yours that can be argued from a blank lot, reading at most two signs
+  at each step. So a guess that can't yet be proved is never built on, even if it's right. That it
+  accepts every note that can be argued is only tested.
+- It tells you at least one thing that you haven't noted. That follows from the notes that it accepts
+  and the signs that it cites, and is true, however wrong your other notes are.
+- When it carries on through the glossary, each symbol that it calls settled does have that meaning,
+  and needs no guess for it. If it settles a symbol, no other is left with that meaning. It lists just
+  the crossings that it has proved and that you haven't made. A hint about the ground doesn't carry on
   (settling.stet).
-- The marks that a two-sign hint gives follow from those notes, its supposition and the first sign,
-  and are enough to break the second. No other hint has marks to sketch.
-- It's a correction just when the player had noted the opposite of its argument as they asked. A
-  mistake is pointed out only once it can be proved from those notes. It comes first if it takes
-  another symbol's meaning, breaks a sign, or makes one sign force marks that break another. Two signs
-  can prove more than that, and such a mistake waits.
-- It goes once it has been followed, or a note that it rests on is taken back. That includes a
-  crossing that it left unsaid because the player had made it. Otherwise, once one of its crossings is
-  made by hand, it still applies until all are.
-- Following it makes the notes that it argues or names, and no others. It takes back only an opposite
-  mark, or crossings that it hasn't proved of a symbol that would have no meaning left, and that symbol
-  gets its true meaning back.
+- The marks that a two-sign hint sketches follow from the accepted notes, its supposition and the
+  first sign, and are enough to break the second. No other hint sketches marks.
+- A mistake is pointed out only once it can be proved from the accepted notes. It comes first if it
+  takes another symbol's meaning, breaks a sign, or makes one sign force marks that break another. A
+  mistake that needs a longer argument waits. That's proved for two kinds of mistake: a wrong mark on
+  the ground, and a symbol settled on a wrong meaning. It isn't proved for a true meaning that you've
+  crossed off while the symbol has several left, and REVIEWS.md has a case where that doesn't come
+  first.
+- A hint counts as a correction just when its argument goes against a mark that you've made, or a
+  meaning that you've settled on.
+- A hint goes once you've followed it, or taken back a note that it rests on. That includes a crossing
+  that it left unsaid because you had made it. Otherwise, once you've made one of its crossings by
+  hand, it still applies until all are made.
+- Following it makes the notes that it argues or lists, and no others. It takes back a mark only to
+  make the opposite one. It takes back crossings only if a symbol would have no meaning left, and only
+  those that it hasn't proved, so that symbol gets its true meaning back.
 
-**Hints never run out.** On any puzzle, whatever the player has noted, there's a hint unless the lot
-is solved or a symbol has had every meaning crossed off. Finding it always ends, and can't panic
-unless the stack runs out. rules/proofs/dead_ends.stet has the argument.
+**Hints never run out.** On any puzzle, whatever you've noted, there's a hint unless the lot is solved
+or a symbol has had every meaning crossed off. Finding it always ends, and can't panic unless the
+stack runs out. rules/proofs/dead_ends.stet has the argument.
 
 **An objection means that the notes can't all be right,** though it never sees the answer, and the
 symbols or the sign that it names do conflict with them. Signs are weighed together only when every
@@ -162,27 +166,29 @@ group, as above. A sign that fades as spent comes out right however the rest is 
 (standing.stet and sharing.stet).
 
 **A lot with every bay marked draws no objection just when its ground is right and no true meaning is
-crossed off.** That the page says "Nearly there" just then is only tested.
+crossed off.** That the page then says "Nearly there" is only tested. A hint that's showing hides
+that note, and any objection.
 
-**Notes are kept.** A stroke changes just the bays on its path that were like its first, and never a
-sign's bay or the glossary. A saved sheet gives back just the notes that were put on it, and no sheet
-can put a cone on a sign or off the lot.
+**A press or drag changes just the bays on its path that were like its first,** and never a sign's
+bay or the glossary.
+
+**A save that's read back gives just the notes that were put in it,** with the same ink, supposition
+and pencil. No save can put a cone on a sign or off the lot.
 
 **A trial never changes your ink, and Discard leaves exactly the notes that you had before it.** A
 trial opens just on an unmarked bay, or on one of a symbol's several meanings. Pencil can then change
-any note but the ink and the supposition, and Keep inks just what's there (work.stet). A saved sheet
-gives back the same ink, supposition and pencil. That the page's presses go through these rules is
-only tested.
+any note but the ink and the supposition, and Keep inks just what's there (work.stet).
 
 **If your ink is right, "Rule it out" never inks anything false,** whatever you've pencilled. It inks
 the supposition's opposite and nothing else, and the code is never given the answer. It's allowed just
-when the ink, the supposition and the notes that follow draw an objection. Those notes are the fewest
-that leave out none that follows, so their order can't matter, and no two can hold each other up. A
-gap is found just when there's an objection only with other pencil, and it lists just that pencil
-(argument.stet). That the button and the flags show this is only tested.
+when the ink, the supposition and the notes that follow draw an objection. Every pencil note that
+follows is counted, in whatever order you made them, and two notes can't count by each resting on the
+other. There's a gap just when the objection needs pencil that doesn't follow, and the gap lists all
+of that pencil and no other (argument.stet).
 
-**A hint adds one to a lot's credit until the lot is in the museum, and adds nothing once it's there.**
-Hanging a lot puts it there, removes no exhibit, and changes no credit (saving.stet).
+**Counting a hint adds one to a lot's credit until the lot is in the museum, and nothing after that.**
+Putting a lot in the museum removes no exhibit, and changes no credit (saving.stet). That each hint is
+counted just once is only tested.
 
 **Start over's clearing runs only after a question has been answered yes,** on any screen (app.stet).
 That rests on Stet's experimental model of a page.
@@ -215,8 +221,8 @@ throws away any lot that it can't solve.
 - That the lot and the tools stay still through a trial, and that site 12 and a survey fit 390 by 800
   with their endings and note. That's also tried with a long explanation on each, which is set in
   smaller type.
-- That a lot is hung when it's first solved, that nothing else on the page changes its credit, and
-  that the museum and the dig show the same label.
+- That a lot goes into the museum when it's first solved, that nothing else on the page changes its
+  credit, and that the museum and the dig show the same label.
 - Start over's question: its words and focus, that nothing reaches the lot from behind it, and that
   its yes is never where the eraser was. That's tried at eleven widths, from 200 to 1920.
 - Everything on the page: which values it gives the rules, what's drawn, the pointer, touch and keys,
