@@ -65,3 +65,74 @@ I saw each of these. They look deliberate, or are known, but could hurt a player
   1, with the glossary right and cones on A2, A3 and A4, it rules out the true cone on B2.
 - **Site 1's note runs below the fold at 390 by 800.** The first explanation that a new player gets
   ends 46 pixels below the window.
+
+## 2027-01-08, at 6f93971
+
+A second look, at what the review above left: double presses, touch, display settings, and the rules
+against a separate model. Three small bugs, all in the page. The code hasn't changed since that
+review, so its two bugs are still open.
+
+### What I tried
+
+All of it was on the released page, in Chromium. Touch and high contrast were emulated.
+
+- A solver of my own, which reads the signs off the page, on the twelve sites and 75 surveys. Each
+  has just one answer, the page accepts it, and the label's figures and meanings are right.
+- 3,546 positions in trials on those lots, against my own model of README.md's rules. The objection,
+  the gap, the "!" flags and "Rule it out" always agreed, and 312 rulings each inked one true note.
+- Double presses, long presses, both mouse buttons at once, keys during a drag, a release outside the
+  lot, and eight kinds of pinch.
+- The shortcuts after a dialog, a trial or Back, with Caps Lock, and with a Russian layout. Enter held
+  down on Hint, and Back while Start over is asking.
+- A tab that was frozen, or in the back-forward cache, while another changed its lot. No note was lost.
+- Storage that's refused (the game plays on), a script that can't be fetched (the page says so), and a
+  museum of 1,000 exhibits (it opens in about two seconds).
+- Dark mode, high contrast, and five more sizes of window.
+
+### Bugs
+
+**1. A double press on an answer to Start over goes through to the lot.**
+
+- Input: on site 12 at 1280 by 800, put cones on A2 and B2, and Undo once. Press the eraser, and
+  double-click the middle of "Keep my notes".
+- Right answer: A2 is the only mark, and Redo brings back B2. README.md says that "Keep my notes"
+  leaves the notes, Undo and Redo as they were.
+- What it did: it put a cone on F5, with no objection, and Redo was lost. If F5 already has a cone,
+  it's rubbed out. A double tap on site 1 at 390 by 800 does the same to A3.
+- The other answer does it too. On site 12 at 390 by 800, a double tap on "Start over" leaves a cone
+  on F7, and one Undo then gives a blank lot, not the notes. A link in the museum goes through as
+  well: at 1280 by 800, a double click on site 2 opens it with a cone on C3.
+
+**2. In a light high-contrast theme, the Spear's signs can hardly be seen.**
+
+- Input: open site 1 with `forced-colors: active` and a light scheme, as Windows' light contrast theme
+  gives.
+- Right answer: every sign can be read, since the lot can't be solved without them.
+- What it did: the asphalt turns white and the paint keeps its color, so the Spears at C1 and D4 and
+  their numbers are cream on white, at about 1.1 to 1. The field note says to start with one of them.
+  The other symbols are pale, but can be read.
+- In a dark contrast theme the signs are clear. But in both, a hint's highlights in the glossary
+  vanish, as do the frame on the sign that it cites and the red of a broken sign. Site 3's second hint
+  shows none of its three crossings, though README.md says that the glossary highlights them.
+
+**3. A pinch can put an unsolved lot in the museum, and fix its credit.**
+
+- Input: on site 1 at 390 by 800, cross off "adjacent" for the Spear and "in line" for the Ladle, and
+  put cones on B2, D2, D3 and A4. Pinch to zoom, with the first finger on B4 and the second on C2.
+- Right answer: nothing changes. README.md says that a pinch leaves no mark, and that a credit counts
+  the hints up to the first time that the lot was solved.
+- What it did: B4 is left unmarked and the dig is unsolved, but the museum says "1 of 12 sites
+  restored", and the front page moves on to site 2. Finish site 1 by following two hints, and its
+  credit is "Restored by the visitor, unaided." It happens only on a lot that's one press from solved.
+
+### For the owner to decide
+
+- **A player who doesn't mark bare bays is charged to have them marked,** though README.md says that
+  they needn't be. On site 9, settle the Jewel on "distance", the Owl on "adjacent" and the Spear on
+  "clusters", and put cones on A2, B2, C4, E4, B5 and C5. Only D5 is missing. Six hints mark bare bays
+  before the seventh finds it, and the label says "Restored by the Professor, in 7 consultations."
+- **On a phone held sideways, the lot is taller than the window.** At 800 by 390, site 12's is 503
+  pixels high, so it can never be seen whole.
+- **A damaged list of exhibits empties the museum without a word.** I cut the save short by hand, and
+  know of no way for play to do it. The museum said "0 of 12 sites restored". The damaged text is kept
+  in storage, but nothing on the page says so.
