@@ -34,6 +34,11 @@ cross it off. Point at a sign to see where it might be looking. A lot is solved 
 placed and each symbol has only its true meaning left. Bare bays needn't be marked. A pinch, or
 a touch that's interrupted, leaves no mark.
 
+When a press closes a dialog or opens a lot, further presses in the same place do nothing for half a
+second, so a double click or tap changes no note, Undo or Redo. The same place is within 16 pixels
+for a mouse, or 48 for a finger. Presses elsewhere, keys, and quick presses on a lot that's already
+in view all count.
+
 The note beside the lot objects to a symbol with no meaning left, then to two that are settled on
 the same one, and then to a sign that can't be right. Once every bay is marked, it also weighs signs
 together. It names the first symbol in the glossary that has no meaning left that suits all of its
@@ -225,6 +230,7 @@ throws away any lot that it can't solve.
   credit, and that the museum and the dig show the same label.
 - Start over's question: its words and focus, that nothing reaches the lot from behind it, and that
   its yes is never where the eraser was. That's tried at eleven widths, from 200 to 1920.
+- That the rest of a double press is dropped, after each dialog on a dig and links that open a lot.
 - Everything on the page: which values it gives the rules, what's drawn, the pointer, touch and keys,
   Undo, the browser's storage, two tabs, and what the museum lists.
 
@@ -236,6 +242,7 @@ throws away any lot that it can't solve.
 | rules/proofs/ | Lemmas, which are never run |
 | story/ | The sites, the surveys, and the words of hints and labels |
 | session.stet, collection.stet, saving.stet | The state of a dig and of the museum, and what's saved |
+| double_press.stet | Drops the rest of a double press that has uncovered something |
 | views/, app.stet | What's drawn, and the addresses |
 
 It uses Stet's look, icons, dialog, tooltips, shortcuts and extra/undo. The glossary doesn't use

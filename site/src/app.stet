@@ -4,6 +4,7 @@ import router
 import widgets/dialog
 import widgets/tooltips
 import ./collection
+import ./double_press
 import ./session
 import ./story/dig { SiteNumber }
 import ./story/surveys { Depth, SurveyNumber }
@@ -17,6 +18,8 @@ claim before session.game.start_over() { dialog.confirm returned true }
 
 view Frame(children: view()) {
   var is_help_open = false
+
+  task drop_double_presses { double_press.listen() }
 
   // The shortcuts are heard only inside the dig, so that's where the focus goes back to.
   action close_help() {

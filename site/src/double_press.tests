@@ -130,10 +130,12 @@ fn lead_up_to(way: Uncovering, tab: BrowserTab, is_touched: Bool) -> Spot {
 
 test "however a press uncovers a lot, the rest of a double or triple press does nothing" {
   set_time_limit(240s)
-  (width, is_touched) = each((1280, false), (1280, true), (390, true))
+  (width, is_touched) = each((976, false), (976, true), (390, true))
   tab = open_screen("/sites/2", width, is_touched)
   var ways: List<Uncovering> = [:keep_notes, :back_to_work]
-  if width == 1280 {
+
+  // At this width How to play leaves all of these in sight.
+  if width == 976 {
     behind = [css("#bay-A2"), "Cross off distance for the Spear", "Undo", "Redo"]
     ways.extend(behind.map(over => Uncovering.beside_help(over)))
   }
