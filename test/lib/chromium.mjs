@@ -10,7 +10,7 @@ import { setTimeout as sleep } from "node:timers/promises"
 
 const types = { ".css": "text/css", ".js": "text/javascript", ".svg": "image/svg+xml" }
 
-// Gives `work` a function that opens an address with nothing saved, under some media features.
+// Gives `work` a function that opens an address with nothing saved.
 export async function withChromium(work) {
   const { CHROME, CHROME_PATH, SITE, SKIP_FILE } = process.env
   const program = [CHROME, CHROME_PATH, "chromium", "google-chrome", "chrome-headless-shell"]
@@ -31,8 +31,7 @@ export async function withChromium(work) {
   const browser = spawn(program, flags, { stdio: ["ignore", "ignore", "ignore", "pipe", "pipe"] })
   const [send, closed] = [connect(browser), once(browser, "exit")]
   try {
-    await work((address, media) =>
-      openTab(send, `http://127.0.0.1:${server.address().port}${address}`, media))
+    await work(address => openTab(send, `http://127.0.0.1:${server.address().port}${address}`))
   } finally {
     send("Browser.close").catch(() => browser.kill())
     await closed
@@ -41,7 +40,7 @@ export async function withChromium(work) {
   }
 }
 
-async function openTab(send, url, media) {
+async function openTab(send, url) {
   const { browserContextId } = await send("Target.createBrowserContext")
   const { targetId } = await send("Target.createTarget", { url, browserContextId })
   const { sessionId } = await send("Target.attachToTarget", { targetId, flatten: true })
@@ -49,9 +48,6 @@ async function openTab(send, url, media) {
   await tab.waitFor("main")
   await tab.send("Emulation.setDeviceMetricsOverride", {
     width: 1280, height: 1000, deviceScaleFactor: 1, mobile: false,
-  })
-  await tab.send("Emulation.setEmulatedMedia", {
-    features: Object.entries(media).map(([name, value]) => ({ name, value })),
   })
   return tab
 }
@@ -109,13 +105,16 @@ class Tab {
     }
   }
 
-  // The relative luminance of each pixel in and just around an element.
-  async luminances(selector) {
-    const clip = await this.run(it => {
-      for (const animation of document.getAnimations()) animation.finish()
-      const { x, y, width, height } = document.querySelector(it).getBoundingClientRect()
-      return { x: x + scrollX - 4, y: y + scrollY - 4, width: width + 8, height: height + 8 }
-    }, selector)
+  // Sets the media features, such as { "forced-colors": "active" }.
+  emulate(media) {
+    return this.send("Emulation.setEmulatedMedia", {
+      features: Object.entries(media).map(([name, value]) => ({ name, value })),
+    })
+  }
+
+  // The relative luminance of each pixel in a part of the page, once nothing is moving.
+  async luminances(clip) {
+    await this.run(() => document.getAnimations().forEach(animation => animation.finish()))
     const { data } = await this.send("Page.captureScreenshot", { clip: { ...clip, scale: 1 } })
     return this.run(async png => {
       const bytes = Uint8Array.from(atob(png), letter => letter.charCodeAt(0))
