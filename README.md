@@ -12,7 +12,7 @@ narrow window a survey's introduction is at the foot of the page, to leave room 
 It's written in Stet, whose pages are experimental. It has been tried only in Chromium.
 
     stet run --watch    # serves the page, and prints its address
-    stet test           # runs the tests
+    stet test           # runs the tests, and with --scripts the one on high contrast
     stet prove          # proves the claims
     stet release        # writes the site to site/dist
 
@@ -47,6 +47,9 @@ there's still no objection, it says "Nearly there". An objection costs no consul
 
 The arrow keys and Space work on the lot. C and B choose cones or bare ground, S supposes, H asks for
 a hint, and Ctrl+Z undoes. A hint first says where to look, then why, and then makes the notes.
+
+In a high-contrast theme the lot keeps its own colors, and the glossary takes the theme's. A sign that
+hasn't faded has a contrast of at least 3 to 1 with its ground.
 
 Your notes are kept in the browser. Start over asks first, even on a solved lot, and clears nothing
 until you confirm it. "Keep my notes" has the focus, and it or Escape leaves the notes, the hint, Undo
@@ -231,6 +234,8 @@ throws away any lot that it can't solve.
 - Start over's question: its words and focus, that nothing reaches the lot from behind it, and that
   its yes is never where the eraser was. That's tried at eleven widths, from 200 to 1920.
 - That the rest of a double press is dropped, after each dialog on a dig and links that open a lot.
+- That with forced colors, light or dark, every symbol and number has that contrast, and each state of
+  a bay or a meaning shows. test/high_contrast.mjs compares pictures, with the theme emulated.
 - Everything on the page: which values it gives the rules, what's drawn, the pointer, touch and keys,
   Undo, the browser's storage, two tabs, and what the museum lists.
 

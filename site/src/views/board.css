@@ -1,5 +1,7 @@
+/* The trench is a picture whose colors mean something, so it keeps them in high contrast. */
 .trench {
   --margin: clamp(1.15rem, 4vw, 1.7rem);
+  forced-color-adjust: none;
   position: relative;
   display: grid;
   grid-template: ". letters" var(--margin) "numbers lot" auto / var(--margin) minmax(0, 1fr);

@@ -74,6 +74,13 @@ h3 { display: flex; align-items: center; gap: 0.5rem; font-size: 1rem; font-weig
 }
 .meaning.hinted { background: color-mix(in srgb, var(--blue-ink) 18%, transparent); box-shadow: 0 0 0 2px var(--blue-ink) }
 
+/* Forced colors drop shadows and backgrounds, so these are drawn in the theme's own. */
+@media (forced-colors: active) {
+  .meaning.hinted, .meaning::before { forced-color-adjust: none }
+  .meaning.hinted { border-color: HighlightText; background: Highlight; box-shadow: 0 0 0 2px Highlight; color: HighlightText }
+  .meaning::before { background: CanvasText; color: Canvas }
+}
+
 @media (max-width: 34rem) {
   .glossary { grid-template-columns: 3.7rem repeat(var(--meanings), minmax(0, 1fr)); padding-inline: 0.6rem }
   header { grid-column: 1 / -1; margin-bottom: 0.5rem }
