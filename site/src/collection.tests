@@ -1,6 +1,9 @@
 import random
 import test_tabs { BrowserTab, css, open_blank_tab, open_tab }
-import ./playing { click_bays, drawn_lot, solve_by_hints, solve_first_site, start_over }
+import ./playing {
+  click_bays, drawn_lot, ink_first_glossary, open_phone, pinch, solve_by_hints, solve_first_site,
+  start_over,
+}
 import ./story/label { credit }
 
 with test_tabs
@@ -155,4 +158,36 @@ test "a credit outlasts the damage of its lot's sheet" {
   tab.store(:local, "sheet:..A0./..../.P3P4./...A4", "rubble")
   tab.visit("/museum")
   expect credit_read(tab, first_name) == "Restored by the visitor, after 4 consultations."
+}
+
+fn nearly_solve_on_phone() -> BrowserTab {
+  tab = open_phone()
+  tab.resize(390, 800)
+  ink_first_glossary(tab)
+  click_bays(tab, "B2 D2 D3 A4")
+  tab
+}
+
+test "a pinch or an interrupted touch on the last cone's bay earns no exhibit, and no credit" {
+  set_time_limit(120s)
+  tab = nearly_solve_on_phone()
+  pinch(tab, "#bay-B4", "#bay-C2")
+  tab.finger_down(css("#bay-B4"), 20.0, 20.0)
+  tab.cancel_touch()
+  expect tab.is_visible("B4, unknown")
+  tab.visit("/museum")
+  expect tab.is_visible("0 of 12 sites restored")
+  tab.visit("/")
+  expect tab.address() == "/sites/1"
+
+  if each(true, false) {
+    solve_by_hints(tab)
+    expect credit_shown(tab) == "Restored by the visitor, after 2 consultations."
+  } else {
+    tab.tap(css("#bay-B4"))
+    expect credit_shown(tab) == "Restored by the visitor, unaided."
+  }
+
+  tab.visit("/museum")
+  expect tab.is_visible("1 of 12 sites restored")
 }

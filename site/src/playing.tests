@@ -1,6 +1,21 @@
 // Steps and questions that the page tests share.
-import test_tabs { BrowserTab, css }
+import test_tabs { BrowserTab, css, open_blank_tab }
 import ./rules/bay { field }
+
+pub fn open_phone() -> BrowserTab {
+  tab = open_blank_tab()
+  tab.add_touch_screen()
+  tab.visit("/")
+  tab
+}
+
+pub fn pinch(tab: BrowserTab, first: Str, second: Str) {
+  tab.finger_down(css(first), 10.0, 10.0)
+  tab.finger_down(css(second), 10.0, 10.0, finger: 2)
+  tab.finger_move(css(second), 150.0, 10.0, finger: 2)
+  tab.finger_up()
+  tab.finger_up(finger: 2)
+}
 
 pub fn click_bays(tab: BrowserTab, names: Str) {
   for name in names.words() { tab.click(css("#bay-{name}")) }

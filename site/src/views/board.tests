@@ -1,18 +1,11 @@
-import test_tabs { BrowserTab, css, open_blank_tab, open_tab, wait }
-import ../playing { bays_with, click_bays, cross_off, drawn_lot, start_over }
+import test_tabs { BrowserTab, css, open_tab, wait }
+import ../playing { bays_with, click_bays, cross_off, drawn_lot, open_phone, pinch, start_over }
 
 with test_tabs
 
 const untouched = ". . A0 . / . . . . / . P3 P4 . / . . . A4"
 
 fn point(tab: BrowserTab, name: Str) { tab.point_at(css("#bay-{name}"), 20.0, 20.0) }
-
-fn open_phone() -> BrowserTab {
-  tab = open_blank_tab()
-  tab.add_touch_screen()
-  tab.visit("/")
-  tab
-}
 
 test "a click makes the chosen mark, and a right click makes the other" {
   tab = open_tab("/")
@@ -144,14 +137,6 @@ test "just the left and right buttons mark, whatever else is held" (pointer: Poi
       expect (mark is not none) == (button is 0 | 2)
     }
   }
-}
-
-fn pinch(tab: BrowserTab, first: Str, second: Str) {
-  tab.finger_down(css(first), 10.0, 10.0)
-  tab.finger_down(css(second), 10.0, 10.0, finger: 2)
-  tab.finger_move(css(second), 300.0, 10.0, finger: 2)
-  tab.finger_up()
-  tab.finger_up(finger: 2)
 }
 
 test "pinching to zoom doesn't move a cone" {
