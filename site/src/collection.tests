@@ -1,8 +1,8 @@
 import random
-import test_tabs { BrowserTab, css, open_blank_tab, open_tab }
+import test_tabs { BrowserTab, css, open_blank_tab, open_tab, wait }
 import ./playing {
-  click_bays, drawn_lot, ink_first_glossary, open_phone, pinch, solve_by_hints, solve_first_site,
-  start_over,
+  all_saves, bays_with, click_bays, drawn_lot, ink_first_glossary, open_phone, pinch,
+  solve_by_hints, solve_first_site, spread, start_over,
 }
 import ./story/label { credit }
 
@@ -190,4 +190,61 @@ test "a pinch or an interrupted touch on the last cone's bay earns no exhibit, a
 
   tab.visit("/museum")
   expect tab.is_visible("1 of 12 sites restored")
+}
+
+// The cones that are down, and where a finger lands and slides to. Each touch would solve the lot,
+// give it its first note, or rub out its only one.
+const touches = [
+  ("B2 D2 D3 A4", "B4", "B4"),
+  ("B2 D2 D3", "A4", "B4"),
+  ("B2 D2 D3 A4 B4 A1", "A1", "A1"),
+  ("", "A2", "B2"),
+  ("A2", "A2", "A2"),
+]
+
+type TakingBack = pinched | interrupted | reloaded
+
+test "a touch that's taken back leaves nothing in the saves, in this tab or in another" {
+  set_time_limit(240s)
+  (cones, from, to) = each(touches)
+  (tab, other) = (open_phone(), open_tab("/sites/1"))
+  click_bays(other, cones)
+  if cones.size > 2 { ink_first_glossary(other) }
+  (saves, screens) = (all_saves(tab), [tab.screen(), other.screen()])
+  for way in TakingBack.all {
+    tab.finger_down(css("#bay-{from}"), 20.0, 20.0)
+    tab.finger_move(css("#bay-{to}"), 20.0, 20.0)
+    expect tab.screen() != screens[0]
+    wait(1s)
+    expect not tab.is_visible(css(".label:focus"))
+    match way {
+      :pinched => spread(tab, "#bay-C2")
+      :interrupted => tab.cancel_touch()
+      :reloaded => tab.reload()
+    }
+
+    expect all_saves(tab) == saves and [tab.screen(), other.screen()] == screens
+  }
+}
+
+test "a touch that stands reaches the museum and the other tabs once the finger lifts" {
+  set_time_limit(120s)
+  (tab, other) = (nearly_solve_on_phone(), open_tab("/sites/1"))
+  tab.finger_down(css("#bay-B4"), 20.0, 20.0)
+  expect tab.is_visible("B4, cone") and other.is_visible("B4, unknown")
+  tab.finger_up()
+  wait(1s)
+  for either in [tab, other] { expect either.texts(css(".tally")) == ["1"] }
+  expect tab.is_visible(css(".label:focus")) and other.is_visible("B4, cone")
+}
+
+test "a touch doesn't save over what another tab has noted meanwhile" {
+  set_time_limit(120s)
+  (tab, other) = (nearly_solve_on_phone(), open_tab("/sites/1"))
+  tab.finger_down(css("#bay-B4"), 20.0, 20.0)
+  click_bays(other, "A2")
+  if each(true, false) { tab.finger_up() } else { tab.cancel_touch() }
+  for either in [tab, other] {
+    expect bays_with(either, "is-cone") == "A2 B2 D2 D3 A4" and either.count(css(".tally")) == 0
+  }
 }

@@ -1,5 +1,5 @@
 import test_tabs { BrowserTab, css, open_blank_tab, open_tab, wait }
-import ./playing { click_bays, confirm_button, solve_first_site, spoken_notes }
+import ./playing { all_saves, click_bays, confirm_button, solve_first_site, spoken_notes }
 
 with test_tabs
 
@@ -161,8 +161,7 @@ test "however a press uncovers a lot, the rest of a double or triple press does 
 
 // Every note that's saved, and whether Undo and Redo are on.
 fn standing(tab: BrowserTab) -> (List<Text?>, Bool, Bool) {
-  saves = tab.stored_keys(:local).map(key => tab.stored(:local, key))
-  (saves, tab.is_enabled("Undo"), tab.is_enabled("Redo"))
+  (all_saves(tab), tab.is_enabled("Undo"), tab.is_enabled("Redo"))
 }
 
 test "quick presses all count on a lot that's in view, even just after a dialog has closed" {

@@ -11,6 +11,11 @@ pub fn open_phone() -> BrowserTab {
 
 pub fn pinch(tab: BrowserTab, first: Str, second: Str) {
   tab.finger_down(css(first), 10.0, 10.0)
+  spread(tab, second)
+}
+
+// Adds a second finger to the one that's down, and pinches.
+pub fn spread(tab: BrowserTab, second: Str) {
   tab.finger_down(css(second), 10.0, 10.0, finger: 2)
   tab.finger_move(css(second), 150.0, 10.0, finger: 2)
   tab.finger_up()
@@ -106,4 +111,8 @@ pub fn confirm_button() -> Text { css("dialog button", text: "Start over") }
 pub fn start_over(tab: BrowserTab) {
   tab.click("Start over")
   tab.click(confirm_button())
+}
+
+pub fn all_saves(tab: BrowserTab) -> List<Text?> {
+  tab.stored_keys(:local).map(key => tab.stored(:local, key))
 }
