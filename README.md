@@ -31,8 +31,11 @@ A sign's number is one of these:
 
 Press or drag to mark bays, and right-click for the other mark. Press a word in the glossary to
 cross it off. Point at a sign to see where it might be looking. A lot is solved when every cone is
-placed and each symbol has only its true meaning left. Bare bays needn't be marked. A pinch, or
-a touch that's interrupted, leaves no mark.
+placed and each symbol has only its true meaning left. Bare bays needn't be marked.
+
+A press or drag is saved when it ends, and only then reaches the museum and other tabs. Until then a
+pinch, an interruption, a reload or another tab's change to the lot takes it back, and it leaves
+nothing behind. Once a finger has begun to drag, the browser doesn't take a second one for a pinch.
 
 When a press closes a dialog or opens a lot, further presses in the same place do nothing for half a
 second, so a double click or tap changes no note, Undo or Redo. The same place is within 16 pixels
@@ -229,8 +232,9 @@ throws away any lot that it can't solve.
 - That the lot and the tools stay still through a trial, and that site 12 and a survey fit 390 by 800
   with their endings and note. That's also tried with a long explanation on each, which is set in
   smaller type.
-- That a lot goes into the museum when it's first solved, that nothing else on the page changes its
-  credit, and that the museum and the dig show the same label.
+- That a lot goes into the museum when it's first solved by a move that stands, that nothing else on
+  the page changes its credit, and that the museum and the dig show the same label.
+- That a touch that's taken back changes no save, in this tab or another.
 - Start over's question: its words and focus, that nothing reaches the lot from behind it, and that
   its yes is never where the eraser was. That's tried at eleven widths, from 200 to 1920.
 - That the rest of a double press is dropped, after each dialog on a dig and links that open a lot.

@@ -198,7 +198,7 @@ const touches = [
   ("B2 D2 D3 A4", "B4", "B4"),
   ("B2 D2 D3", "A4", "B4"),
   ("B2 D2 D3 A4 B4 A1", "A1", "A1"),
-  ("", "A2", "B2"),
+  ("", "A2", "A2"),
   ("A2", "A2", "A2"),
 ]
 
@@ -212,6 +212,8 @@ test "a touch that's taken back leaves nothing in the saves, in this tab or in a
   if cones.size > 2 { ink_first_glossary(other) }
   (saves, screens) = (all_saves(tab), [tab.screen(), other.screen()])
   for way in TakingBack.all {
+    // Once a finger has begun to drag, the browser won't zoom, and a second finger just marks.
+    if way == :pinched and from != to { continue }
     tab.finger_down(css("#bay-{from}"), 20.0, 20.0)
     tab.finger_move(css("#bay-{to}"), 20.0, 20.0)
     expect tab.screen() != screens[0]

@@ -19,7 +19,9 @@ data Consultation { hint: Hint, is_explained: Bool = false }
 // A trial that's reopened gets back the hint that it had put aside.
 data Version { work: Work, put_aside: Consultation? }
 
-data Checkpoint {
+// The browser can take a press back until it ends. So its work isn't saved yet, and the rest is how
+// things stood before the first of the fingers that are down.
+data Gesture {
   work: Work,
   history: History<Version>,
   consultation: Consultation?,
@@ -30,13 +32,15 @@ pub helper game(dig: Dig) {
   pub live puzzle = dig.puzzle()
   pub live lot = @puzzle.lot
   live sheet = storage.slot(sheet_key(@lot), Sheet {}, on.outside_change: forget_the_past())
-  pub live work = @sheet.value.work(@lot)
+  live saved_work = @sheet.value.work(@lot)
+  pub live work = @gesture?.work else @saved_work
   pub live notes = @work.notes
   pub live is_in_trial = @work.supposition is not none
   pub live credit = credited_hints(collection.exhibits, @lot, @sheet.value)
   pub live is_blank = @notes == Notes.blank(@lot)
   pub live is_worth_keeping = @is_in_trial and @puzzle.is_solved_by(@notes)
   pub live is_solved = not @is_in_trial and @puzzle.is_solved_by(@notes)
+  pub live is_solved_and_saved = @is_solved and @gesture is none
   pub live trouble = find_trouble(@lot, @notes)
   pub live verdict = judge(@lot, @work)
 
@@ -46,9 +50,7 @@ pub helper game(dig: Dig) {
 
   pub var tool = Mark.cone
   var stroke: Stroke? = none
-
-  // How things stood before the first of the fingers that are down.
-  var before_press: Checkpoint? = none
+  var gesture: Gesture? = none
 
   var history = History<Version>.new()
   pub live can_undo = @history.can_undo()
@@ -64,12 +66,13 @@ pub helper game(dig: Dig) {
 
   // A lot can be solved with no move made here, as when a site and a survey have the same plan.
   task hang_in_museum {
-    run while @is_solved and collection.exhibit_of(dig) is none
+    run while @is_solved_and_saved and collection.exhibit_of(dig) is none
 
     collection.acquire(dig, @puzzle, @sheet.value)
   }
 
   task keep_a_way_back {
+    run while @gesture is none
     restart on @is_blank
 
     collection.set_begun(dig, not @is_blank)
@@ -80,23 +83,14 @@ pub helper game(dig: Dig) {
   pub fn begin_stroke(bay: Bay, mark: Mark) {
     stop_painting()
     if @is_solved or not @lot.can_hold_cone(bay) or @work.is_fixed(:cone(bay)) { return }
-    before = @before_press else Checkpoint {
-      work: @work,
-      history: @history,
-      consultation: @consultation,
-      is_choosing: @is_choosing,
-    }
-
     if @is_choosing {
       supposed = if mark == :cone { Supposition.cone(bay) } else { Supposition.bare(bay) }
-      take_step(@work.supposing(@lot, supposed) else return)
+      begin_step(@work.supposing(@lot, supposed) else return)
     } else {
       begun = Stroke(@notes, bay, mark)
-      take_step(@work.revised(begun.painted(@notes, @lot, bay)))
+      begin_step(@work.revised(begun.painted(@notes, @lot, bay)))
       @stroke = begun
     }
-
-    @before_press = before
   }
 
   // The rest of a stroke adds nothing to the history, so one Undo takes back all of it.
@@ -111,15 +105,14 @@ pub helper game(dig: Dig) {
 
   pub fn end_stroke() {
     stop_painting()
-    @before_press = none
+    save(@gesture.take()?.work else return)
   }
 
   // A touch that the browser takes over, as it does to zoom, was never meant as a mark.
   pub fn cancel_stroke() {
     stop_painting()
-    before = @before_press.take() else return
+    before = @gesture.take() else return
     @history = before.history
-    write(before.work)
     @consultation = before.consultation
     @is_choosing = before.is_choosing
   }
@@ -211,10 +204,24 @@ pub helper game(dig: Dig) {
     write(changed)
   }
 
+  // Like take_step, but it's saved only when the stroke ends.
+  fn begin_step(changed: Work) {
+    if @gesture is none {
+      @gesture = Gesture {
+        work: @work,
+        history: @history,
+        consultation: @consultation,
+        is_choosing: @is_choosing,
+      }
+    }
+
+    @history.record(version())
+    write(changed)
+  }
+
   fn write(changed: Work) {
     stop_choosing()
-    this_lot = @lot
-    @sheet.change(sheet => sheet = sheet.holding(this_lot, changed))
+    if edit @gesture is some(pressing) { pressing.work = changed } else { save(changed) }
     if @is_in_trial { return }
     asked = @consultation?.hint else return
 
@@ -223,9 +230,14 @@ pub helper game(dig: Dig) {
     if not is_kept { @consultation = none }
   }
 
-  // Once another tab has changed the notes, an Undo here would erase its work.
+  fn save(changed: Work) {
+    this_lot = @lot
+    @sheet.change(sheet => sheet = sheet.holding(this_lot, changed))
+  }
+
+  // Once another tab has changed the notes, an Undo or a press that's under way would erase them.
   fn forget_the_past() {
-    end_stroke()
+    cancel_stroke()
     stop_choosing()
     @history.clear()
     @consultation = none

@@ -26,9 +26,9 @@ pub view DigScreen(dig: Dig) {
     }
   }
 
-  // The press that sets down the last cone is still under way, and would take the focus back.
+  // The tap that sets down the last cone isn't quite over, and would take the focus back.
   task draw_attention_to_label {
-    run while @play.is_solved
+    run while @play.is_solved_and_saved
 
     await sleep(600ms)
     Window.focus("label")

@@ -1,7 +1,7 @@
 import json
 import random
-import test_tabs { BrowserTab, css, open_blank_tab, open_tab, wait }
-import ../playing { solve_by_hints, solve_first_site, start_over }
+import test_tabs { css, open_blank_tab, open_tab, wait }
+import ../playing { all_saves, solve_by_hints, solve_first_site, start_over }
 import ../saving { sheet_key }
 
 with test_tabs
@@ -155,23 +155,19 @@ test "the museum leads to just the surveys that have notes, however they were re
   }
 }
 
-fn all_saved(tab: BrowserTab) -> List<Text?> {
-  tab.stored_keys(:local).map(key => tab.stored(:local, key))
-}
-
 test "a survey's label reads as it did at the dig, and reading it by keys changes nothing" {
   set_time_limit(120s)
   tab = open_tab("/surveys/topsoil/1")
   solve_by_hints(tab)
   at_the_dig = tab.texts(css(".label"))
   tab.visit("/museum")
-  (saved, shown) = (all_saved(tab), tab.screen())
+  (saved, shown) = (all_saves(tab), tab.screen())
 
   tab.press_in("Read the label for Lot 1", "enter")
   expect tab.texts(css(".label")) == at_the_dig
   tab.press("escape")
   expect tab.is_focused("Read the label for Lot 1")
-  expect all_saved(tab) == saved and tab.screen() == shown
+  expect all_saves(tab) == saved and tab.screen() == shown
 }
 
 test "on a small phone, a tap opens a label at its top, and it fits" {
