@@ -16,6 +16,10 @@ pub fn listen() {
   window.on_pointerdown(press => begin(press), capture: true)
   window.on_pointerup(lift => if not @is_dropping { remember(lift) }, capture: true)
   window.on_click(click => finish(click), capture: true)
+
+  // Back or a key can also take away what was pressed, and the press after that is a new one.
+  window.on_keydown(key => if not key.repeat { @release = none }, capture: true)
+  window.on_popstate(_ => @release = none)
 }
 
 action remember(lift: browser.PointerEvent) {
