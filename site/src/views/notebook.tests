@@ -347,3 +347,24 @@ test "a hint goes when a crossing that it left unsaid is taken back" {
   cross_off(tab, "Owl", "in line")
   expect tab.is_enabled("Hint") and highlighted(tab).is_empty()
 }
+
+test "an explanation warns that a meaning will come back, going by the notes as they stand" {
+  set_time_limit(120s)
+  warned = "Your notes leave the Spear nothing else, so what isn’t disproved comes back."
+  tab = open_tab("/sites/1")
+  is_crossed_first = each(false, true)
+  if is_crossed_first { cross_off(tab, "Spear", "in line") }
+  press_hint(tab, 2)
+  if not is_crossed_first {
+    explanation = note(tab)
+    cross_off(tab, "Spear", "in line")
+    expect note(tab) == "{explanation} {warned}"
+    cross_off(tab, "Spear", "in line")
+    expect note(tab) == explanation
+    cross_off(tab, "Spear", "in line")
+  }
+
+  expect note(tab).ends_with("Then the Ladle means “adjacent”. {warned}")
+  tab.click("Mark it")
+  expect spoken_notes(tab) == ["adjacent for the Spear", "in line for the Ladle"]
+}
