@@ -235,8 +235,25 @@ fn restoring(notes: Notes, symbols: [Symbol], proved: Notes) -> Notes {
   after
 }
 
-// The symbols that the sequel shows to have had their true meaning crossed off.
+// The symbols that it shows to have had their true meaning crossed off.
 pub fn Hint.mistaken(self, notes: Notes) -> List<Symbol> {
+  // Following it brings a meaning back for no symbol but these, and on a puzzle, for each of them.
+  spec after = @applied_to(notes)
+  claim every symbol: Symbol {
+    every meaning: Meaning {
+      if after.allows(symbol, meaning) and not notes.allows(symbol, meaning) { result.has(symbol) }
+    }
+  }
+
+  claim every answer: Answer {
+    every symbol in result {
+      meaning = answer.meaning_of(symbol)
+      if answer.fits(@basis.lot) {
+        after.allows(symbol, meaning) and not notes.allows(symbol, meaning)
+      }
+    }
+  }
+
   left_with_nothing(notes.adding(@facts), @sequel.crossings())
 }
 

@@ -242,10 +242,25 @@ fn symbols_in(words: Str) -> List<Symbol> {
   Symbol.all.filter(symbol => words.contains(symbol.title))
 }
 
+// The warning names just the symbols that get a meaning back, even if the player has pressed a word
+// in the glossary since asking.
+fn expect_fair_warning(hint: Hint, asked: Notes) {
+  words = possible_facts(hint.basis.lot).filter(fact => fact is :crossed(_, _))
+  for notes in words.map(word => asked.adding([word])) + [asked] {
+    after = hint.applied_to(notes)
+    restored = Symbol.all.filter(symbol => {
+      after.meanings_left(symbol).any(meaning => not notes.allows(symbol, meaning))
+    })
+
+    expect symbols_in(warning(hint, notes) else "") == restored
+  }
+}
+
 fn expect_true_hints(puzzle: Puzzle, take notes: Notes) {
   for hint in hints_from(puzzle, notes) {
     expect_true_words(hint)
     expect_named_crossings(hint, notes)
+    expect_fair_warning(hint, notes)
     notes = hint.applied_to(notes)
   }
 }
