@@ -76,8 +76,11 @@ what can be proved, so it doesn't carry on from a symbol that's settled only wit
 It's still one hint, one consultation and one step of Undo. The first press speaks only of its
 argument. The explanation gives that, and then each symbol that's settled, with its meaning and any
 symbols that lose it, in the order that they follow. The glossary highlights the crossings that are
-still to be made, and the third press makes those and no others. If that would leave a symbol with no
-meaning, the explanation says so, and the meanings that haven't been disproved come back.
+still to be made, and the third press makes those and no others.
+
+Whenever a hint's third press would leave a symbol with no meaning, those that haven't been disproved
+come back. The explanation ends by saying so, and names each such symbol. That goes by your notes as
+they stand, whether you made them before asking or after.
 
 If you make some of the crossings by hand, the hint stays until the rest are made. Should that leave
 a symbol with no meaning, it waits out of sight until you bring one back. A correction goes if you rub
@@ -165,6 +168,8 @@ never given the answer. For any puzzle and any notes (hint.stet and inquiry.stet
 - Following it makes the notes that it argues or lists, and no others. It takes back a mark only to
   make the opposite one. It takes back crossings only if a symbol would have no meaning left, and only
   those that it hasn't proved, so that symbol gets its true meaning back.
+- The symbols that it warns of are just those that following it would give a meaning back, whatever
+  you've noted since asking. That the explanation then names them is only tested.
 
 **Hints never run out.** On any puzzle, whatever you've noted, there's a hint unless the lot is solved
 or a symbol has had every meaning crossed off. Finding it always ends, and can't panic unless the
@@ -224,8 +229,7 @@ throws away any lot that it can't solve.
   from blank and from scribbled notes, and compared with what they've proved. That includes saying
   which meanings a sign has ruled out on the way, and naming each crossing that's then made.
 - That a hint names every symbol that it settles, in order, and starts from no other. That's also
-  compared with a slow model, on every glossary of four symbols that could be right. Its warning of a
-  mistake that only a later crossing shows up is only tested too.
+  compared with a slow model, on every glossary of four symbols that could be right.
 - That a hint is one consultation and one step of Undo, and that nothing else crosses off extra.
 - The path that a stroke takes.
 - When Suppose works, the choosing, that pencil solves no lot, and that a hint is put aside and returns.

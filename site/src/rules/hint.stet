@@ -254,7 +254,7 @@ pub fn Hint.mistaken(self, notes: Notes) -> List<Symbol> {
     }
   }
 
-  left_with_nothing(notes.adding(@facts), @sequel.crossings())
+  left_with_nothing(notes, @all_facts())
 }
 
 // The symbols whose last meaning these facts cross off.

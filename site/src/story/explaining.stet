@@ -44,7 +44,7 @@ pub fn explain(hint: Hint) -> Text {
   sentences.join(" ")
 }
 
-// A mistake that only the sequel shows up gets no mention in the nudge.
+// Ends the explanation, whenever following the hint would bring a meaning back.
 pub fn warning(hint: Hint, notes: Notes) -> Text? {
   mistaken = hint.mistaken(notes)
   if mistaken.is_empty() { return none }
