@@ -368,3 +368,36 @@ test "an explanation warns that a meaning will come back, going by the notes as 
   tab.click("Mark it")
   expect spoken_notes(tab) == ["adjacent for the Spear", "in line for the Ladle"]
 }
+
+const ladle_warning = "Your notes leave the Ladle nothing else, so what isn’t disproved comes back."
+
+test "a symbol whose meanings can each be disproved comes first, a hint for each" {
+  set_time_limit(120s)
+  tab = open_tab("/sites/6")
+  for meaning in ["in line", "distance"] { cross_off(tab, "Ladle", meaning) }
+  for is_last in [false, true] {
+    press_hint(tab, 1)
+    expect note(tab).starts_with("One of your notes can’t be right. Try each meaning on the Ladle ")
+    press_hint(tab, 1)
+    expect note(tab).ends_with(ladle_warning) == is_last
+    press_hint(tab, 1)
+  }
+
+  expect spoken_notes(tab).filter(spoken => spoken.ends_with("Ladle"))
+    == ["adjacent for the Ladle", "clusters for the Ladle", "distance for the Ladle"]
+}
+
+test "crossings that are right aren't blamed, though a meaning that's left can be disproved" {
+  tab = open_tab("/sites/6")
+  for meaning in ["adjacent", "distance"] { cross_off(tab, "Ladle", meaning) }
+  press_hint(tab, 1)
+  expect note(tab) == "Try each meaning on the Spear 2 at A6."
+}
+
+test "that correction goes once the true meaning is brought back" {
+  tab = open_tab("/sites/6")
+  for meaning in ["in line", "distance"] { cross_off(tab, "Ladle", meaning) }
+  press_hint(tab, 1)
+  cross_off(tab, "Ladle", "in line")
+  expect tab.is_enabled("Hint") and note_title(tab) == "Field note"
+}
