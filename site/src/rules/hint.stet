@@ -122,6 +122,11 @@ pub fn find_hint(lot: Lot, notes: Notes) -> Hint? {
     }
   }
 
+  // So does a symbol that has been left only meanings with a reason against them.
+  claim every symbol: Symbol {
+    if result is some(hint) and is_cornered(symbol, notes, hint.basis) { hint.is_correction }
+  }
+
   // There's always a hint, until the lot is solved or a symbol has lost every meaning.
   claim every puzzle: Puzzle {
     if puzzle.lot == lot and belong_on(notes, lot) and result is none {
@@ -159,6 +164,18 @@ pub fn find_hint(lot: Lot, notes: Notes) -> Hint? {
 
   sequel = sequel_of(easiest, facts, lot, basis.notes, notes)
   Hint { basis, reason: easiest.reason, facts, is_correction, sequel }
+}
+
+// The symbol has some meanings left, and each can be disproved in one step from the basis.
+spec fn is_cornered(symbol: Symbol, notes: Notes, basis: Inquiry) -> Bool {
+  (any meaning: Meaning { notes.allows(symbol, meaning) }) and every meaning: Meaning {
+    fact = Fact.crossed(symbol, meaning)
+    if notes.allows(symbol, meaning) {
+      is_possible(fact, basis.lot)
+        and basis.is_open(fact)
+        and not has_no_reason(fact, basis.lot, basis.notes)
+    }
+  }
 }
 
 // Every note that following it makes.

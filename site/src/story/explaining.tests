@@ -5,6 +5,7 @@ import ../rules/lot { Symbol }
 import ../rules/notes { possible_facts }
 import ../rules/puzzle { Puzzle }
 import ../rules/reading { could_mean, is_broken }
+import ../rules/reasons { find_reason }
 import ./dig { Dig, SiteNumber, expedition }
 import ./surveys { Depth }
 
@@ -341,4 +342,51 @@ test "a hint says so when it has ruled a meaning out on the way" {
     == "Suppose that A1 has a cone. "
       + "Then the Spear 0 at C1 (adjacent, as in line wouldn’t fit) shows that B2, C2 and D2 are bare. "
       + "But that leaves no way to satisfy the Ladle 4 at C3 (adjacent or in line). So A1 is bare."
+}
+
+fn is_blaming(hint: Hint, notes: Notes) -> Bool {
+  nudge(hint, notes).starts_with("One of your notes can’t be right.")
+}
+
+// The other notes are all right.
+fn expect_mistake_first(puzzle: Puzzle, symbol: Symbol, take notes: Notes) {
+  first = find_hint(puzzle.lot, notes) else return
+  left = notes.meanings_left(symbol)
+  is_shown_up = left.all(meaning => {
+    find_reason(puzzle.lot, first.basis.notes, :crossed(symbol, meaning), :two_signs) is not none
+  })
+
+  expect is_blaming(first, notes) == is_shown_up
+  if not is_shown_up { return }
+
+  truth = puzzle.answer.meaning_of(symbol)
+  for _ in left {
+    hint = find_hint(puzzle.lot, notes) else panic("The hints ran out.")
+    expect is_blaming(hint, notes)
+    expect not is_blaming(hint, Notes.blank(puzzle.lot))
+    notes = hint.applied_to(notes)
+    if notes.allows(symbol, truth) { break }
+  }
+
+  expect notes.allows(symbol, truth)
+}
+
+test "whatever a symbol is left, it comes first just when each meaning can be disproved" {
+  set_time_limit(120s)
+  puzzle = Dig.site(each(1..=12)).puzzle()
+  blank = Notes.blank(puzzle.lot)
+  hints = hints_from(puzzle, blank)
+  var notes = blank.adding(hints[..hints.size * each(0..3) / 3].flat_map(hint => hint.all_facts()))
+  for symbol in puzzle.lot.symbols() {
+    before = copy notes
+    for choice in 1..(1 << puzzle.lot.meanings.size) {
+      for i, meaning in puzzle.lot.meanings {
+        notes.set_allowed(symbol, meaning, (choice >> i) % 2 == 1)
+      }
+
+      expect_mistake_first(puzzle, symbol, notes)
+    }
+
+    notes = before
+  }
 }
