@@ -66,6 +66,16 @@ was solved, including any before a Start over, and never changes. A survey that 
 that credit too. An exhibit that was saved before credits were kept has the count that its lot had by
 then. The museum leads back to every unsolved survey that has notes, and to the newest at each depth.
 
+### A hint that finds a mistake
+
+A mistake comes first once a single step shows it up, and the hint begins "One of your notes can’t be
+right." That includes crossing off a symbol's true meaning, if each meaning that you've left it can be
+disproved in one step. It takes at most a hint for each, and the last brings back what isn't disproved.
+
+Whenever a hint's third press would leave a symbol with no meaning, those that haven't been disproved
+come back. The explanation ends by saying so, and names each such symbol. That goes by your notes as
+they stand, whether you made them before asking or after.
+
 ### A hint that settles a symbol
 
 When a hint settles what a symbol means, it also crosses that meaning off for every other symbol that
@@ -77,10 +87,6 @@ It's still one hint, one consultation and one step of Undo. The first press spea
 argument. The explanation gives that, and then each symbol that's settled, with its meaning and any
 symbols that lose it, in the order that they follow. The glossary highlights the crossings that are
 still to be made, and the third press makes those and no others.
-
-Whenever a hint's third press would leave a symbol with no meaning, those that haven't been disproved
-come back. The explanation ends by saying so, and names each such symbol. That goes by your notes as
-they stand, whether you made them before asking or after.
 
 If you make some of the crossings by hand, the hint stays until the rest are made. Should that leave
 a symbol with no meaning, it waits out of sight until you bring one back. A correction goes if you rub
@@ -156,12 +162,12 @@ never given the answer. For any puzzle and any notes (hint.stet and inquiry.stet
   first sign, and are enough to break the second. No other hint sketches marks.
 - A mistake is pointed out only once it can be proved from the accepted notes. It comes first if it
   takes another symbol's meaning, breaks a sign, or makes one sign force marks that break another. A
-  mistake that needs a longer argument waits. That's proved for two kinds of mistake: a wrong mark on
-  the ground, and a symbol settled on a wrong meaning. It isn't proved for a true meaning that you've
-  crossed off while the symbol has several left, and REVIEWS.md has a case where that doesn't come
-  first.
-- A hint counts as a correction just when its argument goes against a mark that you've made, or a
-  meaning that you've settled on.
+  mistake that needs a longer argument waits. That covers a wrong mark on the ground, and a symbol
+  whose remaining meanings can each be disproved in one such step. That mending such a symbol takes
+  at most one hint for each of them is only tested.
+- A hint counts as a correction just when its argument goes against a mark that you've made, or
+  crosses off a meaning of such a symbol. It never blames notes that are all right, even if you've
+  changed them since asking.
 - A hint goes once you've followed it, or taken back a note that it rests on. That includes a crossing
   that it left unsaid because you had made it. Otherwise, once you've made one of its crossings by
   hand, it still applies until all are made.

@@ -20,7 +20,9 @@ pub type Hint {
   pub readonly basis: Inquiry,
   pub readonly reason: Reason,
   pub readonly facts: List<Fact>,
-  // Whether the player has noted the opposite of the facts.
+  // Every step from the basis to something that the player hadn't noted.
+  pub readonly within_reach: List<Step>,
+  // Whether the facts go against the player's notes.
   pub readonly is_correction: Bool,
   // What follows from the facts, since no two symbols share a meaning.
   pub readonly sequel: Sequel,
@@ -35,7 +37,8 @@ pub type Hint {
   }
   claim every answer: Answer {
     if answer.fits(@basis.lot) {
-      every fact in @facts { is_true(fact, answer) }
+      (every fact in @facts { is_true(fact, answer) })
+        and every step in @within_reach { is_true(step.fact, answer) }
     }
   }
   // So is all that it goes on to say, which needs no other sign.
@@ -102,10 +105,16 @@ pub fn find_hint(lot: Lot, notes: Notes) -> Hint? {
     }
   }
 
-  // It calls itself a correction just when the player has noted the opposite, and so never blames
-  // notes that are all right.
+  // It calls itself a correction just when it goes against the notes by what it can prove in one
+  // step, and so never blames notes that are all right.
   claim if result is some(hint) {
-    every fact in hint.facts { notes.denies(fact) == hint.is_correction }
+    every fact in hint.facts {
+      goes_against(fact, notes, hint.within_reach) == hint.is_correction
+    }
+  }
+
+  claim if result is some(hint) {
+    every step in hint.within_reach { justifies(step.reason, step.fact, lot, hint.basis.notes) }
   }
 
   claim every answer: Answer {
@@ -147,8 +156,28 @@ pub fn find_hint(lot: Lot, notes: Notes) -> Hint? {
   }
 
   proof runs_out_only_at_the_end(basis, notes, steps)
-  is_correction = steps.any(step => notes.denies(step.fact))
-  pressing = steps.filter(step => notes.denies(step.fact) == is_correction)
+  prove every answer: Answer {
+    if answer.fits(lot) {
+      every step in steps { is_true(step.fact, answer) }
+    }
+  }
+
+  is_correction = steps.any(step => goes_against(step.fact, notes, steps))
+  prove every symbol: Symbol {
+    if is_cornered(symbol, notes, basis) { is_correction }
+  } by {
+    prove every meaning: Meaning {
+      if notes.allows(symbol, meaning) {
+        any step in steps { step.fact == :crossed(symbol, meaning) }
+      }
+    }
+
+    prove every meaning: Meaning {
+      if notes.allows(symbol, meaning) { goes_against(:crossed(symbol, meaning), notes, steps) }
+    }
+  }
+
+  pressing = steps.filter(step => goes_against(step.fact, notes, steps) == is_correction)
   easiest = try pressing.min_by(step => difficulty(step, basis.notes))
   facts = facts_with(easiest, pressing)
   prove every fact in facts {
@@ -158,12 +187,38 @@ pub fn find_hint(lot: Lot, notes: Notes) -> Hint? {
 
   prove every fact in facts {
     not notes.has(fact)
-      and notes.denies(fact) == is_correction
+      and goes_against(fact, notes, steps) == is_correction
       and justifies(easiest.reason, fact, lot, basis.notes)
   }
 
+  prove every answer: Answer {
+    if answer.fits(lot) {
+      every fact in facts { is_true(fact, answer) }
+    }
+  }
+
   sequel = sequel_of(easiest, facts, lot, basis.notes, notes)
-  Hint { basis, reason: easiest.reason, facts, is_correction, sequel }
+  Hint { basis, reason: easiest.reason, facts, within_reach: steps, is_correction, sequel }
+}
+
+// The notes have the opposite mark. Or the fact crosses off a meaning that they've left a symbol,
+// and the steps cross off any others.
+fn goes_against(fact: Fact, notes: Notes, steps: [Step]) -> Bool {
+  claim if notes.denies(fact) { result }
+
+  // Notes that are all right have nothing true against them.
+  claim every answer: Answer {
+    if result and is_true(fact, answer) and (every step in steps { is_true(step.fact, answer) }) {
+      not agree(notes, answer)
+    }
+  }
+
+  :crossed(symbol, meaning) = fact else return notes.denies(fact)
+  notes.allows(symbol, meaning) and Meaning.all.all(other => {
+    other == meaning
+      or not notes.allows(symbol, other)
+      or steps.any(step => step.fact == :crossed(symbol, other))
+  })
 }
 
 // The symbol has some meanings left, and each can be disproved in one step from the basis.
@@ -344,7 +399,12 @@ pub fn Hint.is_begun(self, notes: Notes) -> Bool {
 
 // It's a correction, and the mistake hasn't been rubbed out.
 pub fn Hint.finds_mistake(self, notes: Notes) -> Bool {
-  @is_correction and @facts.any(fact => notes.denies(fact))
+  // Whatever has been noted since it was found, it doesn't blame notes that are all right.
+  claim every answer: Answer {
+    if answer.fits(@basis.lot) and agree(notes, answer) { not result }
+  }
+
+  @is_correction and @facts.any(fact => goes_against(fact, notes, @within_reach))
 }
 
 pub fn Hint.cites(self, bay: Bay) -> Bool {
