@@ -396,3 +396,17 @@ test "whatever two tabs press in a trial, the ink stays, and Discard leaves just
   tabs[0].click("Discard")
   for tab in tabs { expect spoken_notes(tab) == ink }
 }
+
+test "a trial that leaves a symbol no meaning isn't told to bring one back" {
+  set_time_limit(120s)
+  (supposed, ending) = each(
+    ("A1", "You’ve shown enough to rule it out."),
+    ("B2", "But your argument has a gap: what’s flagged “!” doesn’t follow yet."),
+  )
+  tab = open_tab("/sites/1")
+  suppose_bay(tab, supposed)
+  for meaning in ["adjacent", "in line"] { cross_off(tab, "Spear", meaning) }
+  expect note(tab) == "The Spear must mean something. {ending}"
+  tab.click("Keep")
+  expect note(tab) == "The Spear must mean something. Bring back a meaning."
+}
