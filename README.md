@@ -117,7 +117,8 @@ leave some sign that can't be right, or settle two symbols on one meaning. The o
 made them doesn't matter. The button is on just when the ink, the supposition and the notes that
 follow draw an objection by themselves. If there's an objection only with other pencil notes, the note
 says that your argument has a gap, and every pencil note that doesn't follow is flagged "!". It takes
-your ink on trust, so wrong ink can rule out something true.
+your ink on trust, so wrong ink can rule out something true. An objection says "Bring back a meaning."
+only outside a trial.
 
 Hint is off while you're choosing or in a trial. A hint that was showing is put aside, and afterwards
 returns at the same stage, free, if it still applies. Like any hint, it goes in a reload, or when

@@ -12,7 +12,7 @@ pub table definition(meaning: Meaning) -> Str {
 
 pub fn describe_trouble(trouble: Trouble) -> Text {
   match trouble {
-    :no_meaning(symbol) => "The {symbol.title} must mean something. Bring back a meaning."
+    :no_meaning(symbol) => "The {symbol.title} must mean something."
     :shared(a, b, meaning) => "The {a.title} and the {b.title} can’t both mean {quoted(meaning)}."
     :broken(sign) => "With these marks, no meaning that you’ve left suits {sign_name(sign)}."
     :unsuited(symbol) =>

@@ -35,7 +35,8 @@ pub view Notebook(play: session.game, advice: Str) {
         match play.verdict {
           :refuted => " You’ve shown enough to rule it out."
           :gap(_) => " But your argument has a gap: what’s flagged “!” doesn’t follow yet."
-          :no_objection => {}
+          // Only a trial has a verdict, so this is ink.
+          :no_objection => if trouble is :no_meaning(_) { " Bring back a meaning." }
         }
       </Note>
     } else if play.is_worth_keeping {
