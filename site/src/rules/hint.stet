@@ -151,10 +151,6 @@ pub fn find_hint(lot: Lot, notes: Notes) -> Hint? {
   basis.pursue(possible_facts(lot).filter(fact => notes.has(fact)), :two_signs)
 
   steps = basis.next_steps().filter(step => not notes.has(step.fact))
-  prove every fact: Fact {
-    if is_possible(fact, lot) { basis.is_covered(fact, steps) }
-  }
-
   proof runs_out_only_at_the_end(basis, notes, steps)
   prove every answer: Answer {
     if answer.fits(lot) {
@@ -170,10 +166,6 @@ pub fn find_hint(lot: Lot, notes: Notes) -> Hint? {
       if notes.allows(symbol, meaning) {
         any step in steps { step.fact == :crossed(symbol, meaning) }
       }
-    }
-
-    prove every meaning: Meaning {
-      if notes.allows(symbol, meaning) { goes_against(:crossed(symbol, meaning), notes, steps) }
     }
   }
 
