@@ -24,35 +24,35 @@ const scenes = {
   "the museum": ["/museum", []],
 }
 
-await withChromium(async open => {
-  for (const scheme of ["light", "dark"]) {
-    const seen = new Set()
-    const isNew = key => !seen.has(key) && seen.add(key)
-    for (const [scene, [address, presses]] of Object.entries(scenes)) {
-      console.log(`${scene}, in a ${scheme} scheme`)
-      const tab = await open(address)
-      await tab.emulate(colors(scheme, "active"))
-      await tab.click(...presses)
-      if (scene === "a broken sign") {
-        await expectLegible(tab, await places(tab, ".lot :is([data-symbol], text)", 8))
-        await expectFramed(tab, "#bay-C1", "broken", 1)
-      } else if (scene === "a hint on the glossary") {
-        await expectFramed(tab, "#bay-A3", "cited", 1)
-        await expectFramed(tab, ".meaning", "hinted", 3)
-      }
+await Promise.all(["light", "dark"].map(scheme => withChromium(open => tour(open, scheme))))
 
-      const drawings = await places(tab, ":is([data-symbol], svg text):not(.spent *)")
-      await expectLegible(tab, drawings.filter(drawing => isNew(drawing.name)))
+async function tour(open, scheme) {
+  const seen = new Set()
+  const isNew = key => !seen.has(key) && seen.add(key)
+  for (const [scene, [address, presses]] of Object.entries(scenes)) {
+    const tab = await open(address)
+    tab.name = `${scene}, in a ${scheme} scheme`
+    await tab.emulate(colors(scheme, "active"))
+    await tab.click(...presses)
+    if (scene === "a broken sign") {
+      await expectLegible(tab, await places(tab, ".lot :is([data-symbol], text)", 8))
+      await expectFramed(tab, "#bay-C1", "broken", 1)
+    } else if (scene === "a hint on the glossary") {
+      await expectFramed(tab, "#bay-A3", "cited", 1)
+      await expectFramed(tab, ".meaning", "hinted", 3)
+    }
 
-      // The classes are read off the page, so one that's added later is tried too.
-      for (const place of await places(tab, ".bay, .meaning, .example .seen, .marks button")) {
-        for (const state of place.states.filter(state => isNew(`${place.kind} ${state}`))) {
-          await expectToShow(tab, scheme, place, state)
-        }
+    const drawings = await places(tab, ":is([data-symbol], svg text):not(.spent *)")
+    await expectLegible(tab, drawings.filter(drawing => isNew(drawing.name)))
+
+    // The classes are read off the page, so one that's added later is tried too.
+    for (const place of await places(tab, ".bay, .meaning, .example .seen, .marks button")) {
+      for (const state of place.states.filter(state => isNew(`${place.kind} ${state}`))) {
+        await expectToShow(tab, scheme, place, state)
       }
     }
   }
-})
+}
 
 function colors(scheme, forced) {
   return { "forced-colors": forced, "prefers-color-scheme": scheme }
@@ -65,7 +65,7 @@ async function expectLegible(tab, drawings) {
 
     // The best tenth leaves out the blurred edges.
     const ratio = ratios[Math.floor(ratios.length / 10)] ?? 1
-    expect(ratio >= 3, `${drawing.name} has a contrast of ${ratio.toFixed(1)}`)
+    expect(tab, ratio >= 3, `${drawing.name} has a contrast of ${ratio.toFixed(1)}`)
   }
 }
 
@@ -73,7 +73,7 @@ async function expectLegible(tab, drawings) {
 async function expectFramed(tab, base, state, count) {
   for (const place of await places(tab, `${base}.${state}`, count)) {
     const pixels = (await contrasts(tab, place, state)).filter(ratio => ratio >= 3).length
-    expect(pixels >= 300, `${state} shows in ${pixels} pixels of ${place.name}`)
+    expect(tab, pixels >= 300, `${state} shows in ${pixels} pixels of ${place.name}`)
   }
 }
 
@@ -86,6 +86,7 @@ async function expectToShow(tab, scheme, place, state) {
   }
 
   expect(
+    tab,
     pixels.active >= Math.min(pixels.none / 4, 300),
     `${state} shows in ${pixels.active} pixels of ${place.name}, and ordinarily in ${pixels.none}`,
   )
@@ -101,7 +102,7 @@ async function places(tab, selector, count) {
     const name = `${kind} (${states.join(" ") || names(element.parentNode)})`
     return { selector: it, nth, kind, states, name }
   }), selector)
-  expect(found.length === (count ?? found.length), `${selector} matches ${found.length}`)
+  expect(tab, found.length === (count ?? found.length), `${selector} matches ${found.length}`)
   return found
 }
 
@@ -130,8 +131,8 @@ async function contrasts(tab, { selector, nth }, state) {
     .sort((a, b) => b - a)
 }
 
-function expect(isMet, finding) {
+function expect(tab, isMet, finding) {
   if (isMet) return
-  console.log(`  FAILED: ${finding}`)
+  console.log(`FAILED with ${tab.name}: ${finding}`)
   process.exitCode = 1
 }
