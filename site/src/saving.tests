@@ -1,5 +1,5 @@
-import test_tabs { css, open_tab }
-import ./playing { bays_with, click_bays, cross_off }
+import test_tabs { css, open_blank_tab, open_tab }
+import ./playing { bays_with, click_bays, cross_off, spoken_notes, supposition }
 import ./rules/helpers { at, lot_of }
 
 test "a saved cone on a sign, or off the lot, is left out" {
@@ -70,4 +70,25 @@ test "the game goes on when the save is damaged, or storage is full" with test_t
 // Players' browsers hold sheets under these keys, so a new kind of key would lose their work.
 test "a sheet is filed under its lot's whole plan" {
   expect sheet_key(lot_of("A1 . / . P12")) == "sheet:A1./.P12"
+}
+
+// Players' browsers hold text like this, so mend the code and leave it as it is.
+test "a save with ink, a trial and a hint opens as it was left" with test_tabs {
+  set_time_limit(120s)
+  text = `{"facts":[{"crossed":["arrow","adjacent"]},{"cone":{"column":1,"row":1}}],"hints":1,`
+    + `"trial":{"supposition":{"means":["parking","adjacent"]},`
+    + `"pencil":[{"crossed":["parking","line"]},{"bare":{"column":0,"row":0}}]}}`
+  tab = open_blank_tab()
+  tab.store(:local, "sheet:..A0./..../.P3P4./...A4", text)
+  tab.visit("/sites/1")
+  expect supposition(tab) == "Supposing that the Ladle means “adjacent”."
+  expect spoken_notes(tab) == [
+    "A1, bare, in pencil",
+    "B2, cone",
+    "adjacent for the Spear",
+    "in line for the Ladle, in pencil, by supposition",
+  ]
+  tab.click("Keep")
+  click_bays(tab, "D2 D3 A4 B4")
+  expect tab.texts(css(".credit")) == ["Restored by the visitor, after 1 consultation."]
 }

@@ -410,3 +410,21 @@ test "a trial that leaves a symbol no meaning isn't told to bring one back" {
   tab.click("Keep")
   expect note(tab) == "The Spear must mean something. Bring back a meaning."
 }
+
+test "two symbols on one meaning are a gap if one crossing doesn't follow, until they're kept" {
+  set_time_limit(120s)
+  objection = "The Spear and the Ladle can’t both mean “in line”."
+  tab = open_tab("/sites/1")
+  suppose_bay(tab, "B2")
+  for symbol in ["Spear", "Ladle"] { cross_off(tab, symbol, "adjacent") }
+  expect note(tab)
+    == "{objection} But your argument has a gap: what’s flagged “!” doesn’t follow yet."
+  expect spoken_notes(tab) == [
+    "B2, cone, in pencil, by supposition",
+    "adjacent for the Spear, in pencil",
+    "adjacent for the Ladle, in pencil, doesn’t follow",
+  ]
+  expect tab.count(css(".in-gap")) == 1 and tab.is_disabled("Rule it out")
+  tab.click("Keep")
+  expect note(tab) == objection
+}

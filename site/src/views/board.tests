@@ -1,5 +1,8 @@
 import test_tabs { BrowserTab, css, open_tab, wait }
-import ../playing { bays_with, click_bays, cross_off, drawn_lot, open_phone, pinch, start_over }
+import ../playing {
+  bays_with, click_bays, cross_off, drawn_lot, ink_first_glossary, note, open_phone, pinch,
+  solve_first_site, spoken_notes, start_over,
+}
 
 with test_tabs
 
@@ -187,4 +190,66 @@ test "however long a press lasts, it makes one mark" {
   wait(each(0s, 5s))
   tab.pointer_up()
   expect tab.is_visible("A1, cone")
+}
+
+test "a drag that solves the lot reaches the museum when it's released, even off the lot" {
+  set_time_limit(120s)
+  tab = open_tab("/sites/1")
+  ink_first_glossary(tab)
+  click_bays(tab, "B2 D2 D3")
+  point(tab, "A4")
+  tab.pointer_down()
+  point(tab, "B4")
+  expect tab.count(css(".label")) == 1 and tab.count(css(".tally")) == 0
+  tab.point_at(css("h1"), 5.0, 5.0)
+  expect tab.count(css(".tally")) == 0
+  tab.pointer_up()
+  expect tab.texts(css(".tally")) == ["1"]
+  tab.reload()
+  expect tab.texts(css(".credit")) == ["Restored by the visitor, unaided."]
+}
+
+test "a hint that's asked for in the middle of a drag counts, and the drag is still one step" {
+  set_time_limit(120s)
+  nudge = "Try each meaning on the Spear 4 at D4."
+  tab = open_tab("/sites/1")
+  point(tab, "A2")
+  tab.pointer_down()
+  tab.press("h")
+  point(tab, "B2")
+  tab.pointer_up()
+  expect spoken_notes(tab) == ["A2, cone", "B2, cone"] and note(tab) == nudge
+  tab.click("Undo")
+  expect spoken_notes(tab).is_empty() and tab.is_disabled("Undo") and note(tab) == nudge
+  solve_first_site(tab)
+  expect tab.texts(css(".credit")) == ["Restored by the visitor, after 1 consultation."]
+}
+
+test "a drag that begins on a cone rubs out just cones, and a new mark after Undo ends Redo" {
+  set_time_limit(120s)
+  tab = open_tab("/sites/1")
+  click_bays(tab, "A2 B2 D2")
+  tab.right_click(css("#bay-C2"))
+  point(tab, "A2")
+  tab.pointer_down()
+  point(tab, "D2")
+  tab.pointer_up()
+  expect spoken_notes(tab) == ["C2, bare"]
+  tab.click("Undo")
+  expect spoken_notes(tab) == ["A2, cone", "B2, cone", "C2, bare", "D2, cone"]
+  expect tab.is_enabled("Redo")
+  click_bays(tab, "A4")
+  expect tab.is_disabled("Redo")
+}
+
+test "Shift and a click makes the other mark, with either tool" {
+  tab = open_tab("/sites/1")
+  for name in ["A1", "B2"] {
+    tab.key_down("shift")
+    click_bays(tab, name)
+    tab.key_up("shift")
+    tab.press("b")
+  }
+
+  expect spoken_notes(tab) == ["A1, bare", "B2, cone"]
 }

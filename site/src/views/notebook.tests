@@ -1,7 +1,7 @@
 import test_tabs { BrowserTab, css, open_tab }
 import ../playing {
   bays_with, click_bays, cross_off, drawn_lot, highlighted, note, note_title, solve_by_hints,
-  spoken_notes, suppose_meaning,
+  spoken_notes, suppose_bay, suppose_meaning,
 }
 
 with test_tabs
@@ -400,4 +400,35 @@ test "that correction goes once the true meaning is brought back" {
   press_hint(tab, 1)
   cross_off(tab, "Ladle", "in line")
   expect tab.is_enabled("Hint") and note_title(tab) == "Field note"
+}
+
+test "a warning names both symbols that will get a meaning back, and both do" {
+  set_time_limit(120s)
+  tab = open_tab("/sites/3")
+  press_hint(tab, 3 + 2)
+  for symbol in ["Ladle", "Owl"] {
+    for meaning in ["adjacent", "distance"] { cross_off(tab, symbol, meaning) }
+  }
+
+  expect note(tab).ends_with(
+    "Your notes leave the Ladle and the Owl nothing else, so what isn’t disproved comes back."
+  )
+  tab.click("Mark it")
+  expect spoken_notes(tab) == [
+    "in line for the Ladle", "in line for the Owl",
+    "adjacent for the Jewel", "distance for the Jewel",
+  ]
+}
+
+test "a hint's sketch goes during a trial, and comes back with its explanation" {
+  set_time_limit(120s)
+  tab = open_tab("/sites/9")
+  press_hint(tab, 3 * 3 + 2)
+  explanation = note(tab)
+  expect bays_with(tab, "supposed") == "C2" and bays_with(tab, "bay:has(.cone)") == "C2"
+  suppose_bay(tab, "E2")
+  expect bays_with(tab, "supposed") == "" and bays_with(tab, "bay:has(.cone)") == "E2"
+  tab.click("Discard")
+  expect bays_with(tab, "supposed") == "C2" and bays_with(tab, "bay:has(.cone)") == "C2"
+  expect note(tab) == explanation and tab.is_enabled("Mark it")
 }
