@@ -1,8 +1,6 @@
 // The state of one dig while it's being played.
-import storage
 import extra/undo { History }
 import widgets/dialog
-import ./collection
 import ./rules/argument { judge, ruled_out }
 import ./rules/bay { Bay }
 import ./rules/hint { Hint, find_hint }
@@ -11,7 +9,7 @@ import ./rules/notes { Mark, Notes }
 import ./rules/standing { find_trouble }
 import ./rules/stroke { Stroke }
 import ./rules/work { Supposition, Work }
-import ./saving { Sheet, credited_hints, sheet_key }
+import ./session/sheet { saved_sheet }
 import ./story/dig { Dig }
 
 data Consultation { hint: Hint, is_explained: Bool = false }
@@ -31,16 +29,19 @@ data Gesture {
 pub helper game(dig: Dig) {
   pub live puzzle = dig.puzzle()
   pub live lot = @puzzle.lot
-  live sheet = storage.slot(sheet_key(@lot), Sheet {}, on.outside_change: forget_the_past())
-  live saved_work = @sheet.value.work(@lot)
-  pub live work = @gesture?.work else @saved_work
+  var gesture: Gesture? = none
+
+  live sheet =
+    saved_sheet(dig, @puzzle, @gesture is not none, on.outside_change: forget_the_past())
+
+  pub live work = @gesture?.work else @sheet.work
   pub live notes = @work.notes
   pub live is_in_trial = @work.supposition is not none
-  pub live credit = credited_hints(collection.exhibits, @lot, @sheet.value)
+  pub live credit = @sheet.credit
   pub live is_blank = @notes == Notes.blank(@lot)
   pub live is_worth_keeping = @is_in_trial and @puzzle.is_solved_by(@notes)
   pub live is_solved = not @is_in_trial and @puzzle.is_solved_by(@notes)
-  pub live is_solved_and_saved = @is_solved and @gesture is none
+  pub live is_solved_and_saved = @sheet.is_solved
   pub live trouble = find_trouble(@lot, @notes)
   pub live verdict = judge(@lot, @work)
 
@@ -50,7 +51,6 @@ pub helper game(dig: Dig) {
 
   pub var tool = Mark.cone
   var stroke: Stroke? = none
-  var gesture: Gesture? = none
 
   var history = History<Version>.new()
   pub live can_undo = @history.can_undo()
@@ -63,20 +63,6 @@ pub helper game(dig: Dig) {
 
   pub live can_hint =
     not (@is_solved or @is_choosing or @is_in_trial) and @trouble is not some(:no_meaning(_))
-
-  // A lot can be solved with no move made here, as when a site and a survey have the same plan.
-  task hang_in_museum {
-    run while @is_solved_and_saved and collection.exhibit_of(dig) is none
-
-    collection.acquire(dig, @puzzle, @sheet.value)
-  }
-
-  task keep_a_way_back {
-    run while @gesture is none
-    restart on @is_blank
-
-    collection.set_begun(dig, not @is_blank)
-  }
 
   pub fn choose_tool(mark: Mark) { @tool = mark }
 
@@ -105,7 +91,7 @@ pub helper game(dig: Dig) {
 
   pub fn end_stroke() {
     stop_painting()
-    save(@gesture.take()?.work else return)
+    @sheet.save(@gesture.take()?.work else return)
   }
 
   // A touch that the browser takes over, as it does to zoom, was never meant as a mark.
@@ -155,8 +141,7 @@ pub helper game(dig: Dig) {
       @consultation = Consultation { hint, is_explained: true }
     } else {
       @consultation = find_hint(@lot, @notes).map(hint => Consultation { hint })
-      (exhibits, this_lot) = (collection.exhibits, @lot)
-      @sheet.change(sheet => sheet.count_hint(exhibits, this_lot))
+      @sheet.count_hint()
     }
   }
 
@@ -221,18 +206,13 @@ pub helper game(dig: Dig) {
 
   fn write(changed: Work) {
     stop_choosing()
-    if edit @gesture is some(pressing) { pressing.work = changed } else { save(changed) }
+    if edit @gesture is some(pressing) { pressing.work = changed } else { @sheet.save(changed) }
     if @is_in_trial { return }
     asked = @consultation?.hint else return
 
     // Making a hint's crossing by hand can leave a symbol with no meaning for a moment.
     is_kept = (@can_hint or asked.is_begun(changed.ink)) and asked.still_applies(changed.ink)
     if not is_kept { @consultation = none }
-  }
-
-  fn save(changed: Work) {
-    this_lot = @lot
-    @sheet.change(sheet => sheet = sheet.holding(this_lot, changed))
   }
 
   // Once another tab has changed the notes, an Undo or a press that's under way would erase them.
