@@ -3,7 +3,7 @@ import extra/undo { History }
 import widgets/dialog
 import ./rules/argument { judge, ruled_out }
 import ./rules/bay { Bay }
-import ./rules/hint { Hint, find_hint }
+import ./rules/hint { Hint, can_give_hint, find_hint }
 import ./rules/lot { Meaning, Symbol }
 import ./rules/notes { Mark, Notes }
 import ./rules/standing { find_trouble }
@@ -31,8 +31,7 @@ pub helper game(dig: Dig) {
   pub live lot = @puzzle.lot
   var gesture: Gesture? = none
 
-  live sheet =
-    saved_sheet(dig, @puzzle, @gesture is not none, on.outside_change: forget_the_past())
+  live sheet = saved_sheet(dig, @puzzle, @gesture is not none, on.outside_change: forget_the_past())
 
   pub live work = @gesture?.work else @sheet.work
   pub live notes = @work.notes
@@ -61,8 +60,7 @@ pub helper game(dig: Dig) {
   pub live hint: Hint? = if @can_hint { @consultation?.hint } else { none }
   pub live explained_hint: Hint? = if @consultation?.is_explained == true { @hint } else { none }
 
-  pub live can_hint =
-    not (@is_solved or @is_choosing or @is_in_trial) and @trouble is not some(:no_meaning(_))
+  pub live can_hint = not (@is_choosing or @is_in_trial) and can_give_hint(@puzzle, @notes)
 
   pub fn choose_tool(mark: Mark) { @tool = mark }
 
@@ -209,10 +207,7 @@ pub helper game(dig: Dig) {
     if edit @gesture is some(pressing) { pressing.work = changed } else { @sheet.save(changed) }
     if @is_in_trial { return }
     asked = @consultation?.hint else return
-
-    // Making a hint's crossing by hand can leave a symbol with no meaning for a moment.
-    is_kept = (@can_hint or asked.is_begun(changed.ink)) and asked.still_applies(changed.ink)
-    if not is_kept { @consultation = none }
+    if not asked.survives(@puzzle, changed.ink) { @consultation = none }
   }
 
   // Once another tab has changed the notes, an Undo or a press that's under way would erase them.

@@ -58,6 +58,12 @@ pub type Hint {
     }
   }
 
+// None is offered on a solved lot, or while a symbol has had every meaning crossed off.
+pub fn can_give_hint(puzzle: Puzzle, notes: Notes) -> Bool {
+  not puzzle.is_solved_by(notes)
+    and puzzle.lot.symbols().all(symbol => not notes.meanings_left(symbol).is_empty())
+}
+
 pub fn find_hint(lot: Lot, notes: Notes) -> Hint? {
   // It rests only on what the player has already noted, and the basis has a proof of all of that.
   claim if result is some(hint) {
@@ -342,8 +348,14 @@ spec fn loses_every_meaning(symbol: Symbol, notes: Notes, facts: [Fact]) -> Bool
   }
 }
 
+// Whether a hint that has been asked for is kept, now that the notes have changed. Making its
+// crossings by hand can leave a symbol with no meaning for a moment, and it waits for that to pass.
+pub fn Hint.survives(self, puzzle: Puzzle, notes: Notes) -> Bool {
+  (can_give_hint(puzzle, notes) or @is_begun(notes)) and @still_applies(notes)
+}
+
 // A hint stands until it has been followed, or until something that it rests on is taken back.
-pub fn Hint.still_applies(self, notes: Notes) -> Bool {
+fn Hint.still_applies(self, notes: Notes) -> Bool {
   // While it stands, the player still has every note that it rests on.
   claim every fact: Fact {
     if result and @basis.notes.has(fact) { notes.has(fact) or is_given(fact, @basis.lot) }
@@ -385,7 +397,7 @@ pub fn Hint.still_applies(self, notes: Notes) -> Bool {
 }
 
 // The player has made one of its crossings by hand.
-pub fn Hint.is_begun(self, notes: Notes) -> Bool {
+fn Hint.is_begun(self, notes: Notes) -> Bool {
   @all_facts().any(fact => fact is :crossed(_, _) and notes.has(fact))
 }
 
