@@ -58,12 +58,6 @@ pub type Hint {
     }
   }
 
-// None is offered on a solved lot, or while a symbol has had every meaning crossed off.
-pub fn can_give_hint(puzzle: Puzzle, notes: Notes) -> Bool {
-  not puzzle.is_solved_by(notes)
-    and puzzle.lot.symbols().all(symbol => not notes.meanings_left(symbol).is_empty())
-}
-
 pub fn find_hint(lot: Lot, notes: Notes) -> Hint? {
   // It rests only on what the player has already noted, and the basis has a proof of all of that.
   claim if result is some(hint) {
@@ -350,8 +344,9 @@ spec fn loses_every_meaning(symbol: Symbol, notes: Notes, facts: [Fact]) -> Bool
 
 // Whether a hint that has been asked for is kept, now that the notes have changed. Making its
 // crossings by hand can leave a symbol with no meaning for a moment, and it waits for that to pass.
-pub fn Hint.survives(self, puzzle: Puzzle, notes: Notes) -> Bool {
-  (can_give_hint(puzzle, notes) or @is_begun(notes)) and @still_applies(notes)
+pub fn Hint.survives(self, notes: Notes, is_solved: Bool) -> Bool {
+  is_any_meaningless = @basis.lot.symbols().any(symbol => notes.meanings_left(symbol).is_empty())
+  not is_solved and (not is_any_meaningless or @is_begun(notes)) and @still_applies(notes)
 }
 
 // A hint stands until it has been followed, or until something that it rests on is taken back.

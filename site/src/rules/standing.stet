@@ -55,7 +55,7 @@ pub fn find_trouble(lot: Lot, notes: Notes) -> Trouble? {
     if is_founded(trouble, lot, notes) { result is not none }
   }
 
-  // A symbol with no meaning comes first, so the note says why there's no hint.
+  // The page relies on this order, to withhold hints while a symbol has no meaning.
   claim every symbol: Symbol {
     if is_founded(:no_meaning(symbol), lot, notes) { result is some(:no_meaning(_)) }
   }

@@ -4,6 +4,7 @@ import ./answer { Answer }
 import ./bay { Bay, field }
 import ./lot { Lot, Meaning, Symbol }
 import ./notes { Fact, Notes, include, includes_by_facts, is_possible, is_true, possible_facts }
+import ./puzzle { Puzzle }
 import ./reasons { suppose_opposite }
 
 pub type Supposition = cone(Bay) | bare(Bay) | means(Symbol, Meaning)
@@ -80,6 +81,11 @@ pub fn Work.premises(self) -> Notes {
 }
 
 pub fn Work.is_pencilled(self, fact: Fact) -> Bool { @notes.has(fact) and not @ink.has(fact) }
+
+// Pencil never solves a lot.
+pub fn Work.solves(self, puzzle: Puzzle) -> Bool {
+  @supposition is none and puzzle.is_solved_by(@ink)
+}
 
 // Whether a trial keeps this fact from being noted or rubbed out.
 pub fn Work.is_fixed(self, fact: Fact) -> Bool {

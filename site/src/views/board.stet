@@ -34,22 +34,24 @@ view Bays(play: session.game) {
   fn press(bay: Bay, pointer: PointerEvent) {
     mark = mark_for(pointer, play.tool) else return
     @pointer_id = pointer.id
-    play.begin_stroke(bay, mark)
+    play.moves.begin_press(bay, mark)
   }
 
   // A key or a screen reader may send a click with no press before it, and some presses end with no
   // click.
   fn click(bay: Bay, pointer: PointerEvent) {
     ends_a_press = @released_at.take() is some(time) and pointer.time_stamp - time < click_delay_ms
-    if not ends_a_press { play.toggle_mark(bay, play.tool) }
+    if ends_a_press { return }
+    play.moves.begin_press(bay, play.tool)
+    play.moves.save_press()
   }
 
   fn drag(pointer: PointerEvent) {
     if pointer.id != @pointer_id { return }
     if bay_under(pointer, play.lot) is some(bay) {
-      play.continue_stroke(bay)
+      play.moves.drag_to(bay)
     } else {
-      play.stop_painting()
+      play.moves.stop_painting()
     }
   }
 
@@ -64,8 +66,8 @@ view Bays(play: session.game) {
     role="group"
     aria-label="The lot"
     on.pointermove={drag(event)}
-    on.pointerup={play.end_stroke()}
-    on.pointercancel={play.cancel_stroke()}
+    on.pointerup={play.moves.save_press()}
+    on.pointercancel={play.moves.take_back_press()}
     on.contextmenu={event.prevent_default()}
     on.keydown.left.prevent={move_cursor(-1, 0)}
     on.keydown.right.prevent={move_cursor(1, 0)}

@@ -21,14 +21,14 @@ pub view DigScreen(dig: Dig) {
       :suppose => if not key.repeat { @play.toggle_choosing() }
       // A key that's held down would give the whole lot away.
       :hint => if not key.repeat { @play.advance_hint() }
-      :undo => @play.undo()
-      :redo => @play.redo()
+      :undo => @play.moves.undo()
+      :redo => @play.moves.redo()
     }
   }
 
   // The tap that sets down the last cone isn't quite over, and would take the focus back.
   task draw_attention_to_label {
-    run while @play.is_solved_and_saved
+    run while @play.museum.is_label_earned
 
     await sleep(600ms)
     Window.focus("label")
@@ -56,7 +56,7 @@ pub view DigScreen(dig: Dig) {
     <div class="ground"><Board play={@play}/><Tools play={@play}/></div>
     <div class="desk">
       if @play.is_solved {
-        <Label dig={dig} puzzle={@play.puzzle} hints={@play.credit}/>
+        <Label dig={dig} puzzle={@play.puzzle} hints={@play.museum.credit}/>
         <Onward dig={dig}/>
       } else {
         <Glossary play={@play}/>

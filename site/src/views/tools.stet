@@ -34,7 +34,7 @@ pub view Tools(play: session.game) {
         aria-label="Undo"
         data-tip="Undo"
         disabled={not play.can_undo}
-        on.click={play.undo()}
+        on.click={play.moves.undo()}
       >
         <Icon name={icons.undo_2}/>
       </button>
@@ -43,7 +43,7 @@ pub view Tools(play: session.game) {
         aria-label="Redo"
         data-tip="Redo"
         disabled={not play.can_redo}
-        on.click={play.redo()}
+        on.click={play.moves.redo()}
       >
         <Icon name={icons.redo_2}/>
       </button>
