@@ -3,6 +3,7 @@
 import ../rules/bay { Bay }
 import ../rules/notes { Mark, Notes }
 import ../rules/puzzle { Puzzle }
+import ../rules/standing { find_trouble }
 import ../rules/stroke { Stroke }
 import ../rules/work { Supposition, Work }
 import ./memory { Memory }
@@ -20,20 +21,26 @@ pub helper dig_moves(puzzle: Puzzle) {
   var press: Press? = none
   var standing_memory = Memory()
   pub live sheet = saved_sheet(puzzle.lot, on.outside_change: forget_the_past())
+  live blank = Notes.blank(puzzle.lot)
   pub live is_pressing = @press is not none
 
   // What the player sees.
   pub live work = @press?.work else @sheet.work
-  pub live memory = @press?.memory else @standing_memory
+  live memory = @press?.memory else @standing_memory
+  pub live can_undo = @memory.can_undo()
+  pub live can_redo = @memory.can_redo()
+  pub live consultation = @memory.consultation
+  pub live is_choosing = @memory.is_choosing
+  pub live is_in_trial = @work.supposition is not none
   pub live is_solved = @work.solves(puzzle)
   pub live is_blank = @work.notes == @blank
-  live blank = Notes.blank(puzzle.lot)
+  pub live trouble = find_trouble(puzzle.lot, @work.notes)
 
   // A second finger adds a step of its own to the first one's draft.
   pub fn begin_press(bay: Bay, mark: Mark) {
     stop_painting()
     if @is_solved or not puzzle.lot.can_hold_cone(bay) or @work.is_fixed(:cone(bay)) { return }
-    if @memory.is_choosing {
+    if @is_choosing {
       supposed = if mark == :cone { Supposition.cone(bay) } else { Supposition.bare(bay) }
       @press = drafted(@work.supposing(puzzle.lot, supposed) else return, none)
     } else {

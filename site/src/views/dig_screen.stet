@@ -18,9 +18,9 @@ pub view DigScreen(dig: Dig) {
     match command {
       :cone_tool => @play.choose_tool(:cone)
       :bare_tool => @play.choose_tool(:bare)
-      :suppose => if not key.repeat { @play.toggle_choosing() }
+      :suppose => if not key.repeat { @play.trials.toggle_choosing() }
       // A key that's held down would give the whole lot away.
-      :hint => if not key.repeat { @play.advance_hint() }
+      :hint => if not key.repeat { @play.hints.advance() }
       :undo => @play.moves.undo()
       :redo => @play.moves.redo()
     }
@@ -41,7 +41,7 @@ pub view DigScreen(dig: Dig) {
     class="dig"
     class.survey={dig is :survey(_, _)}
     on.keydown={if @listener.press(event, commands) is some(command) { run(command, event) }}
-    on.keydown.escape={@play.stop_choosing()}
+    on.keydown.escape={@play.trials.stop_choosing()}
   >
     <header>
       <div class="heading">

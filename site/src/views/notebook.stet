@@ -13,7 +13,7 @@ pub view Notebook(play: session.game, advice: Str) {
     if play.work.supposition is some(supposed) {
       <p class="supposition">{describe_supposition(supposed)}</p>
     }
-    if play.is_choosing {
+    if play.moves.is_choosing {
       <Note title="Suppose what?">
         "Press an unmarked bay, or one meaning of a symbol that has several left. To cancel, press "
         "Suppose again."
@@ -29,7 +29,7 @@ pub view Notebook(play: session.game, advice: Str) {
       </Note>
     } else if play.hint is some(hint) {
       <Note title="The Professor coughs" class="consultation">{nudge(hint, play.notes)}</Note>
-    } else if play.trouble is some(trouble) {
+    } else if play.moves.trouble is some(trouble) {
       <Note title="Objection" class="objection">
         {describe_trouble(trouble)}
         match play.verdict {
@@ -39,13 +39,13 @@ pub view Notebook(play: session.game, advice: Str) {
           :no_objection => if trouble is :no_meaning(_) { " Bring back a meaning." }
         }
       </Note>
-    } else if play.is_worth_keeping {
+    } else if play.trials.is_worth_keeping {
       <Note title="Worth keeping">"Keeping this would solve the lot."</Note>
     } else if is_ground_marked(play.lot, play.notes) {
       <Note title="Nearly there">
         "Every bay is marked. Now leave each symbol with just one meaning."
       </Note>
-    } else if play.is_in_trial {
+    } else if play.moves.is_in_trial {
       <Note title="In pencil">"Pencil in what follows, and see whether a sign objects."</Note>
     } else {
       <Note title="Field note">{advice}</Note>

@@ -33,7 +33,7 @@ pub view Tools(play: session.game) {
         class="ghost icon"
         aria-label="Undo"
         data-tip="Undo"
-        disabled={not play.can_undo}
+        disabled={not play.moves.can_undo}
         on.click={play.moves.undo()}
       >
         <Icon name={icons.undo_2}/>
@@ -42,7 +42,7 @@ pub view Tools(play: session.game) {
         class="ghost icon"
         aria-label="Redo"
         data-tip="Redo"
-        disabled={not play.can_redo}
+        disabled={not play.moves.can_redo}
         on.click={play.moves.redo()}
       >
         <Icon name={icons.redo_2}/>
@@ -51,7 +51,7 @@ pub view Tools(play: session.game) {
         class="ghost icon"
         aria-label="Start over"
         data-tip="Start over"
-        disabled={play.is_blank}
+        disabled={play.moves.is_blank}
         on.click={ask_to_start_over(event)}
       >
         <Icon name={icons.eraser}/>
@@ -60,22 +60,22 @@ pub view Tools(play: session.game) {
     // These stay on a solved lot, or Start over would slide under the finger that was pressing one.
     <div class="aids">
       <button
-        aria-pressed={play.is_choosing}
-        disabled={not play.can_suppose}
-        on.click={play.toggle_choosing()}
+        aria-pressed={play.moves.is_choosing}
+        disabled={not play.trials.can_suppose}
+        on.click={play.trials.toggle_choosing()}
       >
         <Icon name={icons.pencil}/>
         "Suppose"
       </button>
       <HintButton play={play}/>
     </div>
-    if play.is_in_trial { <Endings play={play}/> }
+    if play.moves.is_in_trial { <Endings play={play}/> }
     <dialog.ConfirmDialog/>
   </div>
 }
 
 view HintButton(play: session.game) {
-  <button class="hint" disabled={not play.can_hint} on.click={play.advance_hint()}>
+  <button class="hint" disabled={not play.hints.are_on} on.click={play.hints.advance()}>
     <Icon name={icons.lightbulb}/>
     if play.hint is none {
       "Hint"
@@ -89,9 +89,13 @@ view HintButton(play: session.game) {
 
 view Endings(play: session.game) {
   <div class="endings" role="group" aria-label="End the trial">
-    <button on.click={play.discard()}>"Discard"</button>
-    <button on.click={play.keep()}>"Keep"</button>
-    <button class="rule-out" disabled={play.verdict is not :refuted} on.click={play.rule_out()}>
+    <button on.click={play.trials.discard()}>"Discard"</button>
+    <button on.click={play.trials.keep()}>"Keep"</button>
+    <button
+      class="rule-out"
+      disabled={play.verdict is not :refuted}
+      on.click={play.trials.rule_out()}
+    >
       "Rule it out"
     </button>
   </div>
