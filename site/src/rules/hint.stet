@@ -22,8 +22,8 @@ pub type Hint {
   pub readonly facts: List<Fact>,
   // Every step from the basis to something that the player hadn't noted.
   pub readonly within_reach: List<Step>,
-  // Whether the facts go against the player's notes.
-  pub readonly is_correction: Bool,
+  // Whether the facts contradicted the player's notes when it was found.
+  pub readonly was_correction: Bool,
   // What follows from the facts, since no two symbols share a meaning.
   pub readonly sequel: Sequel,
 }
@@ -105,11 +105,11 @@ pub fn find_hint(lot: Lot, notes: Notes) -> Hint? {
     }
   }
 
-  // It calls itself a correction just when it goes against the notes by what it can prove in one
+  // It calls itself a correction just when it contradicts the notes by what it can prove in one
   // step, and so never blames notes that are all right.
   claim if result is some(hint) {
     every fact in hint.facts {
-      goes_against(fact, notes, hint.within_reach) == hint.is_correction
+      contradicts_notes(fact, notes, hint.within_reach) == hint.was_correction
     }
   }
 
@@ -118,7 +118,9 @@ pub fn find_hint(lot: Lot, notes: Notes) -> Hint? {
   }
 
   claim every answer: Answer {
-    if result is some(hint) and answer.fits(lot) and agree(notes, answer) { not hint.is_correction }
+    if result is some(hint) and answer.fits(lot) and agree(notes, answer) {
+      not hint.was_correction
+    }
   }
 
   // A mistake comes first, as soon as there's a reason against it.
@@ -127,13 +129,13 @@ pub fn find_hint(lot: Lot, notes: Notes) -> Hint? {
         and is_possible(fact, lot)
         and notes.denies(fact)
         and hint.basis.is_open(fact) {
-      hint.is_correction or has_no_reason(fact, lot, hint.basis.notes)
+      hint.was_correction or has_no_reason(fact, lot, hint.basis.notes)
     }
   }
 
   // So does a symbol that has been left only meanings with a reason against them.
   claim every symbol: Symbol {
-    if result is some(hint) and is_cornered(symbol, notes, hint.basis) { hint.is_correction }
+    if result is some(hint) and is_cornered(symbol, notes, hint.basis) { hint.was_correction }
   }
 
   // There's always a hint, until the lot is solved or a symbol has lost every meaning.
@@ -158,9 +160,9 @@ pub fn find_hint(lot: Lot, notes: Notes) -> Hint? {
     }
   }
 
-  is_correction = steps.any(step => goes_against(step.fact, notes, steps))
+  was_correction = steps.any(step => contradicts_notes(step.fact, notes, steps))
   prove every symbol: Symbol {
-    if is_cornered(symbol, notes, basis) { is_correction }
+    if is_cornered(symbol, notes, basis) { was_correction }
   } by {
     prove every meaning: Meaning {
       if notes.allows(symbol, meaning) {
@@ -169,7 +171,7 @@ pub fn find_hint(lot: Lot, notes: Notes) -> Hint? {
     }
   }
 
-  pressing = steps.filter(step => goes_against(step.fact, notes, steps) == is_correction)
+  pressing = steps.filter(step => contradicts_notes(step.fact, notes, steps) == was_correction)
   easiest = try pressing.min_by(step => difficulty(step, basis.notes))
   facts = facts_with(easiest, pressing)
   prove every fact in facts {
@@ -179,7 +181,7 @@ pub fn find_hint(lot: Lot, notes: Notes) -> Hint? {
 
   prove every fact in facts {
     not notes.has(fact)
-      and goes_against(fact, notes, steps) == is_correction
+      and contradicts_notes(fact, notes, steps) == was_correction
       and justifies(easiest.reason, fact, lot, basis.notes)
   }
 
@@ -190,12 +192,12 @@ pub fn find_hint(lot: Lot, notes: Notes) -> Hint? {
   }
 
   sequel = sequel_of(easiest, facts, lot, basis.notes, notes)
-  Hint { basis, reason: easiest.reason, facts, within_reach: steps, is_correction, sequel }
+  Hint { basis, reason: easiest.reason, facts, within_reach: steps, was_correction, sequel }
 }
 
 // The notes have the opposite mark. Or the fact crosses off a meaning that they've left a symbol,
 // and the steps cross off any others.
-fn goes_against(fact: Fact, notes: Notes, steps: [Step]) -> Bool {
+fn contradicts_notes(fact: Fact, notes: Notes, steps: [Step]) -> Bool {
   claim if notes.denies(fact) { result }
 
   // Notes that are all right have nothing true against them.
@@ -299,8 +301,8 @@ fn restoring(notes: Notes, symbols: [Symbol], proved: Notes) -> Notes {
   after
 }
 
-// The symbols that it shows to have had their true meaning crossed off.
-pub fn Hint.mistaken(self, notes: Notes) -> List<Symbol> {
+// The player has crossed off the true meaning of each of these.
+pub fn Hint.symbols_regaining_a_meaning(self, notes: Notes) -> List<Symbol> {
   // Following it brings a meaning back for no symbol but these, and on a puzzle, for each of them.
   spec after = @applied_to(notes)
   claim every symbol: Symbol {
@@ -377,8 +379,8 @@ fn Hint.still_applies(self, notes: Notes) -> Bool {
   }
 
   facts = @all_facts()
-  is_needed = if @is_correction and not @is_begun(notes) {
-    @finds_mistake(notes)
+  is_needed = if @was_correction and not @is_begun(notes) {
+    @still_corrects(notes)
   } else {
     facts.any(fact => not notes.has(fact))
   }
@@ -396,14 +398,14 @@ fn Hint.is_begun(self, notes: Notes) -> Bool {
   @all_facts().any(fact => fact is :crossed(_, _) and notes.has(fact))
 }
 
-// It's a correction, and the mistake hasn't been rubbed out.
-pub fn Hint.finds_mistake(self, notes: Notes) -> Bool {
+// It was a correction, and the mistake hasn't been rubbed out.
+pub fn Hint.still_corrects(self, notes: Notes) -> Bool {
   // Whatever has been noted since it was found, it doesn't blame notes that are all right.
   claim every answer: Answer {
     if answer.fits(@basis.lot) and agree(notes, answer) { not result }
   }
 
-  @is_correction and @facts.any(fact => goes_against(fact, notes, @within_reach))
+  @was_correction and @facts.any(fact => contradicts_notes(fact, notes, @within_reach))
 }
 
 pub fn Hint.cites(self, bay: Bay) -> Bool {

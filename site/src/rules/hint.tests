@@ -28,17 +28,17 @@ test "a lucky guess is no basis for a hint" {
 test "a mistake comes first, as soon as it can be proved" {
   lot = small_lot()
   hint = hint_after(lot, [:crossed(:arrow, :distance), :cone(at("C1"))])
-  expect hint.is_correction and hint.facts == [:bare(at("C1"))]
+  expect hint.was_correction and hint.facts == [:bare(at("C1"))]
 
   // This mark is wrong too, but saying so would give away what the Ladle means.
-  expect not hint_after(lot, [:bare(at("C3"))]).is_correction
+  expect not hint_after(lot, [:bare(at("C3"))]).was_correction
 }
 
 test "correcting a symbol's last meaning brings back the one that was wrongly crossed off" {
   lot = small_lot()
   notes = Notes.blank(lot).adding([:crossed(:arrow, :adjacent)])
   hint = hint_after(lot, [:crossed(:arrow, :adjacent)])
-  expect hint.is_correction
+  expect hint.was_correction
   expect hint.applied_to(notes).meanings_left(:arrow) == [:adjacent]
 }
 
@@ -47,7 +47,7 @@ test "a later crossing that takes a symbol's last meaning brings the true one ba
   notes = Notes.blank(lot).adding([:crossed(:parking, :distance)])
   hint = hint_after(lot, [:crossed(:parking, :distance)])
   expect hint.all_facts() == [:crossed(:arrow, :distance), :crossed(:parking, :adjacent)]
-  expect not hint.is_correction and hint.mistaken(notes) == [:parking]
+  expect not hint.was_correction and hint.symbols_regaining_a_meaning(notes) == [:parking]
   expect hint.applied_to(notes).meanings_left(:parking) == [:distance]
 }
 

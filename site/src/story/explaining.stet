@@ -11,7 +11,7 @@ import ./wording { listed, quoted, sign_name, symbol_names }
 
 // Says where to look, without saying what's to be found.
 pub fn nudge(hint: Hint, notes: Notes) -> Text {
-  opening = if hint.finds_mistake(notes) { "One of your notes can’t be right. " } else { "" }
+  opening = if hint.still_corrects(notes) { "One of your notes can’t be right. " } else { "" }
   opening + match hint.reason {
     :taken(owner) => "No two symbols share a meaning, and you know what the {owner.title} means."
     :sign(sign) if hint.facts[0].bay() is none => "Try each meaning on {sign_name(sign)}."
@@ -46,9 +46,9 @@ pub fn explain(hint: Hint) -> Text {
 
 // Ends the explanation, whenever following the hint would bring a meaning back.
 pub fn warning(hint: Hint, notes: Notes) -> Text? {
-  mistaken = hint.mistaken(notes)
-  if mistaken.is_empty() { return none }
-  "Your notes leave {symbol_names(mistaken)} nothing else, so what isn’t disproved comes back."
+  symbols = hint.symbols_regaining_a_meaning(notes)
+  if symbols.is_empty() { return none }
+  "Your notes leave {symbol_names(symbols)} nothing else, so what isn’t disproved comes back."
 }
 
 fn nor(losers: [Symbol]) -> Text {
