@@ -95,45 +95,14 @@ pub fn find_hint(lot: Lot, notes: Notes) -> Hint? {
 
   var basis = Inquiry(lot)
   basis.pursue(possible_facts(lot).filter(fact => notes.has(fact)), :two_signs)
-
   steps = basis.next_steps().filter(step => not notes.has(step.fact))
-  proof runs_out_only_at_the_end(basis, notes, steps)
-  prove every answer: Answer {
-    if answer.fits(lot) {
-      every step in steps { is_true(step.fact, answer) }
-    }
-  }
+  proof steps_miss_nothing(basis, notes, steps)
 
   was_correction = steps.any(step => contradicts_notes(step.fact, notes, steps))
-  prove every symbol: Symbol {
-    if is_cornered(symbol, notes, basis) { was_correction }
-  } by {
-    prove every meaning: Meaning {
-      if notes.allows(symbol, meaning) {
-        any step in steps { step.fact == :crossed(symbol, meaning) }
-      }
-    }
-  }
-
   pressing = steps.filter(step => contradicts_notes(step.fact, notes, steps) == was_correction)
   easiest = try pressing.min_by(step => difficulty(step, basis.notes))
   facts = facts_with(easiest, pressing)
-  prove every fact in facts {
-    argues_truly(easiest.reason, fact, basis.notes)
-      and holds_up(easiest.reason, fact, lot, basis.notes)
-  }
-
-  prove every fact in facts {
-    not notes.has(fact)
-      and contradicts_notes(fact, notes, steps) == was_correction
-      and justifies(easiest.reason, fact, lot, basis.notes)
-  }
-
-  prove every answer: Answer {
-    if answer.fits(lot) {
-      every fact in facts { is_true(fact, answer) }
-    }
-  }
+  proof facts_are_sound(basis, notes, steps, easiest.reason, facts)
 
   sequel = sequel_of(easiest, facts, lot, basis.notes, notes)
   Hint { basis, reason: easiest.reason, facts, within_reach: steps, was_correction, sequel }
