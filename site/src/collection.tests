@@ -1,8 +1,8 @@
 import random
 import test_tabs { BrowserTab, css, open_blank_tab, open_tab, wait }
 import ./playing {
-  all_saves, bays_with, click_bays, drawn_lot, ink_first_glossary, open_phone, pinch,
-  solve_by_hints, solve_first_site, spread, start_over,
+  all_saves, bays_with, begin_touch, click_bays, drawn_lot, ink_first_glossary, open_phone,
+  open_screen, pinch, press_hint, solve_by_hints, solve_first_site, spread, start_over,
 }
 import ./story/label { credit }
 
@@ -100,7 +100,7 @@ type Move = follow_hint | finish | undo | redo | start_over | reload
 // Returns how many new hints that took.
 fn follow_hint(tab: BrowserTab) -> Int {
   if tab.count(css(".label")) > 0 { return 0 }
-  for _ in 0..3 { tab.press("h") }
+  press_hint(tab, 3)
   1
 }
 
@@ -161,8 +161,7 @@ test "a credit outlasts the damage of its lot's sheet" {
 }
 
 fn nearly_solve_on_phone() -> BrowserTab {
-  tab = open_phone()
-  tab.resize(390, 800)
+  tab = open_phone("/sites/1")
   ink_first_glossary(tab)
   click_bays(tab, "B2 D2 D3 A4")
   tab
@@ -172,7 +171,7 @@ test "a pinch or an interrupted touch on the last cone's bay earns no exhibit, a
   set_time_limit(120s)
   tab = nearly_solve_on_phone()
   pinch(tab, "#bay-B4", "#bay-C2")
-  tab.finger_down(css("#bay-B4"), 20.0, 20.0)
+  begin_touch(tab, "B4")
   tab.cancel_touch()
   expect tab.is_visible("B4, unknown")
   tab.visit("/museum")
@@ -207,15 +206,14 @@ type TakingBack = pinched | interrupted | reloaded
 test "a touch that's taken back leaves nothing in the saves, in this tab or in another" {
   set_time_limit(240s)
   (cones, from, to) = each(touches)
-  (tab, other) = (open_phone(), open_tab("/sites/1"))
+  (tab, other) = (open_screen("/sites/1", has_touch: true), open_tab("/sites/1"))
   click_bays(other, cones)
   if cones.size > 2 { ink_first_glossary(other) }
   (saves, screens) = (all_saves(tab), [tab.screen(), other.screen()])
   for way in TakingBack.all {
     // Once a finger has begun to drag, the browser won't zoom, and a second finger just marks.
     if way == :pinched and from != to { continue }
-    tab.finger_down(css("#bay-{from}"), 20.0, 20.0)
-    tab.finger_move(css("#bay-{to}"), 20.0, 20.0)
+    begin_touch(tab, "{from} {to}")
     expect tab.screen() != screens[0]
     wait(1s)
     expect not tab.is_visible(css(".label:focus"))
@@ -232,7 +230,7 @@ test "a touch that's taken back leaves nothing in the saves, in this tab or in a
 test "a touch that stands reaches the museum and the other tabs once the finger lifts" {
   set_time_limit(120s)
   (tab, other) = (nearly_solve_on_phone(), open_tab("/sites/1"))
-  tab.finger_down(css("#bay-B4"), 20.0, 20.0)
+  begin_touch(tab, "B4")
   expect tab.is_visible("B4, cone") and other.is_visible("B4, unknown")
   tab.finger_up()
   wait(1s)
@@ -243,7 +241,7 @@ test "a touch that stands reaches the museum and the other tabs once the finger 
 test "a touch doesn't save over what another tab has noted meanwhile" {
   set_time_limit(120s)
   (tab, other) = (nearly_solve_on_phone(), open_tab("/sites/1"))
-  tab.finger_down(css("#bay-B4"), 20.0, 20.0)
+  begin_touch(tab, "B4")
   click_bays(other, "A2")
   if each(true, false) { tab.finger_up() } else { tab.cancel_touch() }
   for either in [tab, other] {

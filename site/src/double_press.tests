@@ -1,5 +1,7 @@
-import test_tabs { BrowserTab, css, open_blank_tab, open_tab, wait }
-import ./playing { all_saves, click_bays, confirm_button, solve_first_site, spoken_notes }
+import test_tabs { BrowserTab, css, open_tab, wait }
+import ./playing {
+  all_saves, click_bays, confirm_button, open_phone, open_screen, solve_first_site, spoken_notes,
+}
 
 with test_tabs
 
@@ -34,14 +36,6 @@ fn press_twice(tab: BrowserTab, spot: Spot) {
   press(tab, spot)
 }
 
-fn open_screen(address: Str, width: Int, has_touch: Bool) -> BrowserTab {
-  tab = open_blank_tab()
-  if has_touch { tab.add_touch_screen() }
-  tab.resize(width, 800)
-  tab.visit(address)
-  tab
-}
-
 test "a double click on Keep my notes leaves the notes and Redo, and a later click marks" {
   set_time_limit(120s)
   tab = open_tab("/sites/12")
@@ -61,7 +55,7 @@ test "a double click on Keep my notes leaves the notes and Redo, and a later cli
 
 test "a double tap on the Start over that confirms leaves a blank lot, and one step of Undo" {
   set_time_limit(120s)
-  tab = open_screen("/sites/12", 390, has_touch: true)
+  tab = open_phone("/sites/12")
   tab.tap(css("#bay-A2"))
   tab.tap("Start over")
   wait(1s)
@@ -131,7 +125,7 @@ fn lead_up_to(way: Uncovering, tab: BrowserTab, is_touched: Bool) -> Spot {
 test "however a press uncovers a lot, the rest of a double or triple press does nothing" {
   set_time_limit(240s)
   (width, is_touched) = each((976, false), (976, true), (390, true))
-  tab = open_screen("/sites/2", width, is_touched)
+  tab = open_screen("/sites/2", is_touched, width)
   var ways: List<Uncovering> = [:keep_notes, :back_to_work]
 
   // At this width How to play leaves all of these in sight.
@@ -167,7 +161,7 @@ fn standing(tab: BrowserTab) -> (List<Text?>, Bool, Bool) {
 test "quick presses all count on a lot that's in view, even just after a dialog has closed" {
   set_time_limit(120s)
   is_touched = each(false, true)
-  tab = open_screen("/sites/1", 390, is_touched)
+  tab = open_screen("/sites/1", is_touched, width: 390)
   (far, low) = (middle_of(tab, css("#bay-A1"), is_touched), tab.bounding_box(css("#bay-A4")))
   click_bays(tab, "B2")
   press(tab, lead_up_to(:keep_notes, tab, is_touched))

@@ -2,11 +2,41 @@
 import test_tabs { BrowserTab, css, open_blank_tab }
 import ./rules/bay { field }
 
-pub fn open_phone() -> BrowserTab {
+pub fn open_screen(address: Str, has_touch: Bool, width: Int = 1280) -> BrowserTab {
   tab = open_blank_tab()
-  tab.add_touch_screen()
-  tab.visit("/")
+  if has_touch { tab.add_touch_screen() }
+  tab.resize(width, 800)
+  tab.visit(address)
   tab
+}
+
+pub fn open_phone(address: Str) -> BrowserTab { open_screen(address, has_touch: true, width: 390) }
+
+pub fn point_at_bay(tab: BrowserTab, name: Str) { tab.point_at(css("#bay-{name}"), 20.0, 20.0) }
+
+// Presses the mouse on the route's first bay, moves it through the rest, and keeps it down.
+pub fn begin_drag(tab: BrowserTab, route: Str) {
+  for i, name in route.words().list() {
+    point_at_bay(tab, name)
+    if i == 0 { tab.pointer_down() }
+  }
+}
+
+pub fn drag(tab: BrowserTab, route: Str) {
+  begin_drag(tab, route)
+  tab.pointer_up()
+}
+
+// Puts a finger on the route's first bay, slides it through the rest, and keeps it down.
+pub fn begin_touch(tab: BrowserTab, route: Str, finger: Int = 1) {
+  for i, name in route.words().list() {
+    bay = css("#bay-{name}")
+    if i == 0 {
+      tab.finger_down(bay, 20.0, 20.0, finger)
+    } else {
+      tab.finger_move(bay, 20.0, 20.0, finger)
+    }
+  }
 }
 
 pub fn pinch(tab: BrowserTab, first: Str, second: Str) {
@@ -64,9 +94,20 @@ pub fn ink_first_glossary(tab: BrowserTab) {
   cross_off(tab, "Ladle", "in line")
 }
 
+pub fn mark_ground(tab: BrowserTab, cones: Str, bare: Str) {
+  click_bays(tab, cones)
+  tab.click("Bare")
+  click_bays(tab, bare)
+}
+
 pub fn solve_first_site(tab: BrowserTab) {
   ink_first_glossary(tab)
   click_bays(tab, "B2 D2 D3 A4 B4")
+}
+
+// It takes three presses to follow a hint.
+pub fn press_hint(tab: BrowserTab, times: Int) {
+  for _ in 0..times { tab.press("h") }
 }
 
 pub fn solve_by_hints(tab: BrowserTab) {

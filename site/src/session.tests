@@ -1,19 +1,13 @@
 // Trials, as they're played on the page.
 import random
-import test_tabs { BrowserTab, css, open_blank_tab, open_tab, wait }
+import test_tabs { css, open_tab }
 import ./playing {
-  bays_with, click_bays, cross_off, drawn_lot, ink_first_glossary, note, note_title,
-  solve_first_site, spoken_notes, start_over, suppose_bay, suppose_meaning, supposition,
+  bays_with, click_bays, cross_off, drag, drawn_lot, ink_first_glossary, note, note_title,
+  open_phone, open_screen, pinch, press_hint, solve_first_site, spoken_notes, start_over,
+  suppose_bay, suppose_meaning, supposition,
 }
 
 with test_tabs
-
-fn drag(tab: BrowserTab, from: Str, to: Str) {
-  tab.point_at(css("#bay-{from}"), 20.0, 20.0)
-  tab.pointer_down()
-  tab.point_at(css("#bay-{to}"), 20.0, 20.0)
-  tab.pointer_up()
-}
 
 test "pencil goes around the ink and the supposition, survives a reload, and is discarded" {
   set_time_limit(120s)
@@ -22,7 +16,7 @@ test "pencil goes around the ink and the supposition, survives a reload, and is 
   cross_off(tab, "Spear", "adjacent")
   suppose_bay(tab, "D2")
   tab.click("Bare")
-  drag(tab, "A2", "D2")
+  drag(tab, "A2 D2")
   for _ in 0..2 {
     click_bays(tab, "B2 D2")
     cross_off(tab, "Spear", "adjacent")
@@ -65,7 +59,7 @@ test "choosing takes one unmarked bay, with the mark that it would have got, and
   tab.press("s")
   choosing = tab.screen()
   click_bays(tab, "B2 C1")
-  drag(tab, "B2", "D2")
+  drag(tab, "B2 D2")
   for meaning in ["adjacent", "in line"] { cross_off(tab, "Spear", meaning) }
   expect tab.screen() == choosing and note_title(tab) == "Suppose what?"
 
@@ -73,7 +67,7 @@ test "choosing takes one unmarked bay, with the mark that it would have got, and
     tab.right_click(css("#bay-A2"))
   } else {
     tab.press("b")
-    drag(tab, "A2", "A4")
+    drag(tab, "A2 A4")
   }
 
   expect drawn_lot(tab) == ". . A0 . / x ^ . . / . P3 P4 . / . . . A4"
@@ -116,7 +110,7 @@ test "each change is one step, and a press on what's fixed is none" {
   for step in 0..5 {
     match step {
       0 => suppose_meaning(tab, "Spear", "in line")
-      1 => drag(tab, "A2", "A4")
+      1 => drag(tab, "A2 A4")
       2 => click_bays(tab, "A3")
       3 => cross_off(tab, "Ladle", "in line")
       else => tab.click("Discard")
@@ -124,7 +118,7 @@ test "each change is one step, and a press on what's fixed is none" {
 
     states.push(spoken_notes(tab))
     if step == 4 { break }
-    drag(tab, "B2", "A2")
+    drag(tab, "B2 A2")
     tab.click("Cross off in line for the Spear, supposed")
     tab.click("Cross off adjacent for the Spear, in pencil, by supposition")
   }
@@ -172,10 +166,7 @@ test "two tabs share a trial, and either can end it" {
 
 test "on a phone, a trial leaves the lot still, counts as notes, and is cleared by Start over" {
   set_time_limit(120s)
-  tab = open_blank_tab()
-  tab.add_touch_screen()
-  tab.resize(390, 800)
-  tab.visit("/surveys/bedrock/7")
+  tab = open_phone("/surveys/bedrock/7")
   (blank, place) = (drawn_lot(tab), tab.bounding_box(css(".lot")))
   bay = bays_with(tab, "is-unknown")[..2]
   tab.tap("Suppose")
@@ -194,16 +185,10 @@ test "on a phone, a trial leaves the lot still, counts as notes, and is cleared 
 
 test "a pinch supposes nothing, and the choosing goes on" {
   set_time_limit(120s)
-  tab = open_blank_tab()
-  tab.add_touch_screen()
-  tab.visit("/sites/1")
+  tab = open_screen("/sites/1", has_touch: true)
   tab.tap("Suppose")
   choosing = tab.screen()
-  tab.finger_down(css("#bay-A2"), 10.0, 10.0)
-  tab.finger_down(css("#bay-B2"), 10.0, 10.0, finger: 2)
-  tab.finger_move(css("#bay-B2"), 300.0, 10.0, finger: 2)
-  tab.finger_up()
-  tab.finger_up(finger: 2)
+  pinch(tab, "#bay-A2", "#bay-B2")
   expect tab.screen() == choosing
 }
 
@@ -317,8 +302,9 @@ test "ruling out takes wrong ink on trust, since it never sees the answer" {
 test "a hint is put aside for a trial, counts nothing in it, and returns at its stage" {
   set_time_limit(120s)
   tab = open_tab("/sites/1")
-  stage = each("Explain", "Mark it")
-  while not tab.is_visible(stage) { tab.press("h") }
+  (presses, stage) = each((1, "Explain"), (2, "Mark it"))
+  press_hint(tab, presses)
+  expect tab.is_visible(stage)
   before = tab.screen()
   tab.click("Suppose")
   tab.press("h")
@@ -327,7 +313,7 @@ test "a hint is put aside for a trial, counts nothing in it, and returns at its 
   expect tab.screen() == before
 
   suppose_bay(tab, "A1")
-  for _ in 0..3 { tab.press("h") }
+  press_hint(tab, 3)
   expect tab.is_disabled("Hint") and tab.count(css(".consultation, .cited, .hinted")) == 0
   expect spoken_notes(tab) == ["A1, cone, in pencil, by supposition"]
   tab.click("Discard")
@@ -383,7 +369,7 @@ test "whatever two tabs press in a trial, the ink stays, and Discard leaves just
       0 => tab.right_click(css("#bay-{from}"))
       1 => tab.click(css(".entry:nth-of-type({1 + rng.below(2)}) .meaning:first-of-type"))
       2 => tab.press(["b", "c", "h", "s"][rng.below(4)])
-      else => drag(tab, from, to)
+      else => drag(tab, "{from} {to}")
     }
 
     if step % 10 == 0 {

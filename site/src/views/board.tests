@@ -1,14 +1,12 @@
-import test_tabs { BrowserTab, css, open_tab, wait }
+import test_tabs { css, open_tab, wait }
 import ../playing {
-  bays_with, click_bays, cross_off, drawn_lot, ink_first_glossary, note, open_phone, pinch,
-  solve_first_site, spoken_notes, start_over,
+  bays_with, begin_drag, begin_touch, click_bays, cross_off, drag, drawn_lot, ink_first_glossary,
+  note, open_screen, pinch, point_at_bay, press_hint, solve_first_site, spoken_notes, start_over,
 }
 
 with test_tabs
 
 const untouched = ". . A0 . / . . . . / . P3 P4 . / . . . A4"
-
-fn point(tab: BrowserTab, name: Str) { tab.point_at(css("#bay-{name}"), 20.0, 20.0) }
 
 test "a click makes the chosen mark, and a right click makes the other" {
   tab = open_tab("/")
@@ -23,12 +21,8 @@ test "a quick drag marks every bay that it crosses, spares cones and signs, and 
   tab = open_tab("/")
   click_bays(tab, "B2")
   tab.click("Bare")
-  point(tab, "A2")
-  tab.pointer_down()
-  point(tab, "D2")
-  point(tab, "D4")
-  tab.pointer_up()
-  point(tab, "A4")
+  drag(tab, "A2 D2 D4")
+  point_at_bay(tab, "A4")
   swept = ". . A0 . / x ^ x x / . P3 P4 x / . . . A4"
   expect drawn_lot(tab) == swept
   tab.click("Undo")
@@ -39,33 +33,28 @@ test "a quick drag marks every bay that it crosses, spares cones and signs, and 
 
 test "a drag ends when it leaves the lot" {
   tab = open_tab("/")
-  point(tab, "D1")
-  tab.pointer_down()
+  begin_drag(tab, "D1")
   tab.point_at(css("h1"), 5.0, 5.0)
   tab.pointer_up()
-  point(tab, "A2")
+  point_at_bay(tab, "A2")
   expect drawn_lot(tab) == ". . A0 ^ / . . . . / . P3 P4 . / . . . A4"
 }
 
 test "Undo in the middle of a drag ends the drag" {
   tab = open_tab("/")
-  point(tab, "A1")
-  tab.pointer_down()
-  point(tab, "A2")
+  begin_drag(tab, "A1 A2")
   tab.press("ctrl+z")
-  point(tab, "A4")
+  point_at_bay(tab, "A4")
   tab.pointer_up()
   expect drawn_lot(tab) == untouched and tab.is_disabled("Undo")
 }
 
 test "a finger can tap and drag, and a drag that's interrupted is taken back" {
-  tab = open_phone()
+  tab = open_screen("/sites/1", has_touch: true)
   tab.tap(css("#bay-D1"))
-  tab.finger_down(css("#bay-A1"), 20.0, 20.0)
-  tab.finger_move(css("#bay-A3"), 20.0, 20.0)
+  begin_touch(tab, "A1 A3")
   tab.finger_up()
-  tab.finger_down(css("#bay-B2"), 20.0, 20.0)
-  tab.finger_move(css("#bay-D2"), 20.0, 20.0)
+  begin_touch(tab, "B2 D2")
   tab.cancel_touch()
   tab.tap(css("#bay-C4"))
   expect drawn_lot(tab) == "^ . A0 ^ / ^ . . . / ^ P3 P4 . / . . ^ A4"
@@ -117,9 +106,9 @@ test "a key marks a bay that was just right-clicked" {
 }
 
 test "two fingers don't paint a line between them" {
-  tab = open_phone()
-  tab.finger_down(css("#bay-A2"), 20.0, 20.0)
-  tab.finger_down(css("#bay-D2"), 20.0, 20.0, finger: 2)
+  tab = open_screen("/sites/1", has_touch: true)
+  begin_touch(tab, "A2")
+  begin_touch(tab, "D2", finger: 2)
   tab.finger_move(css("#bay-A2"), 20.0, 28.0)
   expect bays_with(tab, "is-cone") == "A2 D2"
 
@@ -143,7 +132,7 @@ test "just the left and right buttons mark, whatever else is held" (pointer: Poi
 }
 
 test "pinching to zoom doesn't move a cone" {
-  tab = open_phone()
+  tab = open_screen("/sites/1", has_touch: true)
   tab.tap(css("#bay-B2"))
   pinch(tab, "#bay-B2", "#bay-C2")
   expect bays_with(tab, "is-cone") == "B2"
@@ -151,8 +140,10 @@ test "pinching to zoom doesn't move a cone" {
 
 test "wherever a pinch begins, it leaves the notes, the hint, Undo and Redo as they were" {
   set_time_limit(120s)
-  tab = open_phone()
-  for key in "h h h h h h h h h ctrl+z h".words() { tab.press(key) }
+  tab = open_screen("/sites/1", has_touch: true)
+  press_hint(tab, 3 * 3)
+  tab.press("ctrl+z")
+  press_hint(tab, 1)
   before = tab.screen()
   expect tab.is_enabled("Redo") and tab.is_visible("Explain") and tab.is_visible("A1, bare")
 
@@ -174,9 +165,8 @@ test "a screen reader's click isn't lost after a right click" {
 
 test "however a press ended, a later click with no press makes its mark" {
   set_time_limit(120s)
-  tab = open_phone()
-  tab.finger_down(css("#bay-A1"), 20.0, 20.0)
-  if each(false, true) { tab.finger_move(css("#bay-A3"), 20.0, 20.0) }
+  tab = open_screen("/sites/1", has_touch: true)
+  begin_touch(tab, each("A1", "A1 A3"))
   if each(false, true) { tab.cancel_touch() } else { tab.finger_up() }
   wait(1s)
   tab.fire_event(css("#bay-D2"), "click")
@@ -185,8 +175,7 @@ test "however a press ended, a later click with no press makes its mark" {
 
 test "however long a press lasts, it makes one mark" {
   tab = open_tab("/")
-  point(tab, "A1")
-  tab.pointer_down()
+  begin_drag(tab, "A1")
   wait(each(0s, 5s))
   tab.pointer_up()
   expect tab.is_visible("A1, cone")
@@ -197,9 +186,7 @@ test "a drag that solves the lot reaches the museum when it's released, even off
   tab = open_tab("/sites/1")
   ink_first_glossary(tab)
   click_bays(tab, "B2 D2 D3")
-  point(tab, "A4")
-  tab.pointer_down()
-  point(tab, "B4")
+  begin_drag(tab, "A4 B4")
   expect tab.count(css(".label")) == 1 and tab.count(css(".tally")) == 0
   tab.point_at(css("h1"), 5.0, 5.0)
   expect tab.count(css(".tally")) == 0
@@ -213,10 +200,9 @@ test "a hint that's asked for in the middle of a drag counts, and the drag is st
   set_time_limit(120s)
   nudge = "Try each meaning on the Spear 4 at D4."
   tab = open_tab("/sites/1")
-  point(tab, "A2")
-  tab.pointer_down()
+  begin_drag(tab, "A2")
   tab.press("h")
-  point(tab, "B2")
+  point_at_bay(tab, "B2")
   tab.pointer_up()
   expect spoken_notes(tab) == ["A2, cone", "B2, cone"] and note(tab) == nudge
   tab.click("Undo")
@@ -230,10 +216,7 @@ test "a drag that begins on a cone rubs out just cones, and a new mark after Und
   tab = open_tab("/sites/1")
   click_bays(tab, "A2 B2 D2")
   tab.right_click(css("#bay-C2"))
-  point(tab, "A2")
-  tab.pointer_down()
-  point(tab, "D2")
-  tab.pointer_up()
+  drag(tab, "A2 D2")
   expect spoken_notes(tab) == ["C2, bare"]
   tab.click("Undo")
   expect spoken_notes(tab) == ["A2, cone", "B2, cone", "C2, bare", "D2, cone"]

@@ -1,5 +1,8 @@
 import test_tabs { css, open_tab, wait }
-import ../playing { click_bays, cross_off, drawn_lot, note, solve_first_site }
+import ../playing {
+  click_bays, cross_off, drag, drawn_lot, ink_first_glossary, mark_ground, note, press_hint,
+  solve_by_hints, solve_first_site,
+}
 
 with test_tabs
 
@@ -21,9 +24,7 @@ test "solving a lot produces its label" {
 
 test "the right ground isn't enough without the glossary" {
   tab = open_tab("/")
-  click_bays(tab, "B2 D2 D3 A4 B4")
-  tab.click("Bare")
-  click_bays(tab, "A1 B1 D1 A2 C2 A3 C4")
+  mark_ground(tab, "B2 D2 D3 A4 B4", "A1 B1 D1 A2 C2 A3 C4")
   cross_off(tab, "Spear", "adjacent")
   expect note(tab) == "Every bay is marked. Now leave each symbol with just one meaning."
   cross_off(tab, "Ladle", "in line")
@@ -51,7 +52,7 @@ test "an exhibit is swept clean, and can't be touched, but can be undone" {
 
 test "the label counts each hint once, through all of its stages" {
   tab = open_tab("/")
-  for _ in 0..20 { tab.press("h") }
+  press_hint(tab, 20)
   expect tab.texts(css(".credit")) == ["Restored by the visitor, after 4 consultations."]
 }
 
@@ -65,14 +66,9 @@ test "the right ground with the wrong glossary earns no label" {
 
 test "a drag that solves the lot stops there" {
   tab = open_tab("/")
-  cross_off(tab, "Spear", "adjacent")
-  cross_off(tab, "Ladle", "in line")
+  ink_first_glossary(tab)
   click_bays(tab, "B2 D2 D3")
-  tab.point_at(css("#bay-A4"), 20.0, 20.0)
-  tab.pointer_down()
-  tab.point_at(css("#bay-B4"), 20.0, 20.0)
-  tab.point_at(css("#bay-C4"), 20.0, 20.0)
-  tab.pointer_up()
+  drag(tab, "A4 B4 C4")
   expect tab.count(css(".label")) == 1
 }
 
@@ -80,7 +76,7 @@ test "a drag that solves the lot stops there" {
 test "a label translates clusters and distances too" {
   set_time_limit(120s)
   tab = open_tab("/sites/9")
-  while tab.count(css(".label")) == 0 { tab.press("h") }
+  solve_by_hints(tab)
   expect drawn_lot(tab) == "B2 A1 B1 D3 D3 / ^ ^ . . . / . . B2 . . / D2 A1 ^ . ^ / B1 ^ ^ ^ A2"
   expect tab.texts(css(".label li")) == [
     "The Spear counts the clusters around it, which were rival sects.",
@@ -92,7 +88,7 @@ test "a label translates clusters and distances too" {
 test "on a phone, one press too many on the hint button leaves a solved lot alone" {
   tab = open_tab("/")
   tab.resize(390, 800)
-  for _ in 0..11 { tab.press("h") }
+  press_hint(tab, 11)
   tab.point_at("Mark it", 70.0, 34.0)
   for _ in 0..2 {
     tab.pointer_down()

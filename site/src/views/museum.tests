@@ -1,7 +1,7 @@
 import json
 import random
 import test_tabs { css, open_blank_tab, open_tab, wait }
-import ../playing { all_saves, solve_by_hints, solve_first_site, start_over }
+import ../playing { all_saves, press_hint, solve_by_hints, solve_first_site, start_over }
 import ../saving { sheet_key }
 
 with test_tabs
@@ -55,7 +55,7 @@ test "a solved survey is hung apart from the sites, and leads to another" {
   tab = open_tab("/museum")
   tab.click("New topsoil survey")
   address = tab.address()
-  while tab.count(css(".label")) == 0 { tab.press("h") }
+  solve_by_hints(tab)
   expect open_tab("/museum").count(css(".depths a")) == 0
   tab.click("Another survey")
   expect tab.address() != address and tab.address().starts_with("/surveys/topsoil/")
@@ -75,7 +75,7 @@ test "the last site leads to the finished museum, and so does the front page" {
 
   tab = open_tab("/sites/12")
   tab.store(:local, "exhibits", json.encode(earlier))
-  while tab.count(css(".label")) == 0 { tab.press("h") }
+  solve_by_hints(tab)
   expect tab.has_text(css(".particulars"), "Gridlock. Sacred polymer on asphalt. 13 cones, with 6 ")
   expect tab.texts(css(".desk a")) == ["See it in the museum"]
 
@@ -87,7 +87,7 @@ test "the last site leads to the finished museum, and so does the front page" {
 test "a site that was first solved as a survey is hung when it's opened" {
   set_time_limit(120s)
   tab = open_tab("/surveys/topsoil/4035")
-  while tab.count(css(".label")) == 0 { tab.press("h") }
+  solve_by_hints(tab)
   tab.visit("/sites/5")
   tab.click("See it in the museum")
   expect tab.texts(css(".sites .restored cite")) == ["Place of the Weighing of Souls"]
@@ -131,7 +131,7 @@ test "starting a new survey doesn't lose one that has notes" {
   tab = open_tab("/museum")
   tab.click("New clay survey")
   name = tab.texts(css("h1"))[0]
-  for _ in 0..3 { tab.press("h") }
+  press_hint(tab, 3)
   tab.back()
   expect tab.texts(css(".depths a")) == ["Go back to {name}"]
   tab.click("New clay survey")

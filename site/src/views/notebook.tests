@@ -1,7 +1,7 @@
 import test_tabs { BrowserTab, css, open_tab }
 import ../playing {
-  bays_with, click_bays, cross_off, drawn_lot, highlighted, note, note_title, solve_by_hints,
-  spoken_notes, suppose_bay, suppose_meaning,
+  bays_with, click_bays, cross_off, drawn_lot, highlighted, mark_ground, note, note_title,
+  press_hint, solve_by_hints, spoken_notes, suppose_bay, suppose_meaning,
 }
 
 with test_tabs
@@ -39,7 +39,7 @@ test "a hint doesn't lean on a meaning that was only guessed, even rightly" {
 
 test "a hint stays while it's being followed, and goes when its grounds are taken back" {
   tab = open_tab("/")
-  for _ in 0..5 { tab.press("h") }
+  press_hint(tab, 5)
   expect bays_with(tab, "hinted") == "A1 B1 D1 C2 C4"
   tab.right_click(css("#bay-B1"))
   expect bays_with(tab, "hinted") == "A1 D1 C2 C4"
@@ -71,7 +71,7 @@ test "there's no hint while a symbol has no meaning" {
 
 test "a supposition is sketched on the ground, but isn't marked" {
   tab = open_tab("/sites/9")
-  for _ in 0..11 { tab.press("h") }
+  press_hint(tab, 11)
   expect bays_with(tab, "cited") == "C1 C3" and bays_with(tab, "supposed") == "C2"
   expect tab.count(css(".supposed .cone")) == 1 and bays_with(tab, "is-cone") == ""
 }
@@ -88,11 +88,11 @@ test "a correction is dropped once the mistake is rubbed out" {
 test "a hint cites, chalks and sketches no more than its words say" {
   tab = open_tab("/")
   cross_off(tab, "Spear", "adjacent")
-  for _ in 0..2 { tab.press("h") }
+  press_hint(tab, 2)
   expect note(tab).contains("no two symbols share a meaning")
   expect tab.count(css(".cited, .chalk, .supposed")) == 0
 
-  for _ in 0..3 { tab.press("h") }
+  press_hint(tab, 3)
   expect note(tab)
     == "The Spear means “in line”: the Spear 0 at C1 allows no cone in its row and column. "
       + "So A1, B1, D1, C2 and C4 are bare."
@@ -102,7 +102,7 @@ test "a hint cites, chalks and sketches no more than its words say" {
 
 test "a hint that holds for two meanings chalks out neither" {
   tab = open_tab("/sites/9")
-  for _ in 0..14 { tab.press("h") }
+  press_hint(tab, 14)
   expect note(tab).starts_with("So far, the Owl could mean") and tab.count(css(".chalk")) == 0
 }
 
@@ -137,12 +137,6 @@ test "any key that asks for a hint takes it one stage, however long it's held" {
   }
 }
 
-fn mark_ground(tab: BrowserTab, cones: Str, bare: Str) {
-  click_bays(tab, cones)
-  tab.click("Bare")
-  click_bays(tab, bare)
-}
-
 test "a symbol whose signs need different meanings draws an objection, once every bay is marked" {
   tab = open_tab("/sites/1")
   mark_ground(tab, "A2 B2 D2 D3 A4 B4", "A1 B1 D1 C2 A3 C4")
@@ -171,10 +165,6 @@ test "the right ground is nearly there until a true meaning is crossed off" {
   expect note_title(tab) == "Nearly there"
   cross_off(tab, "Ladle", "adjacent")
   expect note(tab) == "With these marks, no meaning that you’ve left suits the Ladle 4 at C3."
-}
-
-fn press_hint(tab: BrowserTab, times: Int) {
-  for _ in 0..times { tab.press("h") }
 }
 
 test "a hint's crossings are one step of Undo, and one consultation" {

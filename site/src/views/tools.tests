@@ -1,6 +1,7 @@
-import test_tabs { BoundingBox, BrowserTab, css, open_blank_tab, open_tab, wait }
+import test_tabs { BoundingBox, BrowserTab, css, open_tab, wait }
 import ../playing {
-  bays_with, click_bays, confirm_button, note, solve_by_hints, start_over, suppose_bay, supposition,
+  bays_with, begin_drag, click_bays, confirm_button, note, open_phone, open_screen, press_hint,
+  solve_by_hints, start_over, suppose_bay, supposition,
 }
 
 with test_tabs
@@ -65,8 +66,7 @@ test "a drag doesn't go on behind the question" {
   set_time_limit(120s)
   tab = open_tab("/sites/1")
   bay = tab.bounding_box(css("#bay-A4"))
-  tab.point_at(css("#bay-A1"), 20.0, 20.0)
-  tab.pointer_down()
+  begin_drag(tab, "A1")
   tab.press_in("Start over", "enter")
   point_behind(tab, bay)
   tab.pointer_up()
@@ -76,10 +76,7 @@ test "a drag doesn't go on behind the question" {
 
 test "a double tap on the eraser clears nothing, and a confirmed one can be undone at once" {
   set_time_limit(120s)
-  tab = open_blank_tab()
-  tab.add_touch_screen()
-  tab.resize(390, 800)
-  tab.visit("/sites/1")
+  tab = open_phone("/sites/1")
   tab.tap(css("#bay-B2"))
   eraser = tab.bounding_box("Start over")
   tab.tap("Start over")
@@ -98,9 +95,7 @@ test "a double tap on the eraser clears nothing, and a confirmed one can be undo
 // The page can be scrolled, so the two mustn't even be one above the other.
 test "at any width, the button that confirms is to one side of the eraser" {
   set_time_limit(120s)
-  tab = open_blank_tab()
-  if each(false, true) { tab.add_touch_screen() }
-  tab.visit("/sites/1")
+  tab = open_screen("/sites/1", has_touch: each(false, true))
   click_bays(tab, "B2")
   height = each(400, 1200)
   for width in [200, 240, 280, 340, 390, 520, 768, 975, 976, 1280, 1920] {
@@ -119,19 +114,11 @@ test "leaving the dig drops the question, and clears nothing" {
   tab = open_tab("/sites/2")
   tab.click(css("nav a"))
   tab.click(css("cite", text: "The Lesser Forecourt"))
-  for _ in 0..3 { tab.press("h") }
+  press_hint(tab, 3)
   tab.click("Start over")
   tab.back()
   tab.forward()
   expect tab.count(css("dialog")) == 0 and tab.texts(css(".settled")) == ["in line", "adjacent"]
-}
-
-fn open_touch_screen(address: Str, width: Int) -> BrowserTab {
-  tab = open_blank_tab()
-  tab.add_touch_screen()
-  tab.resize(width, 800)
-  tab.visit(address)
-  tab
 }
 
 fn expect_in_view(tab: BrowserTab) {
@@ -142,7 +129,7 @@ fn expect_in_view(tab: BrowserTab) {
 
 test "on a phone, the largest lot, the tools, the endings and a long note are in view together" {
   set_time_limit(120s)
-  tab = open_touch_screen("/sites/12", 390)
+  tab = open_phone("/sites/12")
   suppose_bay(tab, "A1")
   click_bays(tab, "A2 B2 C2 D2")
   expect note(tab).contains("has a gap") and tab.count(css(".endings button")) == 3
@@ -155,7 +142,7 @@ test "on a phone, the largest lot, the tools, the endings and a long note are in
 
 test "so they are on a survey, whose introduction is further down" {
   set_time_limit(120s)
-  tab = open_touch_screen("/surveys/bedrock/7", 390)
+  tab = open_phone("/surveys/bedrock/7")
   top = tab.bounding_box(css(".masthead"))
   suppose_bay(tab, "A1")
   click_bays(tab, "B4 A3")
@@ -169,16 +156,16 @@ test "so they are on a survey, whose introduction is further down" {
 test "on a phone, an explanation that carries on is in view with the lot and the tools" {
   set_time_limit(120s)
   (address, earlier) = each(("/sites/12", 6), ("/surveys/bedrock/45", 5))
-  tab = open_touch_screen(address, 390)
+  tab = open_phone(address)
   tab.focus(css("#bay-A1"))
-  for _ in 0..earlier * 3 + 2 { tab.press("h") }
+  press_hint(tab, earlier * 3 + 2)
   expect note(tab).contains("can’t. Then the ")
   expect_in_view(tab)
 }
 
 test "with touch, Hint shares a row, and no tool overlaps another or spills its words" {
   set_time_limit(120s)
-  tab = open_touch_screen("/sites/1", 390)
+  tab = open_phone("/sites/1")
   suppose_bay(tab, "B1")
   for width in [320, 340, 360, 384, 390, 430, 600, 976, 1280] {
     tab.resize(width, 800)
