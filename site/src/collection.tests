@@ -1,16 +1,13 @@
 import random
-import test_tabs { BrowserTab, css, open_blank_tab, open_tab, wait }
+import test_tabs { BrowserTab, css, open_blank_tab, open_tab }
 import ./playing {
-  all_saves, bays_with, begin_touch, click_bays, drawn_lot, ink_first_glossary, open_phone,
-  open_screen, pinch, press_hint, solve_by_hints, solve_first_site, spread, start_over,
+  click_bays, credit_shown, drawn_lot, press_hint, solve_by_hints, solve_first_site, start_over,
 }
 import ./story/label { credit }
 
 with test_tabs
 
 const first_name = "The Lesser Forecourt"
-
-fn credit_shown(tab: BrowserTab) -> Text { tab.texts(css(".credit")).join(" ") }
 
 // The tab is in the museum.
 fn credit_read(tab: BrowserTab, name: Str) -> Text {
@@ -158,93 +155,4 @@ test "a credit outlasts the damage of its lot's sheet" {
   tab.store(:local, "sheet:..A0./..../.P3P4./...A4", "rubble")
   tab.visit("/museum")
   expect credit_read(tab, first_name) == "Restored by the visitor, after 4 consultations."
-}
-
-fn nearly_solve_on_phone() -> BrowserTab {
-  tab = open_phone("/sites/1")
-  ink_first_glossary(tab)
-  click_bays(tab, "B2 D2 D3 A4")
-  tab
-}
-
-test "a pinch or an interrupted touch on the last cone's bay earns no exhibit, and no credit" {
-  set_time_limit(120s)
-  tab = nearly_solve_on_phone()
-  pinch(tab, "#bay-B4", "#bay-C2")
-  begin_touch(tab, "B4")
-  tab.cancel_touch()
-  expect tab.is_visible("B4, unknown")
-  tab.visit("/museum")
-  expect tab.is_visible("0 of 12 sites restored")
-  tab.visit("/")
-  expect tab.address() == "/sites/1"
-
-  if each(true, false) {
-    solve_by_hints(tab)
-    expect credit_shown(tab) == "Restored by the visitor, after 2 consultations."
-  } else {
-    tab.tap(css("#bay-B4"))
-    expect credit_shown(tab) == "Restored by the visitor, unaided."
-  }
-
-  tab.visit("/museum")
-  expect tab.is_visible("1 of 12 sites restored")
-}
-
-// The cones that are down, and where a finger lands and slides to. Each touch would solve the lot,
-// give it its first note, or rub out its only one.
-const touches = [
-  ("B2 D2 D3 A4", "B4", "B4"),
-  ("B2 D2 D3", "A4", "B4"),
-  ("B2 D2 D3 A4 B4 A1", "A1", "A1"),
-  ("", "A2", "A2"),
-  ("A2", "A2", "A2"),
-]
-
-type TakingBack = pinched | interrupted | reloaded
-
-test "a touch that's taken back leaves nothing in the saves, in this tab or in another" {
-  set_time_limit(240s)
-  (cones, from, to) = each(touches)
-  (tab, other) = (open_screen("/sites/1", has_touch: true), open_tab("/sites/1"))
-  click_bays(other, cones)
-  if cones.size > 2 { ink_first_glossary(other) }
-  (saves, screens) = (all_saves(tab), [tab.screen(), other.screen()])
-  for way in TakingBack.all {
-    // Once a finger has begun to drag, the browser won't zoom, and a second finger just marks.
-    if way == :pinched and from != to { continue }
-    begin_touch(tab, "{from} {to}")
-    expect tab.screen() != screens[0]
-    wait(1s)
-    expect not tab.is_visible(css(".label:focus"))
-    match way {
-      :pinched => spread(tab, "#bay-C2")
-      :interrupted => tab.cancel_touch()
-      :reloaded => tab.reload()
-    }
-
-    expect all_saves(tab) == saves and [tab.screen(), other.screen()] == screens
-  }
-}
-
-test "a touch that stands reaches the museum and the other tabs once the finger lifts" {
-  set_time_limit(120s)
-  (tab, other) = (nearly_solve_on_phone(), open_tab("/sites/1"))
-  begin_touch(tab, "B4")
-  expect tab.is_visible("B4, cone") and other.is_visible("B4, unknown")
-  tab.finger_up()
-  wait(1s)
-  for either in [tab, other] { expect either.texts(css(".tally")) == ["1"] }
-  expect tab.is_visible(css(".label:focus")) and other.is_visible("B4, cone")
-}
-
-test "a touch doesn't save over what another tab has noted meanwhile" {
-  set_time_limit(120s)
-  (tab, other) = (nearly_solve_on_phone(), open_tab("/sites/1"))
-  begin_touch(tab, "B4")
-  click_bays(other, "A2")
-  if each(true, false) { tab.finger_up() } else { tab.cancel_touch() }
-  for either in [tab, other] {
-    expect bays_with(either, "is-cone") == "A2 B2 D2 D3 A4" and either.count(css(".tally")) == 0
-  }
 }

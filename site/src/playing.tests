@@ -52,6 +52,9 @@ pub fn spread(tab: BrowserTab, second: Str) {
   tab.finger_up(finger: 2)
 }
 
+// How drawn_lot gives site 1 before anything is marked.
+pub const blank_first_site = ". . A0 . / . . . . / . P3 P4 . / . . . A4"
+
 pub fn click_bays(tab: BrowserTab, names: Str) {
   for name in names.words() { tab.click(css("#bay-{name}")) }
 }
@@ -157,3 +160,5 @@ pub fn start_over(tab: BrowserTab) {
 pub fn all_saves(tab: BrowserTab) -> List<Text?> {
   tab.stored_keys(:local).map(key => tab.stored(:local, key))
 }
+
+pub fn credit_shown(tab: BrowserTab) -> Text { tab.texts(css(".credit")).join(" ") }

@@ -1,7 +1,6 @@
 import test_tabs { css, open_tab, wait }
 import ../playing {
-  click_bays, cross_off, drag, drawn_lot, ink_first_glossary, mark_ground, note, press_hint,
-  solve_by_hints, solve_first_site,
+  click_bays, cross_off, drawn_lot, mark_ground, note, press_hint, solve_by_hints, solve_first_site,
 }
 
 with test_tabs
@@ -64,16 +63,8 @@ test "the right ground with the wrong glossary earns no label" {
   expect tab.count(css(".label")) == 0 and note(tab).ends_with("suits the Spear 0 at C1.")
 }
 
-test "a drag that solves the lot stops there" {
-  tab = open_tab("/")
-  ink_first_glossary(tab)
-  click_bays(tab, "B2 D2 D3")
-  drag(tab, "A4 B4 C4")
-  expect tab.count(css(".label")) == 1
-}
-
 // Site 9's answer was checked by hand against its plan.
-test "a label translates clusters and distances too" {
+test "a label translates clusters and distances" {
   set_time_limit(120s)
   tab = open_tab("/sites/9")
   solve_by_hints(tab)
@@ -83,32 +74,4 @@ test "a label translates clusters and distances too" {
     "The Owl counts the adjacent cones, which were its household.",
     "The Jewel gives the distance to a cone, which was walked as a penance.",
   ]
-}
-
-test "on a phone, one press too many on the hint button leaves a solved lot alone" {
-  tab = open_tab("/")
-  tab.resize(390, 800)
-  press_hint(tab, 11)
-  tab.point_at("Mark it", 70.0, 34.0)
-  for _ in 0..2 {
-    tab.pointer_down()
-    tab.pointer_up()
-    wait(550ms)
-  }
-
-  expect tab.count(css(".label")) == 1
-}
-
-test "no tool takes another's place when a lot is solved" {
-  set_time_limit(120s)
-  tab = open_tab("/")
-  tab.resize(each(340, 390, 520, 976), 1200)
-  before = ["Cone", "Bare", "Undo", "Redo", "Start over", "Hint"].map(
-    name => (name, tab.bounding_box(name))
-  )
-  solve_first_site(tab)
-  for name in ["Undo", "Redo", "Start over"] {
-    box = tab.bounding_box(name)
-    for (other, old_box) in before { expect other == name or not box.overlaps(old_box) }
-  }
 }

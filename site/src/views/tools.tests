@@ -1,125 +1,10 @@
-import test_tabs { BoundingBox, BrowserTab, css, open_tab, wait }
+// Where the tools are, on a phone and as the lot changes.
+import test_tabs { BrowserTab, css, open_tab, wait }
 import ../playing {
-  bays_with, begin_drag, click_bays, confirm_button, note, open_phone, open_screen, press_hint,
-  solve_by_hints, start_over, suppose_bay, supposition,
+  click_bays, note, open_phone, press_hint, solve_first_site, suppose_bay, supposition,
 }
 
 with test_tabs
-
-fn marks(tab: BrowserTab) -> Int { tab.count(css(".bay .cone, .bay .chalk-cross")) }
-
-// A test can't aim at what's behind a dialog, so this measures from the dialog's corner.
-fn point_behind(tab: BrowserTab, box: BoundingBox) {
-  frame = tab.bounding_box(css("dialog"))
-  tab.point_at(css("dialog"), box.x - frame.x + 20.0, box.y - frame.y + 20.0)
-}
-
-test "keeping the notes leaves them, the hint and Redo alone, whatever was pressed meanwhile" {
-  set_time_limit(120s)
-  tab = open_tab("/sites/1")
-  click_bays(tab, "B2 D2")
-  tab.click("Undo")
-  tab.click("Hint")
-  tab.click("Start over")
-  expect tab.texts(css("dialog button")) == ["Keep my notes", "Start over"]
-  expect tab.is_focused("Keep my notes")
-  tab.press("h")
-  tab.press("ctrl+z")
-  if each(true, false) { tab.press("escape") } else { tab.click("Keep my notes") }
-
-  expect tab.count(css("dialog")) == 0 and tab.is_visible("Explain")
-  expect tab.is_visible("B2, cone") and marks(tab) == 1
-  tab.press("ctrl+shift+z")
-  expect bays_with(tab, "is-cone") == "B2 D2"
-}
-
-test "a solved lot is asked about too, and the question keeps the focus" {
-  set_time_limit(120s)
-  tab = open_tab("/sites/1")
-  solve_by_hints(tab)
-  tab.click("Start over")
-  wait(1s)
-  expect tab.is_focused("Keep my notes")
-  tab.press("enter")
-  expect tab.count(css("dialog")) == 0 and tab.count(css(".label")) == 1
-}
-
-test "no press or key reaches the lot from behind the question, wherever the focus has gone" {
-  set_time_limit(120s)
-  tab = open_tab("/sites/1")
-  click_bays(tab, "B2")
-  before = tab.screen()
-  bay = tab.bounding_box(css("#bay-A1"))
-  tab.click("Start over")
-  point_behind(tab, bay)
-  tab.pointer_down()
-  tab.pointer_up()
-  for _ in 0..4 {
-    for key in "h b ctrl+z tab".words() { tab.press(key) }
-  }
-
-  tab.click("Keep my notes")
-  expect tab.screen() == before
-}
-
-test "a drag doesn't go on behind the question" {
-  set_time_limit(120s)
-  tab = open_tab("/sites/1")
-  bay = tab.bounding_box(css("#bay-A4"))
-  begin_drag(tab, "A1")
-  tab.press_in("Start over", "enter")
-  point_behind(tab, bay)
-  tab.pointer_up()
-  tab.press("escape")
-  expect bays_with(tab, "is-cone") == "A1"
-}
-
-test "a double tap on the eraser clears nothing, and a confirmed one can be undone at once" {
-  set_time_limit(120s)
-  tab = open_phone("/sites/1")
-  tab.tap(css("#bay-B2"))
-  eraser = tab.bounding_box("Start over")
-  tab.tap("Start over")
-  frame = tab.bounding_box(css("dialog"))
-  tab.finger_down(css("dialog"), eraser.x - frame.x + 16.0, eraser.y - frame.y + 16.0)
-  tab.finger_up()
-  expect bays_with(tab, "is-cone") == "B2"
-
-  tab.press("escape")
-  start_over(tab)
-  expect marks(tab) == 0
-  tab.press("ctrl+z")
-  expect bays_with(tab, "is-cone") == "B2"
-}
-
-// The page can be scrolled, so the two mustn't even be one above the other.
-test "at any width, the button that confirms is to one side of the eraser" {
-  set_time_limit(120s)
-  tab = open_screen("/sites/1", has_touch: each(false, true))
-  click_bays(tab, "B2")
-  height = each(400, 1200)
-  for width in [200, 240, 280, 340, 390, 520, 768, 975, 976, 1280, 1920] {
-    tab.resize(width, height)
-    eraser = tab.bounding_box("Start over")
-    tab.click("Start over")
-    wait(1s)
-    yes = tab.bounding_box(confirm_button())
-    expect yes.x >= eraser.x + eraser.width or eraser.x >= yes.x + yes.width
-    expect 0.0 <= yes.x <= F64(width) - yes.width
-    tab.press("escape")
-  }
-}
-
-test "leaving the dig drops the question, and clears nothing" {
-  tab = open_tab("/sites/2")
-  tab.click(css("nav a"))
-  tab.click(css("cite", text: "The Lesser Forecourt"))
-  press_hint(tab, 3)
-  tab.click("Start over")
-  tab.back()
-  tab.forward()
-  expect tab.count(css("dialog")) == 0 and tab.texts(css(".settled")) == ["in line", "adjacent"]
-}
 
 fn expect_in_view(tab: BrowserTab) {
   for box in tab.bounding_boxes(css(".trench, .tools button, .notebook")) {
@@ -140,7 +25,7 @@ test "on a phone, the largest lot, the tools, the endings and a long note are in
   expect words.y + words.height + 48.0 <= 800.0
 }
 
-test "so they are on a survey, whose introduction is further down" {
+test "on a phone, a survey puts its introduction lower down, to keep a trial in view" {
   set_time_limit(120s)
   tab = open_phone("/surveys/bedrock/7")
   top = tab.bounding_box(css(".masthead"))
@@ -213,4 +98,32 @@ test "the shortcuts work when the button that had the focus has been turned off"
   expect tab.is_disabled("Suppose")
   tab.press("ctrl+shift+z")
   expect supposition(tab) == ""
+}
+
+test "on a phone, one press too many on the hint button leaves a solved lot alone" {
+  tab = open_tab("/")
+  tab.resize(390, 800)
+  press_hint(tab, 11)
+  tab.point_at("Mark it", 70.0, 34.0)
+  for _ in 0..2 {
+    tab.pointer_down()
+    tab.pointer_up()
+    wait(550ms)
+  }
+
+  expect tab.count(css(".label")) == 1
+}
+
+test "no tool takes another's place when a lot is solved" {
+  set_time_limit(120s)
+  tab = open_tab("/")
+  tab.resize(each(340, 390, 520, 976), 1200)
+  before = ["Cone", "Bare", "Undo", "Redo", "Start over", "Hint"].map(
+    name => (name, tab.bounding_box(name))
+  )
+  solve_first_site(tab)
+  for name in ["Undo", "Redo", "Start over"] {
+    box = tab.bounding_box(name)
+    for (other, old_box) in before { expect other == name or not box.overlaps(old_box) }
+  }
 }

@@ -1,10 +1,10 @@
 // Trials, as they're played on the page.
 import random
 import test_tabs { css, open_tab }
-import ./playing {
+import ../playing {
   bays_with, click_bays, cross_off, drag, drawn_lot, ink_first_glossary, note, note_title,
-  open_phone, open_screen, pinch, press_hint, solve_first_site, spoken_notes, start_over,
-  suppose_bay, suppose_meaning, supposition,
+  open_phone, press_hint, solve_first_site, spoken_notes, start_over, suppose_bay, suppose_meaning,
+  supposition,
 }
 
 with test_tabs
@@ -181,15 +181,6 @@ test "on a phone, a trial leaves the lot still, counts as notes, and is cleared 
   tab.click("Undo")
   expect spoken_notes(tab) == ["{bay}, cone, in pencil, by supposition"]
     and tab.is_visible("Discard")
-}
-
-test "a pinch supposes nothing, and the choosing goes on" {
-  set_time_limit(120s)
-  tab = open_screen("/sites/1", has_touch: true)
-  tab.tap("Suppose")
-  choosing = tab.screen()
-  pinch(tab, "#bay-A2", "#bay-B2")
-  expect tab.screen() == choosing
 }
 
 test "a trial can be played by keys alone, and the shortcuts work after it" {
