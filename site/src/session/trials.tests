@@ -405,3 +405,24 @@ test "two symbols on one meaning are a gap if one crossing doesn't follow, until
   tab.click("Keep")
   expect note(tab) == objection
 }
+
+test "neither Rule it out nor Keep crosses off anything extra" {
+  tab = open_tab("/sites/1")
+  (meaning, ending) = each(("adjacent", "Rule it out"), ("in line", "Keep"))
+  suppose_meaning(tab, "Spear", meaning)
+  tab.click(ending)
+  expect spoken_notes(tab) == ["adjacent for the Spear"]
+}
+
+test "a hint's sketch goes during a trial, and comes back with its explanation" {
+  set_time_limit(120s)
+  tab = open_tab("/sites/9")
+  press_hint(tab, 3 * 3 + 2)
+  explanation = note(tab)
+  expect bays_with(tab, "supposed") == "C2" and bays_with(tab, "bay:has(.cone)") == "C2"
+  suppose_bay(tab, "E2")
+  expect bays_with(tab, "supposed") == "" and bays_with(tab, "bay:has(.cone)") == "E2"
+  tab.click("Discard")
+  expect bays_with(tab, "supposed") == "C2" and bays_with(tab, "bay:has(.cone)") == "C2"
+  expect note(tab) == explanation and tab.is_enabled("Mark it")
+}

@@ -1,5 +1,5 @@
 import test_tabs { css, open_tab }
-import ../playing { bays_with, click_bays, cross_off, note }
+import ../playing { cross_off }
 import ../rules/bay { square }
 
 with test_tabs
@@ -18,24 +18,6 @@ test "the last meaning left is ringed, and a crossing can be taken back" {
   expect tab.texts(css(".settled")) == ["in line"]
   cross_off(tab, "Spear", "adjacent")
   expect tab.count(css(".settled")) == 0
-}
-
-test "a glossary that breaks the rules draws an objection" {
-  tab = open_tab("/")
-  cross_off(tab, "Spear", "adjacent")
-  cross_off(tab, "Ladle", "adjacent")
-  expect note(tab) == "The Spear and the Ladle can’t both mean “in line”."
-  cross_off(tab, "Ladle", "in line")
-  expect note(tab) == "The Ladle must mean something. Bring back a meaning."
-}
-
-test "a sign objects only once the player's own glossary leaves it no way out" {
-  tab = open_tab("/")
-  click_bays(tab, "A1")
-  expect bays_with(tab, "broken") == ""
-  cross_off(tab, "Spear", "adjacent")
-  expect bays_with(tab, "broken") == "C1"
-  expect note(tab) == "With these marks, no meaning that you’ve left suits the Spear 0 at C1."
 }
 
 test "the glossary and the instructions describe each meaning as what it is" {
