@@ -50,12 +50,14 @@ test "signs are weighed together for an objection, but not to show that a note f
   expect judge(lot, trial(lot, ink, :cone(at("C3")), bare("D4"))) == :gap(bare("D4"))
 }
 
-// A slow model of the ticket's rule, which tries every way to fill in the lot.
+// Tries every way to fill in the lot.
 fn could_be_right(sign: Sign, lot: Lot, notes: Notes) -> Bool {
   fillings(lot, notes).any(cones => notes.meanings_left(sign.symbol)
     .any(meaning => { Answer { cones, glossary: [meaning; 6] }.satisfies(sign) }))
 }
 
+// A slow model of when a pencil note follows: its opposite would leave some sign that can't be
+// right, or settle two symbols on one meaning.
 fn model_follows(fact: Fact, lot: Lot, known: Notes) -> Bool {
   notes = known.adding(match fact {
     :cone(bay) => [Fact.bare(bay)]

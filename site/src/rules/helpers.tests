@@ -1,7 +1,7 @@
-// Short ways to write bays and lots in tests.
+// Short ways to write bays, lots and notes in tests.
 import ./bay { Bay, field }
 import ./lot { Lot, Meaning }
-import ./notes { Notes }
+import ./notes { Notes, possible_facts }
 
 pub fn at(name: Str) -> Bay {
   field.first_where(bay => bay.name() == name) else panic("There's no such bay.")
@@ -21,4 +21,17 @@ pub fn fillings(lot: Lot, notes: Notes) -> List<List<Bay>> {
   }
 
   ways
+}
+
+// Each scribble picks a note to make, right or wrong, but never crosses off a symbol's last
+// meaning.
+pub fn scribbled(lot: Lot, scribbles: [u8]) -> Notes {
+  facts = possible_facts(lot)
+  var notes = Notes.blank(lot)
+  for n in scribbles {
+    fact = facts[n % facts.size]
+    if fact.bay() is not none or not notes.denies(fact) { notes.add(fact) }
+  }
+
+  notes
 }

@@ -1,5 +1,5 @@
 import ./generator { Recipe, generate }
-import ./helpers { at, lot_of }
+import ./helpers { at, lot_of, scribbled }
 import ./lot { Meaning }
 
 // The Spear means adjacent, the Ladle means distance, and the only cone is at C3.
@@ -42,7 +42,7 @@ test "correcting a symbol's last meaning brings back the one that was wrongly cr
   expect hint.applied_to(notes).meanings_left(:arrow) == [:adjacent]
 }
 
-test "a later crossing that takes a symbol's last meaning brings the true one back too" {
+test "a later crossing that takes a symbol's last meaning brings the true one back" {
   lot = small_lot()
   notes = Notes.blank(lot).adding([:crossed(:parking, :distance)])
   hint = hint_after(lot, [:crossed(:parking, :distance)])
@@ -57,13 +57,7 @@ test "hints lead to the answer from any notes that leave each symbol a meaning" 
 ) {
   set_time_limit(120s)
   puzzle = generate(Recipe { side: 4, symbols: 3, meanings: Meaning.all, effort: :two_signs }, seed)
-  facts = possible_facts(puzzle.lot)
-  var notes = Notes.blank(puzzle.lot)
-  for n in scribbles {
-    fact = facts[n % facts.size]
-    if fact.bay() is not none or not notes.denies(fact) { notes.add(fact) }
-  }
-
+  var notes = scribbled(puzzle.lot, scribbles)
   while find_hint(puzzle.lot, notes) is some(hint) {
     expect not hint.facts.is_empty()
     notes = hint.applied_to(notes)

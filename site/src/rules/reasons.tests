@@ -1,11 +1,5 @@
 import ./helpers { at, lot_of }
 
-fn notes_with(lot: Lot, facts: [Fact]) -> Notes {
-  var notes = Notes.blank(lot)
-  for fact in facts { notes.add(fact) }
-  notes
-}
-
 test "a zero is no distance, and clears just the bays that all its other meanings look at" {
   lot = lot_of(". . . / . A0 . / . . .")
   blank = Notes.blank(lot)
@@ -19,7 +13,7 @@ test "a meaning is taken only once another symbol is settled on it" {
   lot = lot_of("A1 . . / . . . / . . P1", meanings: [:adjacent, :line])
   fact = Fact.crossed(:parking, :line)
   expect find_reason(lot, Notes.blank(lot), fact, :two_signs) is none
-  settled = notes_with(lot, [:crossed(:arrow, :adjacent)])
+  settled = Notes.blank(lot).adding([:crossed(:arrow, :adjacent)])
   expect find_reason(lot, settled, fact, :one_sign) == :taken(:arrow)
 }
 

@@ -42,7 +42,7 @@ test "a crossing that's made already isn't named, but what follows from it is" {
   expect sequel.proved.has(:crossed(:parking, :adjacent))
 }
 
-test "a symbol that was settled before is no part of it" {
+test "a sequel doesn't start from a symbol that was settled before" {
   expect told(from_spear("a l alcd lcd", noted: "a l alcd lcd")) == ["Spear adjacent -Throne"]
 }
 
@@ -63,7 +63,7 @@ fn slowly(lot: Lot, known: Notes, first: Symbol) -> Notes {
   }
 }
 
-test "it crosses off what a slow model does, from every glossary that could be right" {
+test "a sequel crosses off what a slow model does, from every glossary that could be right" {
   lot = four_symbols()
   first = each(0..4)
   for spare in 0..512 {

@@ -1,5 +1,5 @@
 import ../rules/bay { Bay }
-import ../rules/helpers { at, bays, lot_of }
+import ../rules/helpers { at, bays, lot_of, scribbled }
 import ../rules/hint { find_hint }
 import ../rules/lot { Symbol }
 import ../rules/notes { possible_facts }
@@ -301,20 +301,13 @@ test "the words of every hint read back as just what it has proved" {
   expect_true_hints(puzzle, Notes.blank(puzzle.lot))
 }
 
-test "so do the words of the hints that lead from any scribbles to the answer" (
+test "from any scribbles to the answer, the words of each hint read back as what it has proved" (
   number: SiteNumber,
   scribbles: List<u8>,
 ) {
   set_time_limit(120s)
   puzzle = Dig.site(number).puzzle()
-  facts = possible_facts(puzzle.lot)
-  var notes = Notes.blank(puzzle.lot)
-  for n in scribbles {
-    fact = facts[n % facts.size]
-    if fact.bay() is not none or not notes.denies(fact) { notes.add(fact) }
-  }
-
-  expect_true_hints(puzzle, notes)
+  expect_true_hints(puzzle, scribbled(puzzle.lot, scribbles))
 }
 
 fn first_nudge(hint: Hint) -> Text { nudge(hint, hint.basis.notes) }
