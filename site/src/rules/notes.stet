@@ -4,6 +4,8 @@ import ./answer { Answer }
 import ./bay { Bay, field, max_side }
 import ./lot { Lot, Meaning, Symbol }
 
+part proofs/notes
+
 pub type Mark = unknown | cone | bare
 pub type Fact = cone(Bay) | bare(Bay) | crossed(Symbol, Meaning)
 
@@ -71,25 +73,6 @@ pub spec fn include(later: Notes, earlier: Notes) -> Bool {
     }
 }
 
-pub proof fn includes_by_facts(later: Notes, earlier: Notes) {
-  require every fact: Fact {
-    if earlier.has(fact) { later.has(fact) }
-  }
-
-  claim include(later, earlier)
-
-  prove every bay: Bay {
-    (if earlier.has(:cone(bay)) { later.has(:cone(bay)) })
-      and if earlier.has(:bare(bay)) { later.has(:bare(bay)) }
-  }
-
-  prove every symbol: Symbol {
-    every meaning: Meaning {
-      if earlier.has(:crossed(symbol, meaning)) { later.has(:crossed(symbol, meaning)) }
-    }
-  }
-}
-
 pub spec fn is_fully_marked(notes: Notes) -> Bool {
   every bay: Bay { notes.mark(bay) != :unknown }
 }
@@ -129,23 +112,6 @@ pub fn Notes.blank(lot: Lot) -> Notes {
 
   proof givens_are_true(notes, lot)
   notes
-}
-
-proof fn givens_are_true(notes: Notes, lot: Lot) {
-  require every fact: Fact { notes.has(fact) == is_given(fact, lot) }
-  claim belong_on(notes, lot) and every answer: Answer {
-    if answer.is_allowed(lot) { agree(notes, answer) }
-  }
-
-  prove every bay: Bay {
-    not notes.has(:cone(bay)) and notes.has(:bare(bay)) != lot.can_hold_cone(bay)
-  }
-
-  prove every symbol: Symbol {
-    every meaning: Meaning {
-      notes.allows(symbol, meaning) != is_given(:crossed(symbol, meaning), lot)
-    }
-  }
 }
 
 fn mark_index(bay: Bay) -> Int { bay.row * max_side + bay.column }

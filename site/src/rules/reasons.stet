@@ -4,7 +4,8 @@ import ./answer { Answer }
 import ./bay { Bay, field }
 import ./lot { Lot, Meaning, Sign, Symbol }
 import ./notes {
-  Fact, Mark, Notes, agree, belong_on, include, is_given, is_opposed, is_possible, is_true,
+  Fact, Mark, Notes, agree, belong_on, include, includes_by_facts, is_given, is_opposed,
+  is_possible, is_true,
 }
 import ./reading {
   breaks, breaks_either_way, is_broken, looks_at, stays_broken, truth_breaks_nothing,

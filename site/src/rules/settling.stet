@@ -5,6 +5,8 @@ import ./bay { Bay }
 import ./lot { Lot, Meaning, Symbol }
 import ./notes { Fact, Notes, agree }
 
+part proofs/settling
+
 // The losers are the other symbols that still had the meaning in the player's notes.
 pub data Settling { symbol: Symbol, meaning: Meaning, losers: List<Symbol> }
 
@@ -136,37 +138,4 @@ fn without(notes: Notes, symbols: [Symbol], meaning: Meaning) -> Notes {
   for symbol in symbols { after.set_allowed(symbol, meaning, false) }
 
   after
-}
-
-// Crossing off a settled symbol's meaning for its rivals gives no other symbol a rival.
-proof fn leaves_no_rival(
-  earlier: Notes,
-  later: Notes,
-  lot: Lot,
-  owner: Symbol,
-  meaning: Meaning,
-  rivals: [Symbol],
-) {
-  require earlier.settled(owner) == meaning
-  require every symbol: Symbol {
-    rivals.has(symbol)
-      == (lot.symbols().has(symbol) and symbol != owner and earlier.allows(symbol, meaning))
-  }
-
-  require every symbol: Symbol {
-    every other: Meaning {
-      later.allows(symbol, other)
-        == (earlier.allows(symbol, other) and not (other == meaning and rivals.has(symbol)))
-    }
-  }
-
-  claim every symbol: Symbol {
-    if symbol == owner or (not rivals.has(symbol) and has_no_rival(symbol, lot, earlier)) {
-      has_no_rival(symbol, lot, later)
-    }
-  }
-
-  prove every symbol: Symbol {
-    rivals.has(symbol) or later.settled(symbol) == earlier.settled(symbol)
-  }
 }

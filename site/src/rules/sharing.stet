@@ -5,6 +5,8 @@ import ./lot { Lot, Meaning, Symbol }
 import ./notes { Notes, agree, belong_on, is_fully_marked, spare_absent_symbols }
 import ./reading { could_mean }
 
+part proofs/sharing
+
 // The symbol has this meaning left, and it could give the number on every one of its signs.
 pub spec fn suits(meaning: Meaning, symbol: Symbol, lot: Lot, notes: Notes) -> Bool {
   notes.allows(symbol, meaning)
@@ -56,21 +58,6 @@ pub spec fn shares_out(glossary: [Meaning; 6], group: [Symbol], notes: Notes) ->
 
 pub spec fn is_crowded(group: [Symbol], notes: Notes) -> Bool {
   every glossary: [Meaning; 6] { not shares_out(glossary, group, notes) }
-}
-
-// Once every bay is marked, any way to share out the suitable meanings makes an answer that fits.
-pub proof fn sharing_out_fits(glossary: [Meaning; 6], lot: Lot, notes: Notes) {
-  require belong_on(notes, lot) and is_fully_marked(notes) and spare_absent_symbols(notes, lot)
-  require shares_out(glossary, lot.symbols(), keep_suitable(lot, notes))
-
-  spec answer = Answer { cones: notes.cones(lot), glossary }
-  claim agree(notes, answer) and answer.fits(lot)
-
-  prove agree(notes, answer)
-  prove every sign in lot.signs {
-    lot.symbols().has(sign.symbol)
-      and suits(answer.meaning_of(sign.symbol), sign.symbol, lot, notes)
-  }
 }
 
 // A smallest group of these symbols that can't each have a meaning of their own. Any smaller group

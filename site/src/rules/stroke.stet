@@ -20,10 +20,6 @@ pub fn Stroke.new(notes: Notes, at: Bay, tool: Mark) -> Stroke {
 
 pub fn Stroke.painted(self, notes: Notes, lot: Lot, end: Bay) -> Notes {
   claim every bay: Bay {
-    result.mark(bay) == notes.mark(bay) or (lot.can_hold_cone(bay) and notes.mark(bay) == @from)
-  }
-
-  claim every bay: Bay {
     is_painted = path(@at, end).has(bay) and lot.can_hold_cone(bay) and notes.mark(bay) == @from
     result.mark(bay) == if is_painted { @to } else { notes.mark(bay) }
   }

@@ -44,27 +44,11 @@ proof fn counts_each_once(places: [Bay?], cones: [Bay]) {
   }
 }
 
-proof fn counts_each_bay_once(bays: [Bay], cones: [Bay]) {
-  require bays.all_distinct(bay => bay)
-  claim bays.count(bay => cones.has(bay)) == field.count(bay => bays.has(bay) and cones.has(bay))
-
-  added = bays.last() else return
-  rest = bays[..bays.size - 1]
-  counts_each_bay_once(rest, cones)
-  at = field.find(added) else return
-  count_differs_at(
-    field,
-    at,
-    bay => bays.has(bay) and cones.has(bay),
-    bay => rest.has(bay) and cones.has(bay),
-  )
-}
-
 proof fn counts_the_line(bay: Bay, line: [Bay], cones: [Bay]) {
   require line.all_distinct(other => other)
     and every other: Bay { line.has(other) == are_in_line(bay, other) }
   claim line.count(other => cones.has(other))
     == field.count(other => are_in_line(bay, other) and cones.has(other))
 
-  counts_each_bay_once(line, cones)
+  counts_each_once(line.map(other => some(other)), cones)
 }

@@ -33,7 +33,7 @@ pub proof fn start_unmissable(notes: Notes, lot: Lot) {
   prove every end: Notes {
     if belong_on(end, lot) { include(end, notes) }
   } by {
-    include_by_facts(end, notes)
+    includes_by_facts(end, notes)
   }
 }
 
@@ -56,26 +56,7 @@ pub proof fn stay_unmissable(earlier: Notes, later: Notes, reason: Reason, fact:
   } by {
     dead_end_has(end, earlier, reason, fact, lot, answer)
 
-    include_by_facts(end, later)
-  }
-}
-
-pub proof fn include_by_facts(later: Notes, earlier: Notes) {
-  require every fact: Fact {
-    if earlier.has(fact) { later.has(fact) }
-  }
-
-  claim include(later, earlier)
-
-  prove every bay: Bay {
-    (if earlier.has(:cone(bay)) { later.has(:cone(bay)) })
-      and if earlier.has(:bare(bay)) { later.has(:bare(bay)) }
-  }
-
-  prove every symbol: Symbol {
-    every meaning: Meaning {
-      if earlier.has(:crossed(symbol, meaning)) { later.has(:crossed(symbol, meaning)) }
-    }
+    includes_by_facts(end, later)
   }
 }
 
@@ -155,7 +136,7 @@ proof fn has_no_chain(
     if not end.has(mark) { breaks_no_sign(end, mark, first, lot, answer) }
   }
 
-  include_by_facts(supposed, supposed.adding(forced))
+  includes_by_facts(supposed, supposed.adding(forced))
   stays_broken(supposed.adding(forced), supposed, second)
 }
 
@@ -173,7 +154,7 @@ proof fn stays_a_chain(
     stays_broken(suppose_opposite(earlier, mark), suppose_opposite(later, mark), first)
   }
 
-  include_by_facts(later.adding(forced), earlier.adding(forced))
+  includes_by_facts(later.adding(forced), earlier.adding(forced))
 
   // So the second sign is still broken.
   stays_broken(earlier.adding(forced), later.adding(forced), second)
@@ -202,7 +183,7 @@ proof fn misses_no_chain(lot: Lot, notes: Notes, first: Sign, forced: List<Fact>
     }
   } by {
     shown_marks_are_enough(notes, forced, [], second)
-    include_by_facts(notes, notes.adding([]))
+    includes_by_facts(notes, notes.adding([]))
   }
 }
 
@@ -218,5 +199,5 @@ proof fn adds_the_most(notes: Notes, sign: Sign, forced: List<Fact>, some_forced
     }
   }
 
-  include_by_facts(notes.adding(forced), notes.adding(some_forced))
+  includes_by_facts(notes.adding(forced), notes.adding(some_forced))
 }
