@@ -13,10 +13,11 @@ import ./work { Work }
 part proofs/argument
 
 // If a supposition is refuted, it can be ruled out. A gap has the pencil notes that don't follow.
-pub type Verdict = no_objection | gap(List<Fact>) | refuted
+pub type Verdict = no_trial | no_objection | gap(List<Fact>) | refuted
 
 pub fn judge(lot: Lot, work: Work) -> Verdict {
   spec known = following(lot, work)
+  claim (result is :no_trial) == (work.supposition is none)
   claim (result is :refuted)
     == (work.supposition is not none and find_trouble(lot, known) is not none)
   claim (result is :gap(_))
@@ -29,7 +30,7 @@ pub fn judge(lot: Lot, work: Work) -> Verdict {
     }
   }
 
-  if work.supposition is none { return :no_objection }
+  if work.supposition is none { return :no_trial }
   founded = following(lot, work)
   if find_trouble(lot, founded) is not none { return :refuted }
   if find_trouble(lot, work.notes) is none { return :no_objection }

@@ -105,6 +105,7 @@ test "a verdict is the model's, in any order, and ruling out never spoils right 
         expect unfounded.size == pencil.size and pencil.all(fact => unfounded.has(fact))
       }
       :no_objection => expect find_trouble(lot, work.notes) is none
+      :no_trial => panic("A trial is open.")
     }
   }
 }

@@ -20,7 +20,12 @@ pub fn nudge(hint: Hint, notes: Notes) -> Text {
   }
 }
 
-pub fn explain(hint: Hint) -> Text {
+pub fn explain(hint: Hint, notes: Notes) -> Text {
+  if warning(hint, notes) is some(ending) { "{reasoning(hint)} {ending}" } else { reasoning(hint) }
+}
+
+// The argument, and then each symbol that it goes on to settle.
+fn reasoning(hint: Hint) -> Text {
   known = hint.basis.notes
   argument = match hint.reason {
     :taken(owner) => "The {owner.title} means {choices(known.meanings_left(owner))}, and no two symbols share a meaning."
@@ -45,7 +50,7 @@ pub fn explain(hint: Hint) -> Text {
 }
 
 // Ends the explanation, whenever following the hint would bring a meaning back.
-pub fn warning(hint: Hint, notes: Notes) -> Text? {
+fn warning(hint: Hint, notes: Notes) -> Text? {
   symbols = hint.symbols_regaining_a_meaning(notes)
   if symbols.is_empty() { return none }
   "Your notes leave {symbol_names(symbols)} nothing else, so what isn’t disproved comes back."

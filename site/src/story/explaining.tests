@@ -26,7 +26,7 @@ fn hints_from(puzzle: Puzzle, take notes: Notes) -> List<Hint> {
   hints
 }
 
-fn walkthrough(number: SiteNumber) -> List<Text> { hints_for(:site(number)).map(explain) }
+fn walkthrough(number: SiteNumber) -> List<Text> { hints_for(:site(number)).map(reasoning) }
 
 // The next hint on site 9, for a player who has made only what the first six argue.
 fn hint_with_owl_settled() -> Hint {
@@ -59,7 +59,7 @@ test "each kind of reason is put truly" {
   expect lines[5].ends_with(
     "So the Owl doesn’t mean “in line”. Now the Owl means “adjacent”, so the Spear can’t."
   )
-  expect explain(hint_with_owl_settled())
+  expect reasoning(hint_with_owl_settled())
     == "The Owl means “adjacent”, and no two symbols share a meaning. "
       + "So the Spear doesn’t mean “adjacent”."
   expect lines[6]
@@ -190,7 +190,7 @@ fn expect_each_forces(titles: Str, notes: Notes, sign: Sign, marks: [Fact]) {
 }
 
 fn expect_no_silent_step(hint: Hint) {
-  (words, known) = (explain(hint), hint.basis.notes)
+  (words, known) = (reasoning(hint), hint.basis.notes)
   if hint.reason is :sign(sign) and between(words, "could mean", ".") is some(offered) {
     left = between(words.replace(":", "."), "That leaves", ".") else offered
     expect_each_forces(left, known, sign, hint.facts)
@@ -212,7 +212,7 @@ fn expect_named_crossings(hint: Hint, before: Notes) {
   made =
     possible_facts(hint.basis.lot).filter(fact => before.has(fact) and hint.sequel.proved.has(fact))
   var named = copy hint.facts, known = hint.basis.notes.adding(hint.facts + made)
-  ending = explain(hint).cut_text(". So ").1 else ""
+  ending = reasoning(hint).cut_text(". So ").1 else ""
   sentences = ending.split_text(". ").list()
   var meaning = meanings_in(sentences[0]).first()
   for sentence in sentences[1..] {
@@ -268,7 +268,7 @@ fn expect_true_hints(puzzle: Puzzle, take notes: Notes) {
 
 fn expect_true_words(hint: Hint) {
   expect_no_silent_step(hint)
-  (words, known) = (explain(hint), hint.basis.notes)
+  (words, known) = (reasoning(hint), hint.basis.notes)
   expect_states(between(words, ". So ", "."), hint.facts)
   for symbol in Symbol.all {
     if between(words, "The {symbol.title} means “", "”") is some(title) {
@@ -323,7 +323,7 @@ test "a nudge names what the hint cites, and gives nothing away" {
 
 fn correction_of(number: SiteNumber, mistake: Fact) -> Text {
   lot = Dig.site(number).puzzle().lot
-  explain(find_hint(lot, Notes.blank(lot).adding([mistake])) else panic("There's no hint."))
+  reasoning(find_hint(lot, Notes.blank(lot).adding([mistake])) else panic("There's no hint."))
 }
 
 test "a hint says so when it has ruled a meaning out on the way" {

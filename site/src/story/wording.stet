@@ -1,4 +1,6 @@
-// Phrases that the glossary, the hints and the labels share.
+// The words of the glossary's definitions, of objections and of a trial's supposition, and the
+// phrases that they share with hints.
+import ../rules/argument { Verdict }
 import ../rules/lot { Meaning, Sign, Symbol }
 import ../rules/standing { Trouble }
 import ../rules/work { Supposition }
@@ -10,7 +12,18 @@ pub table definition(meaning: Meaning) -> Str {
   :distance => "Steps to the nearest cone, never diagonal"
 }
 
-pub fn describe_trouble(trouble: Trouble) -> Text {
+pub fn objection(trouble: Trouble, verdict: Verdict) -> Text {
+  describe_trouble(trouble) + ending(trouble, verdict)
+}
+
+table ending(trouble: Trouble, verdict: Verdict) -> Str {
+  _              | :refuted  => " You’ve shown enough to rule it out."
+  _              | :gap(_)   => " But your argument has a gap: what’s flagged “!” doesn’t follow yet."
+  :no_meaning(_) | :no_trial => " Bring back a meaning."
+  _              | _         => ""
+}
+
+fn describe_trouble(trouble: Trouble) -> Text {
   match trouble {
     :no_meaning(symbol) => "The {symbol.title} must mean something."
     :shared(a, b, meaning) => "The {a.title} and the {b.title} can’t both mean {quoted(meaning)}."

@@ -1,8 +1,8 @@
 // The note beside the lot, which says whatever matters most just now.
 import ../rules/standing { is_ground_marked }
 import ../session
-import ../story/explaining { explain, nudge, warning }
-import ../story/wording { describe_supposition, describe_trouble }
+import ../story/explaining { explain, nudge }
+import ../story/wording { describe_supposition, objection }
 import ./art { Professor }
 
 // In characters. A longer explanation is set tighter, so that it stays in view.
@@ -19,7 +19,7 @@ pub view Notebook(play: session.game, advice: Str) {
         "Suppose again."
       </Note>
     } else if play.explained_hint is some(hint) {
-      words = explain(hint) + (warning(hint, play.notes).map(text => " {text}") else "")
+      words = explain(hint, play.notes)
       <Note
         title="The Professor explains"
         class="consultation"
@@ -30,15 +30,7 @@ pub view Notebook(play: session.game, advice: Str) {
     } else if play.hint is some(hint) {
       <Note title="The Professor coughs" class="consultation">{nudge(hint, play.notes)}</Note>
     } else if play.moves.trouble is some(trouble) {
-      <Note title="Objection" class="objection">
-        {describe_trouble(trouble)}
-        match play.verdict {
-          :refuted => " You’ve shown enough to rule it out."
-          :gap(_) => " But your argument has a gap: what’s flagged “!” doesn’t follow yet."
-          // Only a trial has a verdict, so this is ink.
-          :no_objection => if trouble is :no_meaning(_) { " Bring back a meaning." }
-        }
-      </Note>
+      <Note title="Objection" class="objection">{objection(trouble, play.verdict)}</Note>
     } else if play.trials.is_worth_keeping {
       <Note title="Worth keeping">"Keeping this would solve the lot."</Note>
     } else if is_ground_marked(play.lot, play.notes) {
