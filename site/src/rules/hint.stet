@@ -68,9 +68,9 @@ pub fn Hint.cites(self, bay: Bay) -> Bool {
   }
 }
 
-// The notes as they would be if the hint's supposition were true.
-pub fn Hint.supposed(self) -> Notes {
-  // A two-sign hint's sketch follows from the supposition and the first sign, and breaks the
+// The notes as they would be if the hint's first fact were false.
+pub fn Hint.sketch(self) -> Notes {
+  // A two-sign hint's sketch follows from that opposite and the first sign, and breaks the
   // second.
   claim every answer: Answer {
     if @reason is :pair(first, _, second) {
@@ -87,9 +87,9 @@ pub fn Hint.supposed(self) -> Notes {
 
   match @reason {
     :pair(_, forced, second) => {
-      sketch = suppose_opposite(@basis.notes, @facts[0]).adding(forced)
-      proof truth_breaks_nothing(sketch, second)
-      sketch
+      sketched = suppose_opposite(@basis.notes, @facts[0]).adding(forced)
+      proof truth_breaks_nothing(sketched, second)
+      sketched
     }
     _ if @facts[0] is :crossed(_, _) => suppose_opposite(@basis.notes, @facts[0])
     _ => @basis.notes

@@ -12,7 +12,7 @@ pub data Step { fact: Fact, reason: Reason }
 
 // Someone who knew just the earlier facts, and read just the signs that the step cites, would have
 // to accept it.
-pub spec fn follows(lot: Lot, earlier: [Step], step: Step) -> Bool {
+pub spec fn is_compelling(lot: Lot, earlier: [Step], step: Step) -> Bool {
   cites_only(step.reason, lot) and every answer: Answer {
     if bears_out(answer, lot, earlier) and respects(answer, step.reason) {
       is_true(step.fact, answer)
@@ -30,7 +30,7 @@ pub type Inquiry {
   pub readonly notes: Notes,
 }
   // The steps are an argument with no gaps, and the notes say nothing that it hasn't reached.
-  claim every i, step in @steps { follows(@lot, @steps[..i], step) }
+  claim every i, step in @steps { is_compelling(@lot, @steps[..i], step) }
   claim every answer: Answer {
     if bears_out(answer, @lot, @steps) { agree(@notes, answer) }
   }

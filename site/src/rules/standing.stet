@@ -18,7 +18,7 @@ pub type Trouble =
   | unsuited(Symbol)
   | crowded(List<Symbol>)
 
-spec fn is_founded(trouble: Trouble, lot: Lot, notes: Notes) -> Bool {
+spec fn has_grounds(trouble: Trouble, lot: Lot, notes: Notes) -> Bool {
   match trouble {
     :no_meaning(symbol) => lot.symbols().has(symbol)
       and every meaning: Meaning { not notes.allows(symbol, meaning) }
@@ -50,19 +50,19 @@ pub fn find_trouble(lot: Lot, notes: Notes) -> Trouble? {
   }
 
   // An objection's own grounds are true, and there is one whenever there are grounds.
-  claim if result is some(trouble) { is_founded(trouble, lot, notes) }
+  claim if result is some(trouble) { has_grounds(trouble, lot, notes) }
   claim every trouble: Trouble {
-    if is_founded(trouble, lot, notes) { result is not none }
+    if has_grounds(trouble, lot, notes) { result is not none }
   }
 
   // The page relies on this order, to withhold hints while a symbol has no meaning.
   claim every symbol: Symbol {
-    if is_founded(:no_meaning(symbol), lot, notes) { result is some(:no_meaning(_)) }
+    if has_grounds(:no_meaning(symbol), lot, notes) { result is some(:no_meaning(_)) }
   }
 
   // Signs are weighed together only if there's no simpler objection.
   claim every trouble: Trouble {
-    if is_founded(trouble, lot, notes) and not is_joint(trouble) {
+    if has_grounds(trouble, lot, notes) and not is_joint(trouble) {
       result is some(found) and not is_joint(found)
     }
   }
@@ -113,17 +113,17 @@ fn weigh_together(lot: Lot, notes: Notes) -> Trouble? {
     if answer.fits(lot) and agree(notes, answer) { result is none }
   }
 
-  claim if result is some(trouble) { is_joint(trouble) and is_founded(trouble, lot, notes) }
+  claim if result is some(trouble) { is_joint(trouble) and has_grounds(trouble, lot, notes) }
 
   // It names the first symbol that nothing suits, or failing that, a smallest group.
   claim every symbol: Symbol {
-    if is_founded(:unsuited(symbol), lot, notes) {
+    if has_grounds(:unsuited(symbol), lot, notes) {
       result is some(:unsuited(named)) and Int(named) <= Int(symbol)
     }
   }
 
   claim every group: List<Symbol> {
-    if is_founded(:crowded(group), lot, notes) {
+    if has_grounds(:crowded(group), lot, notes) {
       result is some(:unsuited(_)) or (result is some(:crowded(named)) and named.size <= group.size)
     }
   }
@@ -146,7 +146,7 @@ pub proof fn nearly_there_is_true(puzzle: Puzzle, notes: Notes) {
   claim (find_trouble(puzzle.lot, notes) is none) == agree(notes, puzzle.answer)
 
   lot = puzzle.lot
-  prove find_trouble(lot, notes) is not none or not is_founded(:crowded(lot.symbols()), lot, notes)
+  prove find_trouble(lot, notes) is not none or not has_grounds(:crowded(lot.symbols()), lot, notes)
   prove every glossary: [Meaning; 6] {
     if shares_out(glossary, lot.symbols(), keep_suitable(lot, notes)) {
       agree(notes, puzzle.answer)

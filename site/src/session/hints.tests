@@ -44,14 +44,14 @@ test "a hint cites, chalks and sketches no more than its words say" {
   cross_off(tab, "Spear", "adjacent")
   press_hint(tab, 2)
   expect note(tab).contains("no two symbols share a meaning")
-  expect tab.count(css(".cited, .chalk, .supposed")) == 0
+  expect tab.count(css(".cited, .chalk, .sketched")) == 0
 
   press_hint(tab, 3)
   expect note(tab)
     == "The Spear means “in line”: the Spear 0 at C1 allows no cone in its row and column. "
       + "So A1, B1, D1, C2 and C4 are bare."
   expect bays_with(tab, "cited") == "C1" and tab.count(css(".chalk .across")) == 1
-  expect tab.count(css(".supposed, .chalk .around, .chalk circle")) == 0
+  expect tab.count(css(".sketched, .chalk .around, .chalk circle")) == 0
 }
 
 test "a hint that holds for two meanings chalks out neither" {
@@ -63,8 +63,8 @@ test "a hint that holds for two meanings chalks out neither" {
 test "a two-sign hint sketches a cone on the ground, but doesn't mark it" {
   tab = open_tab("/sites/9")
   press_hint(tab, 11)
-  expect bays_with(tab, "cited") == "C1 C3" and bays_with(tab, "supposed") == "C2"
-  expect tab.count(css(".supposed .cone")) == 1 and bays_with(tab, "is-cone") == ""
+  expect bays_with(tab, "cited") == "C1 C3" and bays_with(tab, "sketched") == "C2"
+  expect tab.count(css(".sketched .cone")) == 1 and bays_with(tab, "is-cone") == ""
 }
 
 test "there's no hint while a symbol has no meaning" {

@@ -28,7 +28,7 @@ test "pencil goes around the ink and the supposition, survives a reload, and is 
       "adjacent for the Spear",
     ]
     expect drawn_lot(tab) == ". . A0 . / x ^ x ^ / . P3 P4 . / . . . A4"
-    expect tab.count(css(".sketch")) == 3 and supposition(tab) == "Supposing a cone on D2."
+    expect tab.count(css(".pencil")) == 3 and supposition(tab) == "Supposing a cone on D2."
     tab.reload()
   }
 
@@ -419,10 +419,10 @@ test "a hint's sketch goes during a trial, and comes back with its explanation" 
   tab = open_tab("/sites/9")
   press_hint(tab, 3 * 3 + 2)
   explanation = note(tab)
-  expect bays_with(tab, "supposed") == "C2" and bays_with(tab, "bay:has(.cone)") == "C2"
+  expect bays_with(tab, "sketched") == "C2" and bays_with(tab, "bay:has(.cone)") == "C2"
   suppose_bay(tab, "E2")
-  expect bays_with(tab, "supposed") == "" and bays_with(tab, "bay:has(.cone)") == "E2"
+  expect bays_with(tab, "sketched") == "" and bays_with(tab, "bay:has(.cone)") == "E2"
   tab.click("Discard")
-  expect bays_with(tab, "supposed") == "C2" and bays_with(tab, "bay:has(.cone)") == "C2"
+  expect bays_with(tab, "sketched") == "C2" and bays_with(tab, "bay:has(.cone)") == "C2"
   expect note(tab) == explanation and tab.is_enabled("Mark it")
 }

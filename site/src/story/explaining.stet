@@ -31,7 +31,7 @@ fn reasoning(hint: Hint) -> Text {
     :taken(owner) => "The {owner.title} means {choices(known.meanings_left(owner))}, and no two symbols share a meaning."
     :sign(sign) if hint.facts[0] is :crossed(_, meaning) => misfit(known, sign, meaning)
     :sign(sign) => demand(known, sign, hint.facts.any(fact => fact is :cone(_)))
-    :pair(first, forced, second) => supposition(known, hint.facts[0], first, forced, second)
+    :pair(first, forced, second) => narrate_sketch(known, hint.facts[0], first, forced, second)
   }
 
   var sentences: List<Text> = ["{argument} So {state(hint.facts)}."]
@@ -132,20 +132,21 @@ fn split_by_fit(notes: Notes, sign: Sign) -> (List<Meaning>, List<Meaning>) {
   (fitting, unfit)
 }
 
-fn supposition(known: Notes, fact: Fact, first: Sign, forced: [Fact], second: Sign) -> Text {
+// How one sign would force marks that break another, if the fact were false.
+fn narrate_sketch(known: Notes, fact: Fact, first: Sign, forced: [Fact], second: Sign) -> Text {
   opposite = match fact {
     :cone(bay) => state([:bare(bay)])
     :bare(bay) => state([:cone(bay)])
     :crossed(symbol, meaning) => "the {symbol.title} means {quoted(meaning)}"
   }
 
-  supposed = suppose_opposite(known, fact)
-  (fitting, unfit) = split_by_fit(supposed, first)
+  assumed = suppose_opposite(known, fact)
+  (fitting, unfit) = split_by_fit(assumed, first)
   aside = if unfit.is_empty() { "" } else { ", as {titles(unfit, "and")} wouldn’t fit" }
   "Suppose that {opposite}. "
     + "Then {sign_name(first)} ({titles(fitting, "or")}{aside}) shows that {state(forced)}. "
     + "But that leaves no way to satisfy {sign_name(second)} "
-    + "({titles(supposed.meanings_left(second.symbol), "or")})."
+    + "({titles(assumed.meanings_left(second.symbol), "or")})."
 }
 
 fn titles(meanings: [Meaning], conjunction: Str) -> Text {

@@ -201,8 +201,8 @@ fn expect_no_silent_step(hint: Hint) {
 
   if hint.reason is :pair(first, forced, _) {
     titles = between(words, "Then {sign_name(first)} (", ")") else ""
-    supposed = suppose_opposite(known, hint.facts[0])
-    expect_each_forces(titles.cut_text(", as ").0, supposed, first, forced)
+    assumed = suppose_opposite(known, hint.facts[0])
+    expect_each_forces(titles.cut_text(", as ").0, assumed, first, forced)
   }
 }
 
@@ -282,16 +282,16 @@ fn expect_true_words(hint: Hint) {
 
   :pair(first, forced, second) = hint.reason else return
   expect_states(between(words, "shows that ", "."), forced)
-  supposed = between(words, "Suppose that ", ".")
+  assumed = between(words, "Suppose that ", ".")
   match hint.facts[0] {
-    :cone(bay) => expect_states(supposed, [:bare(bay)])
-    :bare(bay) => expect_states(supposed, [:cone(bay)])
-    :crossed(symbol, meaning) => expect supposed == "the {symbol.title} means “{meaning.title}”"
+    :cone(bay) => expect_states(assumed, [:bare(bay)])
+    :bare(bay) => expect_states(assumed, [:cone(bay)])
+    :crossed(symbol, meaning) => expect assumed == "the {symbol.title} means “{meaning.title}”"
   }
 
   for (opening, sign) in [("Then", first), ("satisfy", second)] {
     titles = between(words, "{opening} {sign_name(sign)} (", ")") else ""
-    expect meanings_in(titles) == hint.supposed().meanings_left(sign.symbol)
+    expect meanings_in(titles) == hint.sketch().meanings_left(sign.symbol)
   }
 }
 

@@ -24,7 +24,7 @@
   opacity: 0.5;
 }
 
-.sketch { fill: none; stroke: currentColor; stroke-width: 3; stroke-linecap: round; stroke-linejoin: round; opacity: 1 }
+.pencil { fill: none; stroke: currentColor; stroke-width: 3; stroke-linecap: round; stroke-linejoin: round; opacity: 1 }
 .hatching { stroke-width: 2; opacity: 0.7 }
 
 .tile { flex: none; width: var(--tile-size, 2.2rem); border-radius: 4px; background: var(--asphalt) }

@@ -21,14 +21,14 @@ pub view ChalkCross() {
 
 // Pencil has shapes of its own, in outline, so that it isn't told from ink by color alone.
 pub view PencilCone() {
-  <g class="cone sketch">
+  <g class="cone pencil">
     <path d="M45 17q5-3 10 0l15 54q-20 9-40 0zM31 68h-5L16 79v4h68v-4L74 68h-5"/>
     <path class="hatching" d="M42 38l14-9M39 50l19-12M36 62l25-15M41 68l22-13M54 70l12-7"/>
   </g>
 }
 
 pub view PencilCross() {
-  <g class="chalk-cross sketch">
+  <g class="chalk-cross pencil">
     <path d="M35 28l15 15l15-15l7 7l-15 15l15 15l-7 7l-15-15l-15 15l-7-7l15-15l-15-15z"/>
   </g>
 }

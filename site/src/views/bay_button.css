@@ -59,7 +59,7 @@
   inset: 0;
   background: repeating-linear-gradient(135deg, #1f7fc099 0 3px, #8ed2ff44 0 10px);
 }
-.supposed svg { opacity: 0.85; scale: 0.7; border: 2px dashed; border-radius: 50% }
+.sketched svg { opacity: 0.85; scale: 0.7; border: 2px dashed; border-radius: 50% }
 
 @media (hover: hover) {
   .is-unknown:hover { background-color: color-mix(in srgb, var(--sand), #fff 18%) }

@@ -17,7 +17,7 @@ pub view BayButton(play: session.game, bay: Bay, ...button) {
     play.notes.mark(bay)
   }
   hint = play.explained_hint
-  drawn = if mark == :unknown { hint?.supposed().mark(bay) else mark } else { mark }
+  drawn = if mark == :unknown { hint?.sketch().mark(bay) else mark } else { mark }
   medium = medium_of(if mark == :cone { :cone(bay) } else { :bare(bay) }, play.work, play.verdict)
 
   <button
@@ -31,7 +31,7 @@ pub view BayButton(play: session.game, bay: Bay, ...button) {
     class.hinted={
       hint?.facts.any(fact => fact.bay() == bay and not play.notes.has(fact)) else false
     }
-    class.supposed={drawn != mark}
+    class.sketched={drawn != mark}
     style.--column={bay.column}
     style.--row={bay.row}
     aria-label="{bay.name()}, {describe(sign, mark)}{medium.aside}"

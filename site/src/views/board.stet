@@ -119,7 +119,7 @@ fn bay_under(pointer: PointerEvent, lot: Lot) -> Bay? {
 
 // A hint that's about one sign under one meaning chalks that out.
 view HintChalk(lot: Lot, hint: Hint) {
-  if hint.reason is :sign(sign) and hint.supposed().settled(sign.symbol) is some(meaning) {
+  if hint.reason is :sign(sign) and hint.sketch().settled(sign.symbol) is some(meaning) {
     <Chalk lot={lot} sign={sign} meanings={[meaning]}/>
   }
 }

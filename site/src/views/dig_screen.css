@@ -16,7 +16,7 @@ header { grid-area: header }
 h1 { margin: 0.1rem 0 0.3rem; font-size: clamp(1.6rem, 3vw, 2.1rem); font-weight: 400; line-height: 1.1 }
 .brief { font: 1.05rem/1.35 var(--font-serif) }
 
-/* A sketch fills whatever room the glossary leaves, if there's enough. */
+/* A drawing fills whatever room the glossary leaves, if there's enough. */
 .margin { flex: 1; container-type: size }
 .margin img { display: none; width: 100cqw; height: 100cqh; object-fit: contain; object-position: bottom }
 @container (min-height: 6rem) {
