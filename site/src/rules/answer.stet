@@ -1,12 +1,21 @@
 // The rules of the puzzle: what each meaning measures, and when an answer fits a lot.
 import ./bay { Bay, are_in_line, field, steps_between, touches }
-import ./lot { Lot, Meaning, Sign, Symbol }
+import ./lot { Lot, Meaning, Sign, Symbol, symbol_count }
 
 part proofs/answer
 
-// The glossary has one meaning for each symbol, in the order of Symbol.all. So a symbol can't mean
-// one thing here and another there.
-pub data Answer { cones: List<Bay>, glossary: [Meaning; 6] }
+// It has one meaning for each symbol, in the order of Symbol.all. So a symbol can't mean one thing
+// here and another there.
+pub type Glossary = [Meaning; symbol_count]
+
+// A glossary to write a lot's meanings into. A symbol that isn't on the lot keeps its entry from
+// here, and no sign reads that, so any meaning would do.
+pub const filler_glossary: Glossary = [Meaning.adjacent; symbol_count]
+
+pub data Answer { cones: List<Bay>, glossary: Glossary }
+
+// Every symbol has this meaning, so that any sign can be read by it.
+pub fn uniform_glossary(meaning: Meaning) -> Glossary { [meaning; symbol_count] }
 
 pub fn Answer.meaning_of(self, symbol: Symbol) -> Meaning { @glossary[Int(symbol)] }
 

@@ -72,7 +72,7 @@ fn spread(start: Bay, steps: Int, ground: [Bay]) -> List<Bay> {
 }
 
 test "each meaning agrees with a plain model" (cones: List<Bay>, sign: Bay) {
-  answer = Answer { cones, glossary: [:adjacent; 6] }
+  answer = Answer { cones, glossary: filler_glossary }
   for meaning in Meaning.all {
     expect answer.measure(meaning, sign) == plain_measure(answer.cones, meaning, sign)
   }
@@ -87,7 +87,7 @@ test "clusters agree with a flood fill, for every way to put cones around every 
 
     for cones in take layouts {
       expected = plain_measure(cones, :clusters, sign)
-      expect Answer { cones, glossary: [:adjacent; 6] }.measure(:clusters, sign) == expected
+      expect Answer { cones, glossary: filler_glossary }.measure(:clusters, sign) == expected
     }
   }
 }

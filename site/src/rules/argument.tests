@@ -1,4 +1,5 @@
 import random
+import ./answer { uniform_glossary }
 import ./generator { Recipe, generate }
 import ./helpers { at, bays, fillings, lot_of }
 import ./lot { Meaning, Sign }
@@ -52,8 +53,9 @@ test "signs are weighed together for an objection, but not to show that a note f
 
 // Tries every way to fill in the lot.
 fn could_be_right(sign: Sign, lot: Lot, notes: Notes) -> Bool {
-  fillings(lot, notes).any(cones => notes.meanings_left(sign.symbol)
-    .any(meaning => { Answer { cones, glossary: [meaning; 6] }.satisfies(sign) }))
+  fillings(lot, notes).any(cones => notes.meanings_left(sign.symbol).any(meaning => {
+    Answer { cones, glossary: uniform_glossary(meaning) }.satisfies(sign)
+  }))
 }
 
 // A slow model of when a pencil note follows: its opposite would leave some sign that can't be

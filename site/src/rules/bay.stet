@@ -2,6 +2,7 @@
 // size, so the geometry here is the same for all of them.
 
 pub const max_side = 7
+pub const bay_count = max_side * max_side
 
 pub type Side = Int where 1 <= it <= max_side
 pub type Coordinate = Int where 0 <= it < max_side

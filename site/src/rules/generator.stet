@@ -1,7 +1,7 @@
 // Makes up puzzles. It scatters cones, paints a sign in every other bay, and then wears away each
 // sign that the reasoner can do without.
 import random { Rng }
-import ./answer { Answer }
+import ./answer { Answer, filler_glossary }
 import ./bay { Side, square }
 import ./lot { Lot, Meaning, Sign, Symbol }
 import ./puzzle { Puzzle }
@@ -31,7 +31,7 @@ pub fn generate(recipe: Recipe, seed: Int) -> Puzzle {
 fn paint_every_bay(recipe: Recipe, edit rng: Rng) -> Lot {
   bays = square(recipe.side)
   symbols = rng.sample(Symbol.all, recipe.symbols)
-  var glossary = [Meaning.adjacent; 6]
+  var glossary = filler_glossary
   for i, meaning in rng.sample(recipe.meanings, recipe.symbols) {
     glossary[Int(symbols[i])] = meaning
   }

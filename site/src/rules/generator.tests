@@ -1,3 +1,4 @@
+import ./answer { Glossary }
 import ./bay { Bay }
 
 // Tries every set of cones under every glossary, with no help from the reasoner.
@@ -7,7 +8,7 @@ fn all_answers(lot: Lot) -> List<Answer> {
     if lot.sign_at(bay) is none { layouts = layouts + layouts.map(cones => cones + [bay]) }
   }
 
-  var glossaries: List<[Meaning; 6]> = [[:adjacent; 6]]
+  var glossaries: List<Glossary> = [filler_glossary]
   for symbol in lot.symbols() {
     glossaries = glossaries.flat_map(glossary => Meaning.all.map(meaning => {
       var changed = glossary

@@ -17,6 +17,9 @@ pub table Meaning | title: Str {
   distance        | "distance"
 }
 
+pub const symbol_count = Symbol.all.size
+pub const meaning_count = Meaning.all.size
+
 pub data Sign { bay: Bay, symbol: Symbol, number: Int }
 pub data Lot { side: Side, signs: List<Sign>, meanings: List<Meaning> }
 

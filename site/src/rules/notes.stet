@@ -1,8 +1,8 @@
 // Notes are a puzzle partway solved: marks on the ground, and meanings crossed off in the glossary.
 // The player keeps one set, and the reasoner keeps its own.
-import ./answer { Answer }
-import ./bay { Bay, field, max_side }
-import ./lot { Lot, Meaning, Symbol }
+import ./answer { Answer, filler_glossary }
+import ./bay { Bay, bay_count, field, max_side }
+import ./lot { Lot, Meaning, Symbol, meaning_count, symbol_count }
 
 part proofs/notes
 
@@ -16,7 +16,13 @@ pub fn Fact.bay(self) -> Bay? {
   }
 }
 
-pub type Notes { marks: [Mark; 49] = [:unknown; 49], crossed: [Bool; 24] = [false; 24] }
+// The glossary has a word to cross off for each symbol and meaning.
+const word_count = symbol_count * meaning_count
+
+pub type Notes {
+  marks: [Mark; bay_count] = [:unknown; bay_count],
+  crossed: [Bool; word_count] = [false; word_count],
+}
 
 pub spec fn is_true(fact: Fact, answer: Answer) -> Bool {
   match fact {
@@ -116,7 +122,9 @@ pub fn Notes.blank(lot: Lot) -> Notes {
 
 fn mark_index(bay: Bay) -> Int { bay.row * max_side + bay.column }
 
-fn cross_index(symbol: Symbol, meaning: Meaning) -> Int { Int(symbol) * 4 + Int(meaning) }
+fn cross_index(symbol: Symbol, meaning: Meaning) -> Int {
+  Int(symbol) * meaning_count + Int(meaning)
+}
 
 pub fn Notes.mark(self, bay: Bay) -> Mark { @marks[mark_index(bay)] }
 
@@ -154,7 +162,7 @@ pub fn Notes.has(self, fact: Fact) -> Bool {
 
 // The bays still to mark, and the meanings not yet crossed off.
 pub spec fn Notes.blanks_left(self) -> Int {
-  claim 0 <= result <= 73
+  claim 0 <= result <= bay_count + word_count
 
   @marks.count(mark => mark == :unknown) + @crossed.count(is_crossed => not is_crossed)
 }
@@ -255,7 +263,7 @@ pub fn Notes.answer(self, lot: Lot) -> Answer? {
       and every symbol in lot.symbols() { @settled(symbol) == answer.meaning_of(symbol) }
   }
 
-  var glossary = [Meaning.adjacent; 6]
+  var glossary = filler_glossary
   for symbol in lot.symbols() { glossary[Int(symbol)] = try @settled(symbol) }
   Answer { cones: @cones(lot), glossary }
 }

@@ -1,4 +1,4 @@
-import ./answer { Answer }
+import ./answer { Answer, uniform_glossary }
 import ./bay { square }
 import ./lot { Lot }
 import ./helpers { at, fillings, lot_of }
@@ -20,7 +20,7 @@ test "a meaning is possible just when some filling gives the number" (
 
   for meaning in Meaning.all {
     expect could_mean(notes, sign, meaning) == fillings(lot, notes).any(cones => {
-      Answer { cones, glossary: [meaning; 6] }.measure(meaning, sign.bay) == number
+      Answer { cones, glossary: uniform_glossary(meaning) }.measure(meaning, sign.bay) == number
     })
   }
 }

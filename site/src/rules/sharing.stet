@@ -1,6 +1,6 @@
 // Weighs signs together: which meanings suit all of a symbol's signs, and whether there are enough
 // of those for each symbol to have its own.
-import ./answer { Answer }
+import ./answer { Answer, Glossary, filler_glossary }
 import ./lot { Lot, Meaning, Symbol }
 import ./notes { Notes, agree, belong_on, is_fully_marked, spare_absent_symbols }
 import ./reading { could_mean }
@@ -49,7 +49,7 @@ pub fn keep_suitable(lot: Lot, notes: Notes) -> Notes {
 }
 
 // The glossary gives each symbol of the group a meaning that it has left, and no two are alike.
-pub spec fn shares_out(glossary: [Meaning; 6], group: [Symbol], notes: Notes) -> Bool {
+pub spec fn shares_out(glossary: Glossary, group: [Symbol], notes: Notes) -> Bool {
   every a in group {
     notes.allows(a, glossary[Int(a)])
       and every b in group { a == b or glossary[Int(a)] != glossary[Int(b)] }
@@ -57,7 +57,7 @@ pub spec fn shares_out(glossary: [Meaning; 6], group: [Symbol], notes: Notes) ->
 }
 
 pub spec fn is_crowded(group: [Symbol], notes: Notes) -> Bool {
-  every glossary: [Meaning; 6] { not shares_out(glossary, group, notes) }
+  every glossary: Glossary { not shares_out(glossary, group, notes) }
 }
 
 // A smallest group of these symbols that can't each have a meaning of their own. Any smaller group
@@ -99,13 +99,13 @@ pub fn smallest_crowd(symbols: [Symbol], notes: Notes) -> List<Symbol>? {
 }
 
 // Finds each symbol a meaning of its own, other than those that are taken.
-fn share_out(group: [Symbol], notes: Notes, taken: [Meaning]) -> [Meaning; 6]? {
+fn share_out(group: [Symbol], notes: Notes, taken: [Meaning]) -> Glossary? {
   claim if result is some(glossary) { shares_out_around(glossary, group, notes, taken) }
-  claim every glossary: [Meaning; 6] {
+  claim every glossary: Glossary {
     if shares_out_around(glossary, group, notes, taken) { result is not none }
   }
 
-  first = group.first() else return [Meaning.adjacent; 6]
+  first = group.first() else return filler_glossary
   rest = group.filter(symbol => symbol != first)
   for meaning in Meaning.all {
     if taken.has(meaning) or not notes.allows(first, meaning) { continue }
@@ -118,7 +118,7 @@ fn share_out(group: [Symbol], notes: Notes, taken: [Meaning]) -> [Meaning; 6]? {
 }
 
 spec fn shares_out_around(
-  glossary: [Meaning; 6],
+  glossary: Glossary,
   group: [Symbol],
   notes: Notes,
   taken: [Meaning],

@@ -1,5 +1,5 @@
 // How a player's notes stand with themselves. Like a hint, this never sees the answer.
-import ./answer { Answer }
+import ./answer { Answer, Glossary }
 import ./bay { field }
 import ./lot { Lot, Meaning, Sign, Symbol }
 import ./notes { Notes, agree, belong_on, is_fully_marked, spare_absent_symbols }
@@ -147,7 +147,7 @@ pub proof fn nearly_there_is_true(puzzle: Puzzle, notes: Notes) {
 
   lot = puzzle.lot
   prove find_trouble(lot, notes) is not none or not has_grounds(:crowded(lot.symbols()), lot, notes)
-  prove every glossary: [Meaning; 6] {
+  prove every glossary: Glossary {
     if shares_out(glossary, lot.symbols(), keep_suitable(lot, notes)) {
       agree(notes, puzzle.answer)
     }

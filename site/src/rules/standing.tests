@@ -1,3 +1,4 @@
+import ./answer { uniform_glossary }
 import ./helpers { at, bays, fillings, lot_of }
 import ./notes { Fact, Mark }
 import ./reasons { suppose_opposite }
@@ -21,7 +22,7 @@ test "a settled sign is spent just when every filling gives its number" {
 
   for notes in sheets {
     numbers = fillings(lot, notes).map(cones => {
-      Answer { cones, glossary: [meaning; 6] }.measure(meaning, lot.signs[0].bay)
+      Answer { cones, glossary: uniform_glossary(meaning) }.measure(meaning, lot.signs[0].bay)
     })
 
     for number in 0..=8 {

@@ -1,5 +1,5 @@
 // A tiny lot that shows one meaning at work.
-import ../rules/answer { Answer }
+import ../rules/answer { Answer, uniform_glossary }
 import ../rules/bay { Bay, square }
 import ../rules/lot { Meaning, Sign }
 import ../rules/reading { looks_at }
@@ -15,7 +15,7 @@ table example_cones(meaning: Meaning) -> Str {
 
 pub view Example(meaning: Meaning) {
   cones = square(5).filter(bay => example_cones(meaning).contains(bay.name()))
-  number = Answer { cones, glossary: [meaning; 6] }.measure(meaning, center) else return
+  number = Answer { cones, glossary: uniform_glossary(meaning) }.measure(meaning, center) else return
   sign = Sign { bay: center, symbol: :arrow, number }
 
   <svg class="example" viewBox="0 0 50 50" aria-hidden="true">

@@ -2,7 +2,7 @@
 part of sharing
 
 // Once every bay is marked, any way to share out the suitable meanings makes an answer that fits.
-pub proof fn sharing_out_fits(glossary: [Meaning; 6], lot: Lot, notes: Notes) {
+pub proof fn sharing_out_fits(glossary: Glossary, lot: Lot, notes: Notes) {
   require belong_on(notes, lot) and is_fully_marked(notes) and spare_absent_symbols(notes, lot)
   require shares_out(glossary, lot.symbols(), keep_suitable(lot, notes))
 
