@@ -1,7 +1,8 @@
 // Hints, as they're played on the page. Those that find a mistake are in corrections.tests.
 import test_tabs { BrowserTab, css, open_tab }
 import ../playing {
-  bays_with, click_bays, cross_off, highlighted, note, press_hint, solve_by_hints, spoken_notes,
+  bays_with, click_bays, cross_off, highlighted, note, note_title, press_hint, solve_by_hints,
+  spoken_notes,
 }
 
 with test_tabs
@@ -241,4 +242,15 @@ test "a hint gives way when a symbol loses its last meaning" {
   cross_off(tab, "Ladle", "adjacent")
   cross_off(tab, "Ladle", "in line")
   expect note(tab) == "The Ladle must mean something. Bring back a meaning."
+}
+
+test "a hint goes when the lot is solved without it, and Undo doesn't bring it back" {
+  set_time_limit(120s)
+  tab = open_tab("/sites/1")
+  press_hint(tab, 3 + 1)
+  click_bays(tab, "B2 D2 D3 A4")
+  expect note(tab) == "See what the Spear 0 at C1 says about the ground."
+  click_bays(tab, "B4")
+  tab.click("Undo")
+  expect tab.is_enabled("Hint") and note_title(tab) == "Field note"
 }

@@ -2,7 +2,8 @@
 import test_tabs { BrowserTab, css, open_tab, wait }
 import ../playing {
   all_saves, bays_with, begin_touch, blank_first_site, click_bays, credit_shown, drawn_lot,
-  ink_first_glossary, open_phone, open_screen, pinch, press_hint, solve_by_hints, spread,
+  ink_first_glossary, open_phone, open_screen, pinch, press_hint, solve_by_hints, solve_first_site,
+  spread,
 }
 
 with test_tabs
@@ -71,6 +72,19 @@ test "a pinch supposes nothing, and the choosing goes on" {
   choosing = tab.screen()
   pinch(tab, "#bay-A2", "#bay-B2")
   expect tab.screen() == choosing
+}
+
+test "a hint that's asked for during a touch is taken back with it, but still counts" {
+  set_time_limit(120s)
+  tab = open_phone("/sites/1")
+  before = tab.screen()
+  begin_touch(tab, "A2")
+  press_hint(tab, 1)
+  expect tab.is_visible("Explain")
+  tab.cancel_touch()
+  expect tab.screen() == before
+  solve_first_site(tab)
+  expect credit_shown(tab) == "Restored by the visitor, after 1 consultation."
 }
 
 fn nearly_solve_on_phone() -> BrowserTab {
