@@ -1,5 +1,5 @@
 import test_tabs { css, open_tab }
-import ./playing { click_bays, drawn_lot, note }
+import ./playing { bays_with, click_bays, credit_shown, cross_off, drawn_lot, note, note_title }
 
 with test_tabs
 
@@ -7,6 +7,26 @@ test "the page opens on the first site" {
   tab = open_tab("/")
   expect tab.texts(css("h1")) == ["The Lesser Forecourt"]
   expect drawn_lot(tab) == ". . A0 . / . . . . / . P3 P4 . / . . . A4"
+}
+
+test "site 1 is solved by the steps that README.md gives" {
+  set_time_limit(120s)
+  tab = open_tab("/")
+  cross_off(tab, "Spear", "adjacent")
+  cross_off(tab, "Ladle", "in line")
+  expect tab.texts(css(".settled")) == ["in line", "adjacent"]
+  tab.click("Bare")
+  click_bays(tab, "A1 B1 D1 C2 C4")
+  expect bays_with(tab, "spent") == "C1"
+  tab.click("Cone")
+  click_bays(tab, "D2 D3 A4 B4")
+  expect drawn_lot(tab) == "x x A0 x / . . x ^ / . P3 P4 ^ / ^ ^ x A4"
+  expect note_title(tab) == "Field note"
+  click_bays(tab, "B2")
+  expect tab.texts(css(".label h2")) == ["Shrine of the Keepers of Custom"]
+  expect credit_shown(tab) == "Restored by the visitor, unaided."
+  tab.click("Next site")
+  expect tab.address() == "/sites/2"
 }
 
 test "a click sets a cone down, a second takes it away, and a sign takes none" {
