@@ -72,8 +72,8 @@ is site 12.
 
 Your notes are the marks on the ground and the crossings in the glossary. Press or drag to mark bays
 with the chosen tool, and right-click or hold Shift for the other mark. Press a word in the glossary
-to cross it off. Pressing again rubs out a mark or a crossing. Only a hint ever makes crossings beyond
-those that you ask for.
+to cross it off. Pressing again rubs out a mark or a crossing. Your own presses, and a trial's endings,
+cross off nothing extra.
 
 Point at a sign to see in chalk where it might be looking. A sign fades once its symbol is settled on
 one meaning and no further mark could change its number.
@@ -179,11 +179,11 @@ half of the window from the eraser, so a double press can't reach it.
 
 ### Fine points of hints
 
-**A mistake comes first** once a single step shows it up, and the hint begins "One of your notes can’t
-be right." Such a step shows that a note takes another symbol's meaning, breaks a sign, or makes one
-sign force marks that break another. A mistake that needs a longer argument waits. Crossing off a
-symbol's true meaning comes first if each meaning that you've left it can be disproved in one step.
-Mending that takes at most a hint for each.
+**A mistake comes first** once a single step shows it up, and the hint is then a correction, which
+begins "One of your notes can’t be right." Such a step shows that a note takes another symbol's
+meaning, breaks a sign, or makes one sign force marks that break another. A mistake that needs a longer
+argument waits. Crossing off a symbol's true meaning comes first if each meaning that you've left it
+can be disproved in one step. Mending that takes at most a hint for each.
 
 **Meanings can come back.** Whenever the third press would leave a symbol with no meaning, those that
 haven't been disproved come back. The explanation ends by saying so, and names each such symbol. That
@@ -290,7 +290,7 @@ These are only tested.
 
 - A hint accepts every note that can be argued, and is the easiest that there is.
 - Following hints finishes a lot, and mends a symbol in at most one hint for each meaning that it had.
-- The other rules on when Hint is off, and on when a hint stays, waits or goes, are kept.
+- Hint is off when it should be, and otherwise a hint stays, waits or goes as the rules of play say.
 - A hint's words say just what it has proved, including the meanings that a sign rules out on the way,
   each crossing, and the warning. Every site's are read back, from blank and from scribbled notes.
 - A hint names every symbol that it settles, in order, and starts from no other. That's compared with

@@ -15,7 +15,8 @@ table example_cones(meaning: Meaning) -> Str {
 
 pub view Example(meaning: Meaning) {
   cones = square(5).filter(bay => example_cones(meaning).contains(bay.name()))
-  number = Answer { cones, glossary: uniform_glossary(meaning) }.measure(meaning, center) else return
+  number =
+    Answer { cones, glossary: uniform_glossary(meaning) }.measure(meaning, center) else return
   sign = Sign { bay: center, symbol: :arrow, number }
 
   <svg class="example" viewBox="0 0 50 50" aria-hidden="true">
